@@ -1,0 +1,35 @@
+# Notes
+
+## Open questions
+- **Is a skipped statement a "remaining answer"?** We say yes, since a voter can go back to it. The quiz never asks it again, and stops once the unasked statements can't change the leader. But if answering the skipped ones could, the leader is called "ahead", and not "settled".
+- **Can a candidate's later edit unsettle a match?** We say yes. "Remaining answers" are the voter's. A result is worked out afresh from today's statements, candidates and positions, so a quiz can reopen.
+- **Is silence better than disagreement?** We say no: both earn nothing. Otherwise a candidate could win by saying nothing.
+- **Does a possible tie overturn a lead?** We say yes. A match isn't settled while anyone could still draw level.
+
+## Rules that must always hold
+Who may do what:
+- A **voter** is anyone who is signed in. She sees the open races, with their candidates and positions, and her own answers.
+- A **candidate** is someone whom a moderator has put in a race. They also see that race before it opens, and mark their own positions in it.
+- A **moderator** sets up races, writes statements, names candidates and invites people. An **admin** is a moderator who also gives out roles.
+
+The rules:
+1. A match is called settled only when no way of answering the remaining statements, single or double, lets anyone catch the leader.
+2. The quiz stops as soon as the statements that it hasn't asked can't change who leads, and no sooner.
+3. A candidate's silence never counts as agreement.
+4. However a voter answers the rest, each candidate ends between the worst and best scores that she was shown.
+5. Only a candidate can change their positions. They go only if the whole race is deleted.
+6. Nobody else sees a voter's answers or her result: no candidate, no moderator and no admin.
+7. Only a voter can change her answers. They go only if she erases them, or the whole race is deleted.
+8. Only a moderator changes a race, its statements or who is running in it.
+9. Nobody is held to words that they didn't see: a statement's wording never changes under a position or an answer.
+
+## Other rules that a user would notice
+- A candidate earns 1 point for each statement on which they take the voter's side, or 2 if she counts it double. She may count any number double.
+- The next statement is the one that best splits the front-runners, who are the leaders and their nearest challengers. A pair on opposite sides counts 2, and a pair with one silent counts 1. Ties go to the statement that best splits everyone still in reach, and then to the oldest.
+- Candidates with equal points share a place, and are listed by name. Someone with no points is never called a match.
+- A voter can change any answer, answer statements that she wasn't asked, or erase all her answers in a race.
+- Rewording a statement replaces it with a new one, so its positions and answers no longer count. Changing only its topic or background keeps them.
+- A race opens only with a statement and two candidates. While it's closed, voters can't see it, and their answers are kept.
+- A race has at most 100 statements and 30 candidates.
+- A candidate is named by email address, and is invited if it has no account. Deleting that invitation takes them out of their races.
+- A candidate who is taken out of a race and put back finds their positions as they left them.

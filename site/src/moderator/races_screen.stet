@@ -1,0 +1,54 @@
+// The moderator's list of races.
+import /src/races
+import ../layout { Field, LongField, Shell }
+
+view RacesScreen() at "/manage" in Shell {
+  live all_races = await Server.races.list()
+
+  <title>"Manage races"</title>
+  <hgroup>
+    <h1>"Manage races"</h1>
+    <p>
+      "Write the statements, name the candidates, and open the race once they've had their say."
+    </p>
+  </hgroup>
+  <div class="columns">
+    <section class="wide">
+      <h2>"Races"</h2>
+      if @all_races.is_empty() {
+        <p class="empty">"There are no races yet. Add the first one."</p>
+      }
+      <ul class="list">
+        for race in @all_races {
+          <li>
+            <div><strong>{race.details.title}</strong></div>
+            <OpenBadge is_open={race.is_open}/>
+          </li>
+        }
+      </ul>
+    </section>
+    <section>
+      <h2>"New race"</h2>
+      <form
+        on.submit={
+          _ = await Server.races.add(form)
+          form.reset()
+        }
+      >
+        <Field label="Title" name="title" placeholder="Mayor" required/>
+        <LongField
+          label="Summary (optional)"
+          name="summary"
+          placeholder="What the office does, and when the vote is"
+        />
+        <button class="primary">"Add race"</button>
+      </form>
+    </section>
+  </div>
+}
+
+pub view OpenBadge(is_open: Bool) {
+  <span class="badge" class.success={is_open}>
+    if is_open { "Open" } else { "Closed" }
+  </span>
+}

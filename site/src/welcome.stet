@@ -1,0 +1,33 @@
+// What a visitor sees before signing in.
+import icons { Icon }
+import ./sign_in { SignInForm }
+
+pub view Welcome() {
+  <main class="welcome">
+    <div class="stack">
+      <p class="name"><Icon name={icons.vote}/>"Voter Match"</p>
+      <h1>"Find your candidate, without the long questionnaire."</h1>
+      <ul>
+        <li>
+          <Icon name={icons.split}/>
+          <p>
+            <strong>"Only what separates them."</strong>
+            "You're asked about the issues on which your closest candidates differ."
+          </p>
+        </li>
+        <li>
+          <Icon name={icons.badge_check}/>
+          <p>
+            <strong>"It stops when it knows."</strong>
+            "Once no answer could change your leader, you see the ranking and the reasons."
+          </p>
+        </li>
+        <li>
+          <Icon name={icons.lock}/>
+          <p><strong>"Your answers are yours."</strong>"No candidate or moderator can see them."</p>
+        </li>
+      </ul>
+    </div>
+    <SignInForm/>
+  </main>
+}

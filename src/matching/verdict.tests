@@ -1,0 +1,91 @@
+import ./score { Answer, Response, Stance, issues_of }
+
+const two: List<Text> = ["ann", "bo"]
+pub const three: List<Text> = ["ann", "bo", "cy"]
+
+test "a lead is settled only once a doubled answer couldn't even level it" {
+  expect judge(issues_of(["A +-", "? +-"]), two) is :undecided
+  expect judge(issues_of(["A +-", "a +-", "? +-"]), two) == :settled("ann")
+}
+
+test "statements on which the candidates agree don't keep the quiz going" {
+  expect judge(issues_of(["d +-", "? ++", "? --", "? .+"]), two) == :settled("bo")
+}
+
+test "a candidate in last place can keep the quiz going" {
+  expect judge(issues_of(["a ++-", "a +--", "? ++-"]), three) is :undecided
+}
+
+test "a leader's silence is a gap that a rival can use" {
+  expect judge(issues_of(["a +-", "? .+"]), two) is :undecided
+}
+
+test "a leader is only ahead while a skipped statement could overturn them" {
+  expect judge(issues_of(["a +-", "s +-"]), two) == :ahead("ann")
+  expect judge(issues_of(["a +-", "A +-", "s +-", "? +-"]), two) == :ahead("ann")
+  expect judge(issues_of(["a +-", "A +-", "s +-"]), two) == :settled("ann")
+}
+
+test "leaders whom nothing left can separate are tied" {
+  expect judge(issues_of(["A ++-", "a ++-", "? ++-"]), three) is :tied
+}
+
+test "nobody is a match without a point" {
+  expect judge(issues_of([each("s +-", "a -.", "? ..")]), two) is :no_match
+  expect judge([], two) is :no_match and judge(issues_of(["? +-"]), []) is :no_match
+}
+
+// ## Against a model that tries every way of going on
+
+pub data Row { response: Response, ann: Stance?, bo: Stance?, cy: Stance? }
+pub type FewRows = List<Row> where it.size <= 5
+
+pub fn Row.issue(self) -> Issue {
+  var stances = Map<Text, Stance>()
+  for i, side in [@ann, @bo, @cy] {
+    if side is some(stance) { stances[three[i]] = stance }
+  }
+
+  Issue { response: @response, stances }
+}
+
+fn model_winners(rows: [Row]) -> List<Text> {
+  var totals = [0, 0, 0]
+  for row in rows {
+    :answered(answer) = row.response else continue
+    for i, side in [row.ann, row.bo, row.cy] {
+      if side == answer.stance {
+        totals[i] += if answer.is_double { 2 } else { 1 }
+      }
+    }
+  }
+
+  [0, 1, 2].filter(i => totals.max() == totals[i]).map(i => three[i])
+}
+
+fn model_always_ends_in(winners: List<Text>, rows: [Row], open: [Response]) -> Bool {
+  at = rows.find_where(row => open.has(row.response)) else return model_winners(rows) == winners
+  others = rows[..at] + rows[at + 1..]
+  for stance in Stance.all {
+    for is_double in [false, true] {
+      answered = Row { ..rows[at], response: :answered(Answer { stance, is_double }) }
+      if not model_always_ends_in(winners, others + [answered], open) { return false }
+    }
+  }
+
+  model_always_ends_in(winners, others, open)
+}
+
+test "the verdict agrees with trying every way of going on" (rows: FewRows) {
+  verdict = judge(rows.map(row => row.issue()), three)
+  winners = model_winners(rows)
+  if not model_always_ends_in(winners, rows, [:unasked]) {
+    expect verdict is :undecided
+  } else if winners.size > 1 {
+    expect verdict is :tied | :no_match
+  } else if model_always_ends_in(winners, rows, [:unasked, :skipped]) {
+    expect verdict == :settled(winners[0])
+  } else {
+    expect verdict == :ahead(winners[0])
+  }
+}

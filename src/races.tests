@@ -5,7 +5,7 @@ import ./main { play }
 
 with scenarios
 
-const mayor = RaceDetails { title: "Mayor", summary: "" }
+pub const mayor = RaceDetails { title: "Mayor", summary: "" }
 
 test "a moderator adds a race, which needs a title" with test_tabs {
   play(() => {
@@ -36,5 +36,16 @@ test "neither a voter nor a stranger can add a race" {
   play(() => {
     expect joined("vera").send(Server.races.add(mayor)) fails e and e.kind is :forbidden
     expect anonymous().send(Server.races.add(mayor)) fails e and e.kind is :signed_out
+  })
+}
+
+test "a moderator renames a race" with test_tabs {
+  play(() => {
+    admin = signed_in("admin")
+    tab = admin.open_tab("/manage/{admin.send(Server.races.add(mayor))}")
+    tab.click("Edit details")
+    tab.type("Title", "Mayor of Alder Falls")
+    tab.click("Save")
+    expect tab.texts(css("h1")) == ["Mayor of Alder Falls"]
   })
 }

@@ -7,6 +7,7 @@ import ./people
 import ./races
 import ./reset
 import ./state { database }
+import ./statements
 
 // No argument is logged. Each statement is chosen from a voter's earlier answers, so even the ids
 // of the ones that she was asked would give those answers away.
@@ -18,6 +19,7 @@ pub fn add(edit router: backend.Router) {
   people.add_routes(edit router)
   races.add_routes(edit router)
   reset.add_routes(edit router)
+  statements.add_routes(edit router)
   backend.add_sign_out(edit router, database)
   router.background(() => account_mail.send_codes(database))
   router.background(() => account_mail.send_links(database))

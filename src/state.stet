@@ -12,15 +12,27 @@ pub type UserName = Text
 pub type Title = Text
   where not it.is_blank() and it.char_count() <= 80, "Enter a title of up to 80 characters."
 
+pub type Topic = Text
+  where not it.is_blank() and it.char_count() <= 40, "Enter a topic of up to 40 characters."
+
+pub type StatementText = Text
+  where not it.is_blank() and it.char_count() <= 240, "Enter a statement of up to 240 characters."
+
 pub type Paragraph = Text where it.char_count() <= 500, "Keep this to 500 characters."
 
 // One contest on the ballot. Voters see it only while it's open.
 pub data Race { title: Title, summary: Paragraph, is_open: Bool = false }
 
+pub data Statement { topic: Topic, text: StatementText, background: Paragraph }
+
+// A race's id, and then the id of a statement or a user.
+pub type InRace = (Text, Text)
+
 pub type State {
   // By user id. Show these to others, and not email addresses.
   pub names: store.Table<Text, UserName> = store.Table(),
   pub races: store.Table<Text, Race> = store.Table(),  // by id
+  pub statements: store.Table<InRace, Statement> = store.Table(),
 }
 
 pub State is store.Tables
@@ -45,15 +57,23 @@ pub State is saved_state.Stored {
   // This runs after every change, whichever mutation, job or sign-up made it. If a rule is broken,
   // nothing is saved. Each `proved require` has `stet prove` show that no mutation breaks its rule.
   fn rules(before: State, after: State, edit tx: saved_state.Tx) {
-    State { names, races } = after
+    State { names, races, statements } = after
     is_moderator = tx.role >= Role.moderator.rank()
 
     only_own_name = names.all_changes(before.names, (user_id, _, _) => user_id == tx.user_id)
     tx.guard_rule("only a moderator can set someone else's name", only_own_name or is_moderator)
 
     same_ballot = races.all_changes(before.races, (_, _, _) => false)
+      and statements.all_changes(before.statements, (_, _, _) => false)
     kept_ballot =
       tx.keeps_rule("only a moderator can change the ballot", is_moderator or same_ballot)
     proved require kept_ballot
+
+    same_words = statements.all_changes(before.statements, (_, was, now) => {
+      was is none or now is none or was?.text == now?.text
+    })
+
+    kept_words = tx.keeps_rule("a statement's words never change", same_words)
+    proved require kept_words
   }
 }

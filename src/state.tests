@@ -2,10 +2,12 @@
 // would notice if a rule were weakened or removed.
 
 const mayor = Race { title: "Mayor", summary: "" }
+const parks = Statement { topic: "Parks", text: "Build a park.", background: "" }
 
 fn sample_state() -> State {
   var db = State {}
   db.races.insert("mayor", mayor)
+  db.statements.insert(("mayor", "parks"), parks)
   db
 }
 
@@ -28,4 +30,19 @@ test "only a moderator can change the ballot" {
   (role, may) = each((Role.voter, false), (Role.moderator, true))
   expect is_allowed("mo", role, db => db.races.put("other", mayor)) == may
   expect is_allowed("mo", role, db => db.races.remove("mayor")) == may
+  expect is_allowed("mo", role, db => db.statements.put(("mayor", "more"), parks)) == may
+  expect is_allowed("mo", role, db => db.statements.remove(("mayor", "parks"))) == may
+}
+
+test "a statement's words never change" {
+  key = ("mayor", "parks")
+  expect is_allowed("mo", :admin, db => db.statements.put(key, Statement {
+    ..parks,
+    topic: "Land",
+  }))
+
+  expect not is_allowed("mo", :admin, db => db.statements.put(key, Statement {
+    ..parks,
+    text: "Close a park.",
+  }))
 }

@@ -7,6 +7,7 @@ import ./account_screen
 import ./ballot_screen
 import ./people_screen
 import ./reset_screens
+import ./moderator/race_screen
 import ./moderator/races_screen
 import ./welcome { Welcome }
 

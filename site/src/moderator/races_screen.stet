@@ -1,4 +1,5 @@
 // The moderator's list of races.
+import router
 import /src/races
 import ../layout { Field, LongField, Shell }
 
@@ -21,7 +22,10 @@ view RacesScreen() at "/manage" in Shell {
       <ul class="list">
         for race in @all_races {
           <li>
-            <div><strong>{race.details.title}</strong></div>
+            <div>
+              <a href="/manage/{race.id}"><strong>{race.details.title}</strong></a>
+              <small>{race.details.summary}</small>
+            </div>
             <OpenBadge is_open={race.is_open}/>
           </li>
         }
@@ -31,8 +35,8 @@ view RacesScreen() at "/manage" in Shell {
       <h2>"New race"</h2>
       <form
         on.submit={
-          _ = await Server.races.add(form)
-          form.reset()
+          id = await Server.races.add(form)
+          router.push("/manage/{id}")
         }
       >
         <Field label="Title" name="title" placeholder="Mayor" required/>

@@ -1,0 +1,57 @@
+// Where a moderator runs one race.
+import editing { Draft }
+import widgets/dialog
+import /src/races { ManagedRace }
+import /src/statements
+import ../layout { Field, LongField, Shell }
+import ./races_screen { OpenBadge }
+import ./statement_list { StatementList }
+
+view RaceScreen(race_id: Text) at "/manage/{race_id}" in Shell {
+  live race = await Server.races.one(race_id)
+  live written = await Server.statements.list(race_id)
+
+  <title>"Manage {@race.details.title}"</title>
+  <RaceHeader race={@race}/>
+  <div class="columns">
+    <StatementList race_id={race_id} written={@written}/>
+  </div>
+}
+
+view RaceHeader(race: ManagedRace) {
+  var is_editing = false
+
+  <header>
+    <hgroup>
+      <div class="row"><h1>{race.details.title}</h1><OpenBadge is_open={race.is_open}/></div>
+      <p>{race.details.summary}</p>
+    </hgroup>
+    <button class="ghost" on.click={@is_editing = true}>"Edit details"</button>
+  </header>
+  if @is_editing {
+    <DetailsEditor race={race} on.close={@is_editing = false}/>
+  }
+}
+
+view DetailsEditor(race: ManagedRace, on.close) {
+  var draft = Draft.of(race.details)
+
+  <dialog.Dialog aria-label="Edit the race" on.close={on.close()}>
+    <form
+      edits={edit @draft}
+      key={race.id}
+      on.submit={
+        await Server.races.update(race.id, form)
+        on.close()
+      }
+    >
+      <h2>"Edit the race"</h2>
+      <Field label="Title" value={edit @draft.title} required/>
+      <LongField label="Summary (optional)" value={edit @draft.summary}/>
+      <footer>
+        <button type="button" on.click={on.close()}>"Cancel"</button>
+        <button class="primary">"Save"</button>
+      </footer>
+    </form>
+  </dialog.Dialog>
+}

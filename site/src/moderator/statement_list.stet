@@ -1,0 +1,129 @@
+// A race's statements, and the dialogs in which a moderator writes them.
+import calls
+import editing { Draft }
+import icons { Icon }
+import widgets/dialog
+import /src/statements { ShownStatement, Wording }
+import ../layout { Field, LongField }
+
+pub view StatementList(race_id: Text, written: List<ShownStatement>) {
+  var is_adding = false
+
+  <section class="wide" tabindex="-1">
+    <header>
+      <h2>"Statements"</h2>
+      <button on.click={@is_adding = true}><Icon name={icons.plus}/>"Add statement"</button>
+    </header>
+    if written.is_empty() {
+      <p class="empty">
+        "Write the first statement. The best ones make one proposal, in plain words."
+      </p>
+    }
+    <ul class="list">
+      for statement in written { <StatementRow race_id={race_id} statement={statement}/> }
+    </ul>
+    if @is_adding {
+      <NewStatement race_id={race_id} on.close={@is_adding = false}/>
+    }
+  </section>
+}
+
+view StatementRow(race_id: Text, statement: ShownStatement) {
+  live text = statement.wording.text
+  live decision = calls.deciding_on(statement)
+  var is_editing = false
+
+  action remove() {
+    skip if running
+
+    detail = "“{@text}” will no longer count in anyone's match."
+    if await dialog.confirm(
+      "Remove this statement?",
+      detail: detail,
+      accept: "Remove",
+      is_destructive: true,
+    ) {
+      await Server.statements.remove(race_id, @decision.seen)
+    }
+  }
+
+  <li>
+    <div>
+      <p class="statement-text">{@text}</p>
+      <small>{statement.wording.topic}</small>
+    </div>
+    <button class="icon ghost" aria-label="Edit {@text}" on.click={@is_editing = true}>
+      <Icon name={icons.pencil}/>
+    </button>
+    <button class="icon ghost" aria-label="Remove {@text}" on.click={remove()}>
+      <Icon name={icons.trash}/>
+    </button>
+    if @is_editing {
+      <StatementEditor race_id={race_id} statement={statement} on.close={@is_editing = false}/>
+    }
+  </li>
+}
+
+view NewStatement(race_id: Text, on.close) {
+  var draft = Draft<Wording>.blank()
+
+  <dialog.Dialog aria-label="New statement" on.close={on.close()}>
+    <form
+      edits={edit @draft}
+      key={race_id}
+      on.submit={
+        await Server.statements.add(race_id, form)
+        on.close()
+      }
+    >
+      <h2>"New statement"</h2>
+      <WordingFields wording={edit @draft}/>
+      <footer>
+        <button type="button" on.click={on.close()}>"Cancel"</button>
+        <button class="primary">"Add"</button>
+      </footer>
+    </form>
+  </dialog.Dialog>
+}
+
+view StatementEditor(race_id: Text, statement: ShownStatement, on.close) {
+  var draft = Draft.of(statement.wording)
+
+  <dialog.Dialog aria-label="Edit the statement" on.close={on.close()}>
+    <form
+      edits={edit @draft}
+      key={statement.id}
+      on.submit={
+        await Server.statements.update(race_id, statement.id, form)
+        on.close()
+      }
+    >
+      <h2>"Edit the statement"</h2>
+      <WordingFields wording={edit @draft}/>
+      if @draft.text.value() != statement.wording.text {
+        <p class="alert warning">
+          "New words make this a new statement. Candidates and voters will have to answer it again."
+        </p>
+      }
+      <footer>
+        <button type="button" on.click={on.close()}>"Cancel"</button>
+        <button class="primary">"Save"</button>
+      </footer>
+    </form>
+  </dialog.Dialog>
+}
+
+view WordingFields(edit wording: Draft<Wording>) {
+  <Field label="Topic" value={edit @wording.topic} placeholder="Transit" required/>
+  <LongField
+    label="Statement"
+    value={edit @wording.text}
+    placeholder="City buses should be free to ride."
+    required
+  />
+  <LongField
+    label="Background (optional)"
+    value={edit @wording.background}
+    placeholder="Neutral facts that help a voter decide"
+  />
+}

@@ -1,0 +1,91 @@
+// How a moderator writes a race's statements.
+import calls { Edit, Seen }
+import unicode
+import server/backend { Staff, Tx }
+import ./access
+import ./state { Paragraph, State, Statement, StatementText, Topic }
+
+// This bounds the work behind each answer, for which the whole quiz is judged again.
+const max_statements = 100
+
+pub data Wording { topic: Topic, text: StatementText, background: Paragraph }
+pub data ShownStatement { key id: Text, wording: Wording }
+
+fn Wording.new(saved: Statement) -> Wording {
+  Wording { topic: saved.topic, text: saved.text, background: saved.background }
+}
+
+fn Wording.to_save(self) -> Statement {
+  Statement { topic: @topic, text: @text, background: @background }
+}
+
+// Gives the oldest first. Call this only once the user has been let into the race.
+pub fn in_race(db: State, race_id: Str) -> List<ShownStatement> {
+  rows = db.statements.all().under(race_id)
+  rows.map(row => ShownStatement { id: row.key().1, wording: Wording(row.value()) })
+}
+
+export query list(moderator: Staff, db: State, race_id: Text) -> List<ShownStatement> {
+  _ = access.moderated_race(db, moderator, race_id)
+  in_race(db, race_id)
+}
+
+export mutation add(
+  moderator: Staff,
+  edit db: State,
+  edit tx: Tx,
+  race_id: Text,
+  wording: Wording,
+) {
+  _ = access.moderated_race(db, moderator, race_id)
+  if db.statements.count_under(race_id) >= max_statements {
+    fail calls.invalid("A race can have at most {max_statements} statements.")
+  }
+
+  check_is_new(db, race_id, wording.text)
+  db.statements.insert((race_id, tx.new_id()), wording.to_save())
+}
+
+// New words get a new id, so the positions and answers that were given to the old ones don't count.
+export mutation update(
+  moderator: Staff,
+  edit db: State,
+  edit tx: Tx,
+  race_id: Text,
+  statement_id: Text,
+  change: Edit<Wording>,
+) -> Wording {
+  _ = access.moderated_race(db, moderator, race_id)
+  saved = access.statement(db, race_id, statement_id)
+  wording = change.over(Wording(saved))
+  if wording.text == saved.text {
+    db.statements.put((race_id, statement_id), wording.to_save())
+  } else {
+    check_is_new(db, race_id, wording.text, replacing: statement_id)
+    db.statements.insert((race_id, tx.new_id()), wording.to_save())
+    db.statements.remove((race_id, statement_id))
+  }
+
+  wording
+}
+
+export mutation remove(
+  moderator: Staff,
+  edit db: State,
+  race_id: Text,
+  seen: Seen<ShownStatement>,
+) {
+  _ = access.moderated_race(db, moderator, race_id)
+  id = seen.value.id
+  seen.check_unchanged(ShownStatement { id, wording: Wording(access.statement(db, race_id, id)) })
+  db.statements.remove((race_id, id))
+}
+
+// A statement that was there twice would count twice.
+fn check_is_new(db: State, race_id: Str, text: Str, replacing: Str = "") {
+  words = unicode.name_key(text)
+  if in_race(db, race_id)
+      .any(other => other.id != replacing and unicode.name_key(other.wording.text) == words) {
+    fail calls.invalid("This race already has that statement.")
+  }
+}

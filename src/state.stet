@@ -25,6 +25,9 @@ pub data Race { title: Title, summary: Paragraph, is_open: Bool = false }
 
 pub data Statement { topic: Topic, text: StatementText, background: Paragraph }
 
+// `name` is the one on the ballot, which may differ from their account's.
+pub data Candidate { name: UserName }
+
 // A race's id, and then the id of a statement or a user.
 pub type InRace = (Text, Text)
 
@@ -33,6 +36,7 @@ pub type State {
   pub names: store.Table<Text, UserName> = store.Table(),
   pub races: store.Table<Text, Race> = store.Table(),  // by id
   pub statements: store.Table<InRace, Statement> = store.Table(),
+  pub candidates: store.Table<InRace, Candidate> = store.Table(),
 }
 
 pub State is store.Tables
@@ -57,7 +61,7 @@ pub State is saved_state.Stored {
   // This runs after every change, whichever mutation, job or sign-up made it. If a rule is broken,
   // nothing is saved. Each `proved require` has `stet prove` show that no mutation breaks its rule.
   fn rules(before: State, after: State, edit tx: saved_state.Tx) {
-    State { names, races, statements } = after
+    State { names, races, statements, candidates } = after
     is_moderator = tx.role >= Role.moderator.rank()
 
     only_own_name = names.all_changes(before.names, (user_id, _, _) => user_id == tx.user_id)
@@ -65,6 +69,7 @@ pub State is saved_state.Stored {
 
     same_ballot = races.all_changes(before.races, (_, _, _) => false)
       and statements.all_changes(before.statements, (_, _, _) => false)
+      and candidates.all_changes(before.candidates, (_, _, _) => false)
     kept_ballot =
       tx.keeps_rule("only a moderator can change the ballot", is_moderator or same_ballot)
     proved require kept_ballot

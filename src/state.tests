@@ -8,6 +8,8 @@ fn sample_state() -> State {
   var db = State {}
   db.races.insert("mayor", mayor)
   db.statements.insert(("mayor", "parks"), parks)
+  db.candidates.insert(("mayor", "ann"), Candidate { name: "Ann" })
+  db.candidates.insert(("mayor", "bo"), Candidate { name: "Bo" })
   db
 }
 
@@ -32,6 +34,9 @@ test "only a moderator can change the ballot" {
   expect is_allowed("mo", role, db => db.races.remove("mayor")) == may
   expect is_allowed("mo", role, db => db.statements.put(("mayor", "more"), parks)) == may
   expect is_allowed("mo", role, db => db.statements.remove(("mayor", "parks"))) == may
+  expect is_allowed("mo", role, db => db.candidates.put(("mayor", "mo"), Candidate { name: "Mo" }))
+    == may
+  expect is_allowed("mo", role, db => db.candidates.remove(("mayor", "ann"))) == may
 }
 
 test "a statement's words never change" {

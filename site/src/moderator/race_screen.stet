@@ -1,20 +1,24 @@
 // Where a moderator runs one race.
 import editing { Draft }
 import widgets/dialog
+import /src/candidates
 import /src/races { ManagedRace }
 import /src/statements
 import ../layout { Field, LongField, Shell }
+import ./candidate_list { CandidateList }
 import ./races_screen { OpenBadge }
 import ./statement_list { StatementList }
 
 view RaceScreen(race_id: Text) at "/manage/{race_id}" in Shell {
   live race = await Server.races.one(race_id)
   live written = await Server.statements.list(race_id)
+  live running = await Server.candidates.list(race_id)
 
   <title>"Manage {@race.details.title}"</title>
   <RaceHeader race={@race}/>
   <div class="columns">
     <StatementList race_id={race_id} written={@written}/>
+    <CandidateList race_id={race_id} running={@running}/>
   </div>
 }
 

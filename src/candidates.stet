@@ -1,0 +1,81 @@
+// How a moderator says who is running in a race.
+import calls
+import unicode
+import server/backend { After, Staff, Tx }
+import server/members
+import server/password_reset
+import ./access
+import ./account_mail
+import ./state { database, Candidate, State, UserName }
+
+// This bounds the work behind each answer, for which candidates are compared in pairs.
+const max_candidates = 30
+
+pub data Entrant { key id: Text, name: Text, email: Text, is_invited: Bool }
+
+export query list(moderator: Staff, race_id: Text) -> List<Entrant> {
+  db = database.state()
+  _ = access.moderated_race(db, moderator, race_id)
+  db.candidates.all().under(race_id).map(row => {
+    id = row.key().1
+    member = database.members().get(id)
+    Entrant {
+      id,
+      name: row.value().name,
+      email: member?.name else "",
+      is_invited: member?.invited == true,
+    }
+  })
+}
+
+// Whether mail can be sent comes from a port, which a transaction can't use. So this returns
+// `After`, and Nomination's `save` is the transaction.
+export mutation add(_: Staff, race_id: Text, name: UserName, email: Text) -> After<Nomination, ()> {
+  After(Nomination { race_id, name, email, can_invite: account_mail.can_send() })
+}
+
+data Nomination { race_id: Text, name: UserName, email: Text, can_invite: Bool }
+
+Nomination is backend.Change {
+  fn save(self, moderator: Staff, edit db: State, edit tx: Tx) {
+    _ = access.moderated_race(db, moderator, @race_id)
+    check_has_room(db, @race_id, @name)
+    user_id = tx.members.by_name(@email)?.id else @invite(moderator, edit db, edit tx)
+    if db.candidates.has((@race_id, user_id)) {
+      fail calls.invalid("They're already in this race.", field: "email")
+    }
+
+    db.candidates.insert((@race_id, user_id), Candidate { name: @name })
+  }
+}
+
+// Returns the new account's id.
+fn Nomination.invite(self, moderator: Staff, edit db: State, edit tx: Tx) -> Text {
+  if not @can_invite {
+    fail calls.forbidden("They have no account, and this site can't send email yet.")
+  }
+
+  member = password_reset.invite(edit tx, @email, members.as_staff(moderator), database)
+  db.names.put(member.id, @name)
+  member.id
+}
+
+fn check_has_room(db: State, race_id: Str, name: Str) {
+  others = db.candidates.all().under(race_id).values()
+  if others.size >= max_candidates {
+    fail calls.invalid("A race can have at most {max_candidates} candidates.")
+  }
+
+  if others.any(other => unicode.name_key(other.name) == unicode.name_key(name)) {
+    fail calls.invalid(
+      "Another candidate has that name. Add an initial to tell them apart.",
+      field: "name",
+    )
+  }
+}
+
+// An entry is never edited, so a screen that's out of date can't mislead anyone about which it is.
+export mutation remove(moderator: Staff, edit db: State, race_id: Text, user_id: Text) {
+  _ = access.moderated_race(db, moderator, race_id)
+  db.candidates.remove((race_id, user_id))
+}

@@ -1,0 +1,76 @@
+import test_tabs { css }
+import server/scenarios { anonymous, checkpoint }
+import ./account { joined, mailed_code, signed_in }
+import ./main { play }
+import ./people { id_of }
+import ./races { mayor }
+import ./reset
+
+with scenarios
+
+test "a moderator names candidates, and one with no account is invited" with test_tabs {
+  play(() => {
+    (admin, _, since) = (signed_in("admin"), joined("ann"), checkpoint())
+    tab = admin.open_tab("/manage/{admin.send(Server.races.add(mayor))}")
+    for (name, email) in [("Ann Reyes", "Ann@Example.com"), ("Bo Lindqvist", "bo@example.com")] {
+      tab.type("Name on the ballot", name)
+      tab.type("Email", email)
+      tab.click("Add candidate")
+    }
+
+    expect tab.texts(css(".entrant")) == ["Ann Reyes", "Bo Lindqvist Invited"]
+    anonymous().send(Server.reset.set_password(mailed_code("bo", since), "a-password"))
+    tab.click("Remove Ann Reyes")
+    tab.click("Remove")
+    expect tab.texts(css(".entrant")) == ["Bo Lindqvist"]
+  })
+}
+
+test "nobody is in a race twice, by address or by name" {
+  play(() => {
+    admin = signed_in("admin")
+    race = admin.send(Server.races.add(mayor))
+    admin.send(Server.candidates.add(race, "Ann", "ann@example.com"))
+    expect admin.send(Server.candidates.add(race, "Annie", "ANN@example.com")) fails e
+      and e.message == "They're already in this race."
+    expect admin.send(Server.candidates.add(race, "ANN", "other@example.com")) fails e
+      and e.message.starts_with("Another candidate has that name.")
+    expect admin.send(Server.candidates.add(race, "Bo", "nonsense")) fails e
+      and e.message.contains("email address")
+  })
+}
+
+test "a race has at most 30 candidates" {
+  play(() => {
+    admin = signed_in("admin")
+    race = admin.send(Server.races.add(mayor))
+    for n in 1..=30 {
+      admin.send(Server.candidates.add(race, "No. {n}", "c{n}@example.com"))
+    }
+
+    expect admin.send(Server.candidates.add(race, "Ann", "ann@example.com")) fails e
+      and e.message == "A race can have at most 30 candidates."
+  })
+}
+
+test "deleting an invitation takes that candidate out of the race" {
+  play(() => {
+    admin = signed_in("admin")
+    race = admin.send(Server.races.add(mayor))
+    admin.send(Server.candidates.add(race, "Ann", "ann@example.com"))
+    admin.send(Server.people.withdraw(id_of(admin, "ann")))
+    expect admin.send(Server.candidates.list(race)).is_empty()
+  })
+}
+
+test "a voter can't enter a race, or take anyone out" {
+  play(() => {
+    (admin, vera) = (signed_in("admin"), joined("vera"))
+    race = admin.send(Server.races.add(mayor))
+    admin.send(Server.candidates.add(race, "Ann", "ann@example.com"))
+    expect vera.send(Server.candidates.add(race, "Vera", "vera@example.com")) fails e
+      and e.kind is :forbidden
+    expect vera.send(Server.candidates.remove(race, id_of(admin, "ann"))) fails e
+      and e.kind is :forbidden
+  })
+}

@@ -1,8 +1,29 @@
 // Who may see and do what. Queries and mutations get their rows from these functions, and don't
 // test the user themselves.
 import calls
-import server/backend { Staff }
+import server/backend { Staff, User }
+import ./roles { Role }
 import ./state { Race, State, Statement }
+
+pub fn is_running(db: State, user: User, race_id: Str) -> Bool {
+  db.candidates.has((race_id, user.id))
+}
+
+// While a race is closed, only those who are preparing it can see it.
+fn may_see(db: State, user: User, race_id: Str, saved: Race) -> Bool {
+  saved.is_open or user.role >= Role.moderator.rank() or is_running(db, user, race_id)
+}
+
+pub fn race(db: State, user: User, race_id: Str) -> Race {
+  if db.races.get(race_id) is some(saved) and may_see(db, user, race_id, saved) { return saved }
+  fail calls.not_found("That race isn't open.")
+}
+
+// The races that the user may see, with their ids.
+pub fn races(db: State, user: User) -> List<(Text, Race)> {
+  every_race = db.races.all().map(row => (row.key(), row.value()))
+  every_race.filter(((id, saved)) => may_see(db, user, id, saved))
+}
 
 // A moderator may change any race, and only the server can supply a `Staff`.
 pub fn moderated_race(db: State, _moderator: Staff, race_id: Str) -> Race {

@@ -1,5 +1,6 @@
 // How a moderator says who is running in a race.
 import calls
+import text_search
 import unicode
 import server/backend { After, Staff, Tx }
 import server/members
@@ -13,18 +14,22 @@ const max_candidates = 30
 
 pub data Entrant { key id: Text, name: Text, email: Text, is_invited: Bool }
 
+pub data Nominee { key id: Text, name: Text }
+
+// Gives them in the order of their names. Call this only once the user has been let into the race.
+pub fn in_race(db: State, race_id: Str) -> List<Nominee> {
+  nominees = db.candidates.all()
+    .under(race_id)
+    .map(row => Nominee { id: row.key().1, name: row.value().name })
+  nominees.sorted_by(nominee => text_search.fold(nominee.name))
+}
+
 export query list(moderator: Staff, race_id: Text) -> List<Entrant> {
   db = database.state()
   _ = access.moderated_race(db, moderator, race_id)
-  db.candidates.all().under(race_id).map(row => {
-    id = row.key().1
+  in_race(db, race_id).map((Nominee { id, name }) => {
     member = database.members().get(id)
-    Entrant {
-      id,
-      name: row.value().name,
-      email: member?.name else "",
-      is_invited: member?.invited == true,
-    }
+    Entrant { id, name, email: member?.name else "", is_invited: member?.invited == true }
   })
 }
 

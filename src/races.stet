@@ -1,5 +1,5 @@
 // How a moderator sets up the races.
-import calls { Edit }
+import calls { Edit, Seen }
 import server/backend { Staff, Tx }
 import ./access
 import ./state { Paragraph, Race, State, Title }
@@ -36,4 +36,25 @@ export mutation update(
   details = change.over(shown(race_id, race).details)
   db.races.put(race_id, Race { ..race, title: details.title, summary: details.summary })
   details
+}
+
+export mutation set_open(moderator: Staff, edit db: State, race_id: Text, is_open: Bool) {
+  race = access.moderated_race(db, moderator, race_id)
+  is_ready = db.statements.count_under(race_id) >= 1 and db.candidates.count_under(race_id) >= 2
+  if is_open and not is_ready {
+    fail calls.invalid("A race needs a statement and two candidates before it opens.")
+  }
+
+  db.races.put(race_id, Race { ..race, is_open })
+}
+
+export mutation delete(moderator: Staff, edit db: State, seen: Seen<ManagedRace>) {
+  id = seen.value.id
+  race = access.moderated_race(db, moderator, id)
+  seen.check_unchanged(shown(id, race))
+  if race.is_open { fail calls.invalid("Close the race before you delete it.") }
+
+  db.races.remove(id)
+  for key in db.statements.all().under(id).keys() { db.statements.remove(key) }
+  for key in db.candidates.all().under(id).keys() { db.candidates.remove(key) }
 }

@@ -1,7 +1,9 @@
 import test_tabs { css }
 import server/scenarios { anonymous, kill, start }
 import ./account { joined, signed_in }
+import ./ballot
 import ./main { play }
+import ./town { Town }
 
 with scenarios
 
@@ -47,5 +49,32 @@ test "a moderator renames a race" with test_tabs {
     tab.type("Title", "Mayor of Alder Falls")
     tab.click("Save")
     expect tab.texts(css("h1")) == ["Mayor of Alder Falls"]
+  })
+}
+
+test "a race doesn't open until there's something to compare" with test_tabs {
+  play(() => {
+    admin = signed_in("admin")
+    tab = admin.open_tab("/manage/{admin.send(Server.races.add(mayor))}")
+    tab.click("Open to voters")
+    expect tab.is_visible("A race needs a statement and two candidates before it opens.")
+  })
+}
+
+test "a race is deleted only once it's closed, and only by a moderator" with test_tabs {
+  play(() => {
+    town = Town()
+    deleting = Server.races.delete(Seen.of(town.moderator.send(Server.races.one(town.race))))
+    expect town.moderator.send(deleting) fails e
+      and e.message == "Close the race before you delete it."
+    expect town.ann.send(deleting) fails e and e.kind is :forbidden
+    expect town.ann.send(Server.races.set_open(town.race, false)) fails e and e.kind is :forbidden
+
+    tab = town.moderator.open_tab("/manage/{town.race}")
+    tab.click("Close to voters")
+    tab.click("Delete race")
+    tab.click("Delete")
+    expect tab.is_visible("There are no races yet. Add the first one.")
+    expect town.ann.send(Server.ballot.list()).is_empty()
   })
 }

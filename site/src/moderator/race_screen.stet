@@ -1,5 +1,7 @@
 // Where a moderator runs one race.
+import calls
 import editing { Draft }
+import router
 import widgets/dialog
 import /src/candidates
 import /src/races { ManagedRace }
@@ -23,7 +25,23 @@ view RaceScreen(race_id: Text) at "/manage/{race_id}" in Shell {
 }
 
 view RaceHeader(race: ManagedRace) {
+  live decision = calls.deciding_on(race)
   var is_editing = false
+
+  action delete() {
+    skip if running
+
+    detail = "Its statements, the candidates' positions and every voter's answers will be lost."
+    if await dialog.confirm(
+      "Delete this race?",
+      detail: detail,
+      accept: "Delete",
+      is_destructive: true,
+    ) {
+      await Server.races.delete(@decision.seen)
+      router.replace("/manage")
+    }
+  }
 
   <header>
     <hgroup>
@@ -31,6 +49,14 @@ view RaceHeader(race: ManagedRace) {
       <p>{race.details.summary}</p>
     </hgroup>
     <button class="ghost" on.click={@is_editing = true}>"Edit details"</button>
+    if race.is_open {
+      <button on.click={await Server.races.set_open(race.id, false)}>"Close to voters"</button>
+    } else {
+      <button class="ghost" on.click={delete()}>"Delete race"</button>
+      <button class="primary" on.click={await Server.races.set_open(race.id, true)}>
+        "Open to voters"
+      </button>
+    }
   </header>
   if @is_editing {
     <DetailsEditor race={race} on.close={@is_editing = false}/>

@@ -1,0 +1,52 @@
+// A small open race for the scenes to share.
+import server/scenarios { TestClient }
+import ./account { joined }
+import ./candidates
+import ./people { invited }
+import ./races { mayor }
+import ./statements { Wording }
+
+pub const topics: List<Text> = ["Parks", "Buses", "Homes", "Taxes", "Bikes", "Trees"]
+
+pub data Town {
+  moderator: TestClient,
+  ann: TestClient,
+  bo: TestClient,
+  cy: TestClient,
+  vera: TestClient,  // She's a voter, and the three above are candidates.
+  race: Text,
+}
+
+pub fn wording_on(topic: Str) -> Wording {
+  Wording { topic, text: "More {topic}.", background: "" }
+}
+
+pub fn Town.new() -> Town {
+  (moderator, _) = invited("mo", :moderator)
+  race = moderator.send(Server.races.add(mayor))
+  town = Town {
+    moderator,
+    race,
+    ann: joined("ann"),
+    bo: joined("bo"),
+    cy: joined("cy"),
+    vera: joined("vera"),
+  }
+
+  for topic in topics {
+    moderator.send(Server.statements.add(race, wording_on(topic)))
+  }
+
+  for name in ["Cy", "Ann", "Bo"] {
+    moderator.send(Server.candidates.add(race, name, "{name}@example.com"))
+  }
+
+  moderator.send(Server.races.set_open(race, true))
+  town
+}
+
+// The id of the statement on this topic.
+pub fn Town.statement(self, topic: Str) -> Text {
+  written = @moderator.send(Server.statements.list(@race))
+  written.first_where(it => it.wording.topic == topic)?.id else panic("no such topic")
+}

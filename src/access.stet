@@ -3,7 +3,7 @@
 import calls
 import server/backend { Staff, User }
 import ./roles { Role }
-import ./state { Race, State, Statement }
+import ./state { Platform, Race, State, Statement }
 
 pub fn is_running(db: State, user: User, race_id: Str) -> Bool {
   db.candidates.has((race_id, user.id))
@@ -20,7 +20,7 @@ pub fn race(db: State, user: User, race_id: Str) -> Race {
 }
 
 // The races that the user may see, with their ids.
-pub fn races(db: State, user: User) -> List<(Text, Race)> {
+pub fn visible_races(db: State, user: User) -> List<(Text, Race)> {
   every_race = db.races.all().map(row => (row.key(), row.value()))
   every_race.filter(((id, saved)) => may_see(db, user, id, saved))
 }
@@ -34,4 +34,12 @@ pub fn moderated_race(db: State, _moderator: Staff, race_id: Str) -> Race {
 pub fn statement(db: State, race_id: Str, statement_id: Str) -> Statement {
   db.statements.get((race_id, statement_id))
     else fail calls.not_found("That statement has been reworded or removed.")
+}
+
+pub fn own_platform(db: State, user: User, race_id: Str) -> Platform {
+  if not is_running(db, user, race_id) {
+    fail calls.forbidden("You aren't a candidate in this race.")
+  }
+
+  db.platforms.get((race_id, user.id)) else Platform {}
 }

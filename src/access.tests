@@ -1,9 +1,15 @@
+import calls { Edit }
 import server/access_test { Customer }
-import server/scenarios { anonymous }
+import server/scenarios { TestClient, anonymous }
 import server/two_worlds
 import ./account { joined, signed_in }
+import ./candidates
 import ./main { play }
 import ./people { invited }
+import ./positions
+import ./races { mayor }
+import ./statements
+import ./town { wording_on }
 
 // This fails if a user can see or change what's another's, or use what's only for moderators. It
 // finds each export by itself. What the app is meant to share is listed here.
@@ -44,6 +50,7 @@ fn set_up_users(name: Str) -> Customer {
   expect signed_out.post("/_calls/sign_out", "").status() == 204
   ((clerk, _), (leaver, leaver_id)) =
     (invited("clerk-{name}", :moderator), invited("left-{name}", :moderator))
+  take_part(admin, user, name)
   Customer {
     people: [user],
     staff: [copy admin, copy clerk],  // They may see every user's data.
@@ -53,4 +60,16 @@ fn set_up_users(name: Str) -> Customer {
     refused: [(signed_out, "/_calls/account/my_name"), (clerk, only_for_admins)],
     leavers: [(leaver, admin.new_call(Server.people.set_disabled(leaver_id, true)))],
   }
+}
+
+// Gives the user a race to run in.
+fn take_part(admin: TestClient, user: TestClient, name: Str) {
+  race_id = admin.send(Server.races.add(mayor))
+  admin.send(Server.statements.add(race_id, wording_on("Parks")))
+  admin.send(Server.candidates.add(race_id, name, "{name}@example.com"))
+  parks = admin.send(Server.statements.list(race_id))[0].id
+  user.send(Server.positions.mark(race_id, parks, :agree))
+  _ = user.send(
+    Server.positions.explain(race_id, parks, :agree, Edit.of("", "{name} likes shade."))
+  )
 }

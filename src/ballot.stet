@@ -25,7 +25,7 @@ fn shown(db: State, user: User, id: Str, saved: Race) -> BallotRace {
 }
 
 export query list(user: User, db: State) -> List<BallotRace> {
-  access.races(db, user).map(((id, saved)) => shown(db, user, id, saved))
+  access.visible_races(db, user).map(((id, saved)) => shown(db, user, id, saved))
 }
 
 export query race(user: User, db: State, race_id: Text) -> BallotRace {

@@ -57,4 +57,5 @@ export mutation delete(moderator: Staff, edit db: State, seen: Seen<ManagedRace>
   db.races.remove(id)
   for key in db.statements.all().under(id).keys() { db.statements.remove(key) }
   for key in db.candidates.all().under(id).keys() { db.candidates.remove(key) }
+  for key in db.platforms.all().under(id).keys() { db.platforms.remove(key) }
 }

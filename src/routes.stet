@@ -6,6 +6,7 @@ import ./account_mail
 import ./ballot
 import ./candidates
 import ./people
+import ./positions
 import ./races
 import ./reset
 import ./state { database }
@@ -21,6 +22,7 @@ pub fn add(edit router: backend.Router) {
   ballot.add_routes(edit router)
   candidates.add_routes(edit router)
   people.add_routes(edit router)
+  positions.add_routes(edit router)
   races.add_routes(edit router)
   reset.add_routes(edit router)
   statements.add_routes(edit router)

@@ -3,6 +3,7 @@
 import server/members
 import server/saved_state
 import server/store
+import ./matching/score { Stance }
 import ./roles { Role }
 
 // A form shows the message that follows each `where`.
@@ -28,6 +29,12 @@ pub data Statement { topic: Topic, text: StatementText, background: Paragraph }
 // `name` is the one on the ballot, which may differ from their account's.
 pub data Candidate { name: UserName }
 
+pub data Position { stance: Stance, reason: Paragraph = "" }
+
+// All that a candidate says in one race. It's apart from `Candidate` so that a moderator never has
+// to touch it. `positions` is by statement id, and one whose statement has gone is ignored.
+pub data Platform { introduction: Paragraph = "", positions: Map<Text, Position> = Map() }
+
 // A race's id, and then the id of a statement or a user.
 pub type InRace = (Text, Text)
 
@@ -37,6 +44,7 @@ pub type State {
   pub races: store.Table<Text, Race> = store.Table(),  // by id
   pub statements: store.Table<InRace, Statement> = store.Table(),
   pub candidates: store.Table<InRace, Candidate> = store.Table(),
+  pub platforms: store.Table<InRace, Platform> = store.Table(),
 }
 
 pub State is store.Tables
@@ -61,7 +69,7 @@ pub State is saved_state.Stored {
   // This runs after every change, whichever mutation, job or sign-up made it. If a rule is broken,
   // nothing is saved. Each `proved require` has `stet prove` show that no mutation breaks its rule.
   fn rules(before: State, after: State, edit tx: saved_state.Tx) {
-    State { names, races, statements, candidates } = after
+    State { names, races, statements, candidates, platforms } = after
     is_moderator = tx.role >= Role.moderator.rank()
 
     only_own_name = names.all_changes(before.names, (user_id, _, _) => user_id == tx.user_id)
@@ -80,5 +88,12 @@ pub State is saved_state.Stored {
 
     kept_words = tx.keeps_rule("a statement's words never change", same_words)
     proved require kept_words
+
+    only_own_platform = platforms.all_changes(before.platforms, (key, _, now) => {
+      (key.1 == tx.user_id and candidates.has(key)) or (now is none and not races.has(key.0))
+    })
+
+    kept_platforms = tx.keeps_rule("only a candidate can change their positions", only_own_platform)
+    proved require kept_platforms
   }
 }

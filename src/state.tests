@@ -10,6 +10,7 @@ fn sample_state() -> State {
   db.statements.insert(("mayor", "parks"), parks)
   db.candidates.insert(("mayor", "ann"), Candidate { name: "Ann" })
   db.candidates.insert(("mayor", "bo"), Candidate { name: "Bo" })
+  db.platforms.insert(("mayor", "ann"), Platform { introduction: "Hello" })
   db
 }
 
@@ -50,4 +51,12 @@ test "a statement's words never change" {
     ..parks,
     text: "Close a park.",
   }))
+}
+
+test "only a candidate can change their positions" {
+  anns = ("mayor", "ann")
+  expect is_allowed("ann", :voter, db => db.platforms.put(anns, Platform {}))
+  expect not is_allowed("bo", each(:voter, :admin), db => db.platforms.put(anns, Platform {}))
+  expect not is_allowed("mo", :admin, db => db.platforms.remove(anns))
+  expect not is_allowed("vera", :voter, db => db.platforms.put(("mayor", "vera"), Platform {}))
 }

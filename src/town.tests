@@ -2,7 +2,9 @@
 import server/scenarios { TestClient }
 import ./account { joined }
 import ./candidates
+import ./matching/score { Stance }
 import ./people { invited }
+import ./positions
 import ./races { mayor }
 import ./statements { Wording }
 
@@ -41,8 +43,20 @@ pub fn Town.new() -> Town {
     moderator.send(Server.candidates.add(race, name, "{name}@example.com"))
   }
 
+  town.mark(town.ann, "++++-+")
+  town.mark(town.bo, "+--+++")
+  town.mark(town.cy, "+-+-..")
   moderator.send(Server.races.set_open(race, true))
   town
+}
+
+// Marks a candidate's stance on each of the topics. A dot is silence.
+fn Town.mark(self, candidate: TestClient, marks: Str) {
+  for i, statement in @moderator.send(Server.statements.list(@race)) {
+    if marks[i] == '.' { continue }
+    stance = if marks[i] == '+' { Stance.agree } else { Stance.disagree }
+    candidate.send(Server.positions.mark(@race, statement.id, stance))
+  }
 }
 
 // The id of the statement on this topic.

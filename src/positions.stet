@@ -1,0 +1,74 @@
+// How a candidate says where they stand. No export here takes a candidate's id, so there's no way
+// to name anyone else's positions.
+import calls { Edit }
+import server/backend { User }
+import ./access
+import ./matching/score { Stance }
+import ./state { Paragraph, Position, State }
+import ./statements { ShownStatement }
+
+pub data OwnPosition { statement: ShownStatement, stance: Stance?, reason: Paragraph }
+pub data OwnPlatform { introduction: Paragraph, positions: List<OwnPosition> }
+
+export query mine(user: User, db: State, race_id: Text) -> OwnPlatform {
+  platform = access.own_platform(db, user, race_id)
+  positions = statements.in_race(db, race_id).map(statement => {
+    position = platform.positions.get(statement.id)
+    OwnPosition { statement, stance: position?.stance, reason: position?.reason else "" }
+  })
+
+  OwnPlatform { introduction: platform.introduction, positions }
+}
+
+// With no stance, the candidate goes back to silence. A reason goes with the stance that it was
+// for.
+export mutation mark(
+  user: User,
+  edit db: State,
+  race_id: Text,
+  statement_id: Text,
+  stance: Stance?,
+) {
+  var platform = access.own_platform(db, user, race_id)
+  _ = access.statement(db, race_id, statement_id)
+  if platform.positions.get(statement_id)?.stance == stance { return }
+
+  platform.positions.retain((id, _) => id != statement_id and db.statements.has((race_id, id)))
+  if stance is some(side) { platform.positions[statement_id] = Position { stance: side } }
+  db.platforms.put((race_id, user.id), platform)
+}
+
+// `stance` is the one that the candidate is explaining, which they may since have changed
+// elsewhere.
+export mutation explain(
+  user: User,
+  edit db: State,
+  race_id: Text,
+  statement_id: Text,
+  stance: Stance,
+  change: Edit<Paragraph>,
+) -> Paragraph {
+  var platform = access.own_platform(db, user, race_id)
+  _ = access.statement(db, race_id, statement_id)
+  saved = platform.positions.get(statement_id)
+  if saved?.stance != stance {
+    fail calls.invalid("Your position has changed since you began this reason.")
+  }
+
+  reason = change.over(saved?.reason else "")
+  platform.positions[statement_id] = Position { stance, reason }
+  db.platforms.put((race_id, user.id), platform)
+  reason
+}
+
+export mutation introduce(
+  user: User,
+  edit db: State,
+  race_id: Text,
+  change: Edit<Paragraph>,
+) -> Paragraph {
+  var platform = access.own_platform(db, user, race_id)
+  platform.introduction = change.over(platform.introduction)
+  db.platforms.put((race_id, user.id), platform)
+  platform.introduction
+}

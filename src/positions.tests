@@ -1,0 +1,93 @@
+import tasks
+import server/scenarios { TestClient }
+import ./candidates
+import ./main { play }
+import ./people { id_of }
+import ./statements { Wording }
+import ./town { Town, topics, wording_on }
+
+with scenarios
+
+fn marks_of(candidate: TestClient, race: Str) -> Text {
+  own = candidate.send(Server.positions.mine(race)).positions
+  own
+    .map(it => match it.stance {
+      some(:agree) => "+"
+      some(:disagree) => "-"
+      none => "."
+    })
+    .join("")
+}
+
+test "a candidate changes only their own positions, and others have none to change" {
+  play(() => {
+    town = Town()
+    marking = Server.positions.mark(town.race, town.statement("Parks"), :disagree)
+    town.bo.send(marking)
+    for other in [town.moderator, town.vera] {
+      expect other.send(marking) fails e and e.message == "You aren't a candidate in this race."
+      expect other.send(Server.positions.introduce(town.race, Edit.of("", "Hi"))) fails e
+        and e.kind is :forbidden
+    }
+
+    expect marks_of(town.bo, town.race) == "---+++" and marks_of(town.ann, town.race) == "++++-+"
+  })
+}
+
+test "new words silence every candidate on a statement, and a new background doesn't" {
+  play(() => {
+    town = Town()
+    (id, first) = (town.statement("Trees"), wording_on("Trees"))
+    explained = Wording { ..first, background: "There are 900." }
+    _ = town.moderator.send(Server.statements.update(town.race, id, Edit.of(first, explained)))
+    expect marks_of(town.ann, town.race) == "++++-+"
+
+    reversed = Edit.of(explained, Wording { ..explained, text: "Fewer trees." })
+    _ = town.moderator.send(Server.statements.update(town.race, id, reversed))
+    expect marks_of(town.ann, town.race) == "++++-."
+    expect town.ann.send(Server.positions.mark(town.race, id, :agree)) fails e
+      and e.message == "That statement has been reworded or removed."
+  })
+}
+
+test "a reason is never attached to the opposite stance" {
+  play(() => {
+    town = Town()
+    parks = town.statement("Parks")
+    explaining = Server.positions.explain(town.race, parks, :agree, Edit.of("", "Shade."))
+    _ = town.ann.send(explaining)
+    for (stance, reason) in [(Stance.agree, "Shade."), (Stance.disagree, "")] {
+      town.ann.send(Server.positions.mark(town.race, parks, stance))
+      expect town.ann.send(Server.positions.mine(town.race)).positions[0].reason == reason
+    }
+
+    expect town.ann.send(explaining) fails e and e.message.starts_with("Your position has changed")
+  })
+}
+
+test "a candidate who is taken out can't edit, and finds their positions if they're put back" {
+  play(() => {
+    town = Town()
+    town.moderator.send(Server.candidates.remove(town.race, id_of(town.moderator, "cy")))
+    expect town.cy.send(Server.positions.mark(town.race, town.statement("Parks"), none)) fails e
+      and e.kind is :forbidden
+    town.moderator.send(Server.candidates.add(town.race, "Cy", "cy@example.com"))
+    expect marks_of(town.cy, town.race) == "+-+-.."
+  })
+}
+
+test "no position is lost when two candidates mark everything at once" {
+  play(() => {
+    town = Town()
+    ids = topics.map(topic => town.statement(topic))
+    _ = tasks.map_index(12, i => {
+      if i % 2 == 0 {
+        town.ann.post_call(Server.positions.mark(town.race, ids[i / 2], :disagree))
+      } else {
+        town.cy.post_call(Server.positions.mark(town.race, ids[i / 2], :agree))
+      }
+    })
+
+    expect marks_of(town.ann, town.race) == "------" and marks_of(town.cy, town.race) == "++++++"
+  })
+}

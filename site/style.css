@@ -21,3 +21,18 @@ h1, h2, h3, p, q { overflow-wrap: anywhere }
 .sign-in-again > .row { order: -1 }
 .sign-in-again::backdrop { background: var(--background) }
 fieldset[name=code] { display: contents }
+
+.with-aside { display: grid; grid-template-columns: minmax(0, 1fr); gap: 2rem; align-items: start }
+@media (min-width: 56rem) {
+  .with-aside { grid-template-columns: minmax(0, 1fr) 20rem }
+}
+
+/* Statements, and what people say about them. */
+.topic { font-size: 0.75rem; font-weight: 700; letter-spacing: 0.06em; text-transform: uppercase; color: var(--primary-text) }
+.statement-text { font-weight: 500 }
+.statements > li { flex-wrap: wrap; padding-block: 1rem }
+.statements > li > :first-child { flex: 1 1 16rem }
+.statements .below { flex-basis: 100%; font-size: 0.9rem }
+.segmented.picker { flex: none }
+.picker .chosen { background: var(--primary); color: var(--primary-foreground) }
+q { font-family: var(--font-heading); font-style: italic; color: var(--muted-foreground) }

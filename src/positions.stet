@@ -4,8 +4,10 @@ import calls { Edit }
 import server/backend { User }
 import ./access
 import ./matching/score { Stance }
-import ./state { Paragraph, Position, State }
+import ./state { Position, State }
 import ./statements { ShownStatement }
+
+pub type Paragraph = state.Paragraph
 
 pub data OwnPosition { statement: ShownStatement, stance: Stance?, reason: Paragraph }
 pub data OwnPlatform { introduction: Paragraph, positions: List<OwnPosition> }

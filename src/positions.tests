@@ -1,4 +1,5 @@
 import tasks
+import test_tabs { css }
 import server/scenarios { TestClient }
 import ./candidates
 import ./main { play }
@@ -89,5 +90,31 @@ test "no position is lost when two candidates mark everything at once" {
     })
 
     expect marks_of(town.ann, town.race) == "------" and marks_of(town.cy, town.race) == "++++++"
+  })
+}
+
+test "a candidate marks, explains and withdraws a position on the page" with test_tabs {
+  play(() => {
+    town = Town()
+    tab = town.cy.open_tab("/races/{town.race}/positions")
+    expect tab.is_visible("4 of 6 marked")
+    tab.click("Disagree: More Bikes.")
+    expect tab.is_visible("5 of 6 marked") and marks_of(town.cy, town.race) == "+-+--."
+    expect tab.texts(css("[aria-pressed=true]"))
+      == ["Agree", "Disagree", "Agree", "Disagree", "Disagree", "No position"]
+
+    tab.click("Add a reason: More Bikes.")
+    tab.type("Why you disagree", "The hills are too steep.")
+    tab.click("Save reason")
+    tab.click("No position: More Bikes.")
+    tab.click("Cancel")
+    expect tab.texts(css("q")) == ["The hills are too steep."]
+    tab.click("No position: More Bikes.")
+    tab.click("Change it")
+    expect tab.is_visible("4 of 6 marked") and tab.count(css("q")) == 0
+
+    tab.type("Introduce yourself to voters", "I drive the 14 bus.")
+    tab.click("Save introduction")
+    expect town.cy.send(Server.positions.mine(town.race)).introduction == "I drive the 14 bus."
   })
 }

@@ -6,6 +6,7 @@ import ./layout { Layout }
 import ./account_screen
 import ./ballot_screen
 import ./people_screen
+import ./positions_screen
 import ./reset_screens
 import ./moderator/race_screen
 import ./moderator/races_screen

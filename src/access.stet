@@ -2,8 +2,9 @@
 // test the user themselves.
 import calls
 import server/backend { Staff, User }
+import server/private_rows { Private }
 import ./roles { Role }
-import ./state { Platform, Race, State, Statement }
+import ./state { Platform, Race, Sheet, State, Statement }
 
 pub fn is_running(db: State, user: User, race_id: Str) -> Bool {
   db.candidates.has((race_id, user.id))
@@ -42,4 +43,19 @@ pub fn own_platform(db: State, user: User, race_id: Str) -> Platform {
   }
 
   db.platforms.get((race_id, user.id)) else Platform {}
+}
+
+pub fn own_sheet(db: State, user: User, race_id: Str) -> Sheet {
+  _ = race(db, user, race_id)
+  stored = db.sheets.get((race_id, user.id)) else return Sheet {}
+  open_sheet(user, stored) else panic("a sheet is saved under its owner's id")
+}
+
+// This is the only way into a sheet, as main.stet claims, and no role gets an exception.
+pub fn open_sheet(user: User, stored: Private<Sheet>) -> read Sheet? {
+  from stored
+
+  claim (result is not none) == (stored.owner == user.id)
+
+  stored.read(private_rows.read_as(user.id))
 }

@@ -3,13 +3,14 @@ import server/access_test { Customer }
 import server/scenarios { TestClient, anonymous }
 import server/two_worlds
 import ./account { joined, signed_in }
+import ./answers
 import ./candidates
 import ./main { play }
 import ./people { invited }
 import ./positions
 import ./races { mayor }
 import ./statements
-import ./town { wording_on }
+import ./town { Town, agree, agree_double, wording_on }
 
 // This fails if a user can see or change what's another's, or use what's only for moderators. It
 // finds each export by itself. What the app is meant to share is listed here.
@@ -34,6 +35,19 @@ test "only moderators can tell what a voter's email address is" with scenarios {
       () => admin.post_call(Server.people.invite("Ann", "ann@example.com", :voter)),
       () => admin.post_call(Server.people.invite("Ann", "amy@example.com", :voter)),
     )
+  })
+}
+
+test "nobody else can tell what a voter answered, or whether she did" with scenarios {
+  set_time_limit(5m)
+  two_worlds.run(play, worlds => {
+    town = Town()
+    (buses, homes) = (town.statement("Buses"), town.statement("Homes"))
+    outsiders = [copy town.ann, copy town.moderator, signed_in("admin"), joined("val"), anonymous()]
+    _ = worlds.secretly(owner: town.vera, outsiders: outsiders, () => {
+      town.vera.send(Server.answers.respond(town.race, buses, :skipped))
+      town.vera.post_call(Server.answers.respond(town.race, homes, agree_double))
+    })
   })
 }
 
@@ -62,13 +76,14 @@ fn set_up_users(name: Str) -> Customer {
   }
 }
 
-// Gives the user a race to run in.
+// Gives the user a race to run in, and an answer in it.
 fn take_part(admin: TestClient, user: TestClient, name: Str) {
   race_id = admin.send(Server.races.add(mayor))
   admin.send(Server.statements.add(race_id, wording_on("Parks")))
   admin.send(Server.candidates.add(race_id, name, "{name}@example.com"))
   parks = admin.send(Server.statements.list(race_id))[0].id
   user.send(Server.positions.mark(race_id, parks, :agree))
+  user.send(Server.answers.respond(race_id, parks, agree))
   _ = user.send(
     Server.positions.explain(race_id, parks, :agree, Edit.of("", "{name} likes shade."))
   )

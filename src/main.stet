@@ -10,11 +10,16 @@ import server/compression
 import server/config
 import server/earlier_pages
 import server/http
+import server/private_rows
 import server/saved_state
+import ./access
 import ./matching/promises  // so that they are proved
 import ./people
 import ./routes
 import ./state { database }
+
+// Only access.open_sheet can look at a voter's saved answers.
+claim never uses private_rows.read_as except [access.open_sheet]
 
 fn main() {
   system.private_file_modes()  // so that this machine's other users can't read what it saves

@@ -58,4 +58,5 @@ export mutation delete(moderator: Staff, edit db: State, seen: Seen<ManagedRace>
   for key in db.statements.all().under(id).keys() { db.statements.remove(key) }
   for key in db.candidates.all().under(id).keys() { db.candidates.remove(key) }
   for key in db.platforms.all().under(id).keys() { db.platforms.remove(key) }
+  for key in db.sheets.all().under(id).keys() { db.sheets.remove(key) }
 }

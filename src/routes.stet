@@ -3,6 +3,7 @@ import server/backend
 import server/http
 import ./account
 import ./account_mail
+import ./answers
 import ./ballot
 import ./candidates
 import ./people
@@ -19,6 +20,7 @@ pub fn config() -> http.Config { http.Config { logged_params: [] } }
 // A file's add_routes serves its queries and mutations.
 pub fn add(edit router: backend.Router) {
   account.add_routes(edit router)
+  answers.add_routes(edit router)
   ballot.add_routes(edit router)
   candidates.add_routes(edit router)
   people.add_routes(edit router)

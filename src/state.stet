@@ -1,9 +1,10 @@
 // What the server saves, and the rules that it follows. Rows are held in memory, and each change is
 // synced to a log on disk before the reply is sent.
 import server/members
+import server/private_rows { Private }
 import server/saved_state
 import server/store
-import ./matching/score { Stance }
+import ./matching/score { Response, Stance }
 import ./roles { Role }
 
 // A form shows the message that follows each `where`.
@@ -35,6 +36,10 @@ pub data Position { stance: Stance, reason: Paragraph = "" }
 // to touch it. `positions` is by statement id, and one whose statement has gone is ignored.
 pub data Platform { introduction: Paragraph = "", positions: Map<Text, Position> = Map() }
 
+// One voter's responses in one race, by statement id, in the order that she gave them. One whose
+// statement has gone is ignored.
+pub data Sheet { responses: Map<Text, Response> = Map() }
+
 // A race's id, and then the id of a statement or a user.
 pub type InRace = (Text, Text)
 
@@ -45,6 +50,7 @@ pub type State {
   pub statements: store.Table<InRace, Statement> = store.Table(),
   pub candidates: store.Table<InRace, Candidate> = store.Table(),
   pub platforms: store.Table<InRace, Platform> = store.Table(),
+  pub sheets: store.Table<InRace, Private<Sheet>> = store.Table(),
 }
 
 pub State is store.Tables
@@ -69,7 +75,7 @@ pub State is saved_state.Stored {
   // This runs after every change, whichever mutation, job or sign-up made it. If a rule is broken,
   // nothing is saved. Each `proved require` has `stet prove` show that no mutation breaks its rule.
   fn rules(before: State, after: State, edit tx: saved_state.Tx) {
-    State { names, races, statements, candidates, platforms } = after
+    State { names, races, statements, candidates, platforms, sheets } = after
     is_moderator = tx.role >= Role.moderator.rank()
 
     only_own_name = names.all_changes(before.names, (user_id, _, _) => user_id == tx.user_id)
@@ -95,5 +101,13 @@ pub State is saved_state.Stored {
 
     kept_platforms = tx.keeps_rule("only a candidate can change their positions", only_own_platform)
     proved require kept_platforms
+
+    only_own_sheet = sheets.all_changes(before.sheets, (key, _, now) => match now {
+      some(sheet) => key.1 == tx.user_id and sheet.owner == tx.user_id
+      none => key.1 == tx.user_id or not races.has(key.0)
+    })
+
+    kept_sheets = tx.keeps_rule("only a voter can change her answers", only_own_sheet)
+    proved require kept_sheets
   }
 }

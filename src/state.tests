@@ -11,6 +11,7 @@ fn sample_state() -> State {
   db.candidates.insert(("mayor", "ann"), Candidate { name: "Ann" })
   db.candidates.insert(("mayor", "bo"), Candidate { name: "Bo" })
   db.platforms.insert(("mayor", "ann"), Platform { introduction: "Hello" })
+  db.sheets.insert(("mayor", "vera"), Private("vera", Sheet {}))
   db
 }
 
@@ -59,4 +60,19 @@ test "only a candidate can change their positions" {
   expect not is_allowed("bo", each(:voter, :admin), db => db.platforms.put(anns, Platform {}))
   expect not is_allowed("mo", :admin, db => db.platforms.remove(anns))
   expect not is_allowed("vera", :voter, db => db.platforms.put(("mayor", "vera"), Platform {}))
+}
+
+test "only a voter can change her answers" {
+  veras = ("mayor", "vera")
+  var sheet = Sheet {}
+  sheet.responses["parks"] = :skipped
+  expect is_allowed("vera", :voter, db => db.sheets.put(veras, Private("vera", sheet)))
+  expect is_allowed("vera", :voter, db => db.sheets.remove(veras))
+  expect not is_allowed("vera", :voter, db => db.sheets.put(veras, Private("mo", sheet)))
+  expect not is_allowed(
+    "mo",
+    :admin,
+    db => db.sheets.put(veras, Private(each("mo", "vera"), sheet)),
+  )
+  expect not is_allowed("mo", :admin, db => db.sheets.remove(veras))
 }

@@ -1,14 +1,19 @@
 // A small open race for the scenes to share.
 import server/scenarios { TestClient }
 import ./account { joined }
+import ./answers
 import ./candidates
-import ./matching/score { Stance }
+import ./matching/score { Answer, Response, Stance }
 import ./people { invited }
 import ./positions
 import ./races { mayor }
 import ./statements { Wording }
 
 pub const topics: List<Text> = ["Parks", "Buses", "Homes", "Taxes", "Bikes", "Trees"]
+
+pub const agree: Response = :answered(Answer { stance: :agree })
+pub const disagree: Response = :answered(Answer { stance: :disagree })
+pub const agree_double: Response = :answered(Answer { stance: :agree, is_double: true })
 
 pub data Town {
   moderator: TestClient,
@@ -63,4 +68,8 @@ fn Town.mark(self, candidate: TestClient, marks: Str) {
 pub fn Town.statement(self, topic: Str) -> Text {
   written = @moderator.send(Server.statements.list(@race))
   written.first_where(it => it.wording.topic == topic)?.id else panic("no such topic")
+}
+
+pub fn Town.vera_says(self, topic: Str, response: Response) {
+  @vera.send(Server.answers.respond(@race, @statement(topic), response))
 }

@@ -1,0 +1,40 @@
+// A voter's own answers.
+import server/backend { User }
+import server/private_rows { Private }
+import ./access
+import ./matching/score { Response }
+import ./state { State }
+import ./statements { ShownStatement }
+
+pub data OwnAnswer { statement: ShownStatement, response: Response }
+
+export query mine(user: User, db: State, race_id: Text) -> List<OwnAnswer> {
+  sheet = access.own_sheet(db, user, race_id)
+  statements.in_race(db, race_id).map(statement => {
+    OwnAnswer { statement, response: sheet.responses.get(statement.id) else :unasked }
+  })
+}
+
+// A response of `:unasked` takes back an answer or a skip.
+export mutation respond(
+  user: User,
+  edit db: State,
+  race_id: Text,
+  statement_id: Text,
+  response: Response,
+) {
+  var sheet = access.own_sheet(db, user, race_id)
+  _ = access.statement(db, race_id, statement_id)
+  sheet.responses.retain((id, _) => id != statement_id and db.statements.has((race_id, id)))
+  if response is not :unasked { sheet.responses[statement_id] = response }
+  db.sheets.put((race_id, user.id), Private(user.id, sheet))
+}
+
+export mutation erase(user: User, edit db: State, race_id: Text) {
+  db.sheets.remove((race_id, user.id))
+}
+
+// This includes the races that have closed, which she can no longer see.
+export mutation erase_all(user: User, edit db: State) {
+  for race_id in db.races.all().keys() { db.sheets.remove((race_id, user.id)) }
+}

@@ -37,12 +37,21 @@ pub fn statement(db: State, race_id: Str, statement_id: Str) -> Statement {
     else fail calls.not_found("That statement has been reworded or removed.")
 }
 
+// Call this only once the user has been let into the race.
+pub fn platform(db: State, race_id: Str, candidate_id: Str) -> Platform {
+  if not db.candidates.has((race_id, candidate_id)) {
+    fail calls.not_found("That candidate has left the race.")
+  }
+
+  db.platforms.get((race_id, candidate_id)) else Platform {}
+}
+
 pub fn own_platform(db: State, user: User, race_id: Str) -> Platform {
   if not is_running(db, user, race_id) {
     fail calls.forbidden("You aren't a candidate in this race.")
   }
 
-  db.platforms.get((race_id, user.id)) else Platform {}
+  platform(db, race_id, user.id)
 }
 
 pub fn own_sheet(db: State, user: User, race_id: Str) -> Sheet {

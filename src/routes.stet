@@ -8,6 +8,7 @@ import ./ballot
 import ./candidates
 import ./people
 import ./positions
+import ./quiz
 import ./races
 import ./reset
 import ./state { database }
@@ -25,6 +26,7 @@ pub fn add(edit router: backend.Router) {
   candidates.add_routes(edit router)
   people.add_routes(edit router)
   positions.add_routes(edit router)
+  quiz.add_routes(edit router)
   races.add_routes(edit router)
   reset.add_routes(edit router)
   statements.add_routes(edit router)

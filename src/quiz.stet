@@ -1,0 +1,85 @@
+// A voter's quiz as it stands. Only her responses are saved, so the rest can't fall behind the
+// race.
+import server/backend { User }
+import ./access
+import ./candidates { Nominee }
+import ./matching/picking { Contest }
+import ./matching/score { Issue, Stance, best_score, score }
+import ./matching/verdict { Verdict, can_catch, judge, leads }
+import ./state { Platform, Sheet, State }
+import ./statements { ShownStatement }
+
+pub data Standing {
+  key id: Text,
+  name: Text,
+  place: Int,
+  points: Int,
+  best: Int,
+  is_out: Bool,  // No remaining answers could bring them level with a leader.
+}
+
+// `separates` has the names of the front-runners that the statement was picked for.
+pub data Question { statement: ShownStatement, separates: List<Text> }
+
+pub data Quiz {
+  verdict: Verdict,
+  question: Question?,        // There's one for as long as the verdict is undecided.
+  standings: List<Standing>,  // The leader is first.
+  full_marks: Int,            // What someone who agreed with every answer would have.
+  answered: Int,
+  skipped: Int,
+  unasked: Int,
+  latest_id: Text?,  // The statement that she last answered or skipped.
+}
+
+export query current(user: User, db: State, race_id: Text) -> Quiz {
+  sheet = access.own_sheet(db, user, race_id)
+  written = statements.in_race(db, race_id)
+  nominees = candidates.in_race(db, race_id)
+  platforms = Map.of(nominees, it => (it.id, access.platform(db, race_id, it.id)))
+  issues = written.map(statement => issue_for(statement.id, sheet, platforms))
+  verdict = judge(issues, nominees.map(it => it.id))
+  Quiz {
+    verdict,
+    question: if verdict is :undecided { next_question(written, issues, nominees) } else { none },
+    standings: rank(issues, nominees),
+    full_marks: issues.sum(issue => issue.response.weight()),
+    answered: issues.count(issue => issue.response is :answered(_)),
+    skipped: issues.count(issue => issue.response is :skipped),
+    unasked: issues.count(issue => issue.response is :unasked),
+    latest_id: sheet.responses.keys().last_where(id => written.any(it => it.id == id)),
+  }
+}
+
+fn issue_for(statement_id: Str, sheet: Sheet, platforms: Map<Text, Platform>) -> Issue {
+  var stances = Map<Text, Stance>()
+  for candidate_id, platform in platforms {
+    if platform.positions.get(statement_id) is some(position) {
+      stances[candidate_id] = position.stance
+    }
+  }
+
+  Issue { response: sheet.responses.get(statement_id) else :unasked, stances }
+}
+
+fn next_question(written: [ShownStatement], issues: [Issue], nominees: [Nominee]) -> Question? {
+  contest = Contest(issues, nominees.map(it => it.id))
+  Question {
+    statement: written[try contest.next_issue(issues)],
+    separates: nominees.filter(it => contest.front_runners.has(it.id)).map(it => it.name),
+  }
+}
+
+fn rank(issues: [Issue], nominees: [Nominee]) -> List<Standing> {
+  ids = nominees.map(it => it.id)
+  scores = ids.map(id => score(issues, id))
+  leaders = ids.filter(id => leads(issues, ids, id))
+  standings = nominees.map((Nominee { id, name }) => {
+    points = score(issues, id)
+    place = 1 + scores.count(other => other > points)
+    is_out = place > 1 and leaders.any(leader => not can_catch(issues, :unanswered, id, leader))
+    Standing { id, name, place, points, best: best_score(issues, id), is_out }
+  })
+
+  standings.sorted_by(standing => standing.place)
+}

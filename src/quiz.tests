@@ -1,0 +1,64 @@
+// The expected figures are worked out by hand from these positions, which town.tests sets up.
+//
+//          Parks  Buses  Homes  Taxes  Bikes  Trees
+//     Ann    +      +      +      +      -      +
+//     Bo     +      -      -      +      +      +
+//     Cy     +      -      +      -
+import calls { Seen }
+import server/scenarios
+import ./main { play }
+import ./people { id_of }
+import ./positions
+import ./town { Town, agree, agree_double, disagree }
+
+with scenarios
+
+fn veras_quiz(town: Town) -> Quiz { town.vera.send(Server.quiz.current(town.race)) }
+
+// Ann has 4 points, Cy 1 and Bo none. Cy could gain only 2 more, on taxes.
+pub fn settle_on_ann(town: Town) {
+  town.vera_says("Buses", agree_double)
+  town.vera_says("Homes", agree)
+  town.vera_says("Bikes", disagree)
+}
+
+test "each candidate has a place, points and a best possible score" {
+  play(() => {
+    town = Town()
+    town.vera_says("Buses", agree_double)
+    town.vera_says("Homes", agree)
+    town.vera_says("Trees", :skipped)
+    quiz = veras_quiz(town)
+    expect quiz.standings.map(it => "{it.place} {it.name} {it.points}-{it.best} {it.is_out}")
+      == ["1 Ann 3-11 false", "2 Cy 1-5 false", "3 Bo 0-8 true"]
+    expect (quiz.full_marks, quiz.answered, quiz.skipped, quiz.unasked) == (3, 2, 1, 3)
+    expect quiz.question?.statement.wording.topic == "Taxes"
+      and quiz.question?.separates == ["Ann", "Cy"]
+  })
+}
+
+test "a settled match reopens when a candidate's edit could overturn it" {
+  play(() => {
+    town = Town()
+    settle_on_ann(town)
+    expect veras_quiz(town).verdict == :settled(id_of(town.moderator, "ann"))
+    expect veras_quiz(town).question is none
+
+    town.cy.send(Server.positions.mark(town.race, town.statement("Trees"), :disagree))
+    expect veras_quiz(town).verdict is :undecided
+  })
+}
+
+test "a removed statement or candidate no longer counts" {
+  play(() => {
+    town = Town()
+    settle_on_ann(town)
+    bikes = copy town.moderator.send(Server.statements.list(town.race))[4]
+    town.moderator.send(Server.statements.remove(town.race, Seen.of(bikes)))
+    expect veras_quiz(town).full_marks == 3
+      and veras_quiz(town).latest_id == town.statement("Homes")
+
+    town.moderator.send(Server.candidates.remove(town.race, id_of(town.moderator, "ann")))
+    expect veras_quiz(town).standings.map(it => it.name) == ["Cy", "Bo"]
+  })
+}

@@ -64,6 +64,7 @@ fn set_up_users(name: Str) -> Customer {
   expect signed_out.post("/_calls/sign_out", "").status() == 204
   ((clerk, _), (leaver, leaver_id)) =
     (invited("clerk-{name}", :moderator), invited("left-{name}", :moderator))
+  admin.send(Server.people.invite("new-{name}", "new-{name}@example.com", :voter))
   take_part(admin, user, name)
   Customer {
     people: [user],

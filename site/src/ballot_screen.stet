@@ -36,5 +36,6 @@ view RaceCard(race: BallotRace) {
         <li><Avatar name={nominee.name}/><span class="nominee">{nominee.name}</span></li>
       }
     </ul>
+    <div class="row"><a class="button primary" href="/races/{race.id}">"Find your match"</a></div>
   </article>
 }

@@ -14,6 +14,9 @@ pub view RaceLayout(race_id: Text, children: view()) at "/races/{race_id}" in Sh
       if not @race.is_open { <span class="badge">"Closed to voters"</span> }
     </div>
     <nav aria-label="This race">
+      <a href="/races/{race_id}" aria-current={if @part == "" { "page" }}>
+        "Quiz"
+      </a>
       if @race.is_running {
         <a href="/races/{race_id}/positions" aria-current={if @part == "positions" { "page" }}>
           "Your positions"

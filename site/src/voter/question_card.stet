@@ -1,0 +1,87 @@
+// One statement, and the ways to answer it.
+import icons { Icon }
+import locale
+import widgets/shortcuts { Command }
+import /src/answers
+import /src/matching/score { Answer, Response, Stance }
+import /src/quiz { Question }
+import ../stances { StanceIcon, label }
+
+type Choice = side(Stance) | skip | toggle_double
+
+const commands: List<Command<Choice>> = [
+  Command { id: :side(:agree), label: "agree", keys: "a" },
+  Command { id: :side(:disagree), label: "disagree", keys: "d" },
+  Command { id: :skip, label: "skip", keys: "s" },
+  Command { id: :toggle_double, label: "count double", keys: "2" },
+]
+
+pub view QuestionCard(race_id: Text, question: Question, number: Int) {
+  live id = question.statement.id
+  live wording = question.statement.wording
+
+  // This holds an id and not a Bool, so that it can't carry over to the next statement.
+  var doubled_id = ""
+  live is_double = @doubled_id == @id
+  var listener = shortcuts.Listener()
+
+  action respond(response: Response) {
+    skip if running
+
+    await Server.answers.respond(race_id, @id, response)
+  }
+
+  fn choose(choice: Choice) {
+    match choice {
+      :side(stance) => respond(:answered(Answer { stance, is_double: @is_double }))
+      :skip => respond(:skipped)
+      :toggle_double => @doubled_id = if @is_double { "" } else { @id }
+    }
+  }
+
+  // A held key would otherwise answer the next statement unread.
+  fn press(key: KeyEvent) {
+    if not key.repeat and @listener.press(key, commands) is some(choice) { choose(choice) }
+  }
+
+  <article
+    id="question"
+    class="card question"
+    tabindex="-1"
+    autofocus
+    aria-busy={respond.running}
+    on.keydown={press(event)}
+  >
+    <div class="words" aria-live="polite">
+      <p class="topic">"Statement {number} · {@wording.topic}"</p>
+      <h2>{@wording.text}</h2>
+      <p class="muted">{@wording.background}</p>
+    </div>
+    <label>
+      <input type="checkbox" role="switch" checked={@is_double} on.change={choose(:toggle_double)}/>
+      "This matters to me: count it double"
+    </label>
+    <div class="choices">
+      for stance in Stance.all {
+        <button class="primary" on.click={choose(:side(stance))}>
+          <StanceIcon stance={stance}/>{label(stance)}
+        </button>
+      }
+      <button class="skip" on.click={choose(:skip)}>"Skip"</button>
+    </div>
+    <div class="notes">
+      <p class="why">
+        <Icon name={icons.split}/>" Picked to tell {names_of(question.separates)} apart."
+      </p>
+      <p class="keys wide-only">
+        for command in commands key command.label {
+          <span><shortcuts.KeyCaps keys={command.keys}/>" {command.label}"</span>
+        }
+      </p>
+    </div>
+  </article>
+}
+
+fn names_of(group: [Text]) -> Text {
+  if group.size <= 3 { locale.list(group) } else { "your {group.size} closest candidates" }
+}

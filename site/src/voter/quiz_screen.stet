@@ -1,0 +1,47 @@
+// The quiz, which gives way to its result once there's nothing more worth asking.
+import icons { Icon }
+import /src/answers
+import /src/quiz { Quiz }
+import ../race_layout { RaceLayout }
+import ./outcome { Outcome }
+import ./question_card { QuestionCard }
+import ./standings { Standings }
+
+view QuizScreen(race_id: Text) at "/races/{race_id}" in RaceLayout {
+  live current = await Server.quiz.current(race_id)
+
+  <div class="with-aside">
+    <div class="stack" tabindex="-1">
+      if @current.question is some(question) {
+        <QuestionCard
+          race_id={race_id}
+          question={question}
+          number={@current.answered + @current.skipped + 1}
+        />
+      } else {
+        <Outcome current={@current}/>
+      }
+      <QuizFooter race_id={race_id} current={@current}/>
+    </div>
+    <Standings current={@current}/>
+  </div>
+}
+
+view QuizFooter(race_id: Text, current: Quiz) {
+  <div class="row">
+    if current.latest_id is some(id) {
+      <button
+        class="ghost small"
+        on.click={
+          await Server.answers.respond(race_id, id, :unasked)
+          Window.focus("question")
+        }
+      >
+        <Icon name={icons.undo_2}/>"Undo last answer"
+      </button>
+    }
+    <small class="muted end">
+      <Icon name={icons.lock}/>" No candidate or moderator can see your answers."
+    </small>
+  </div>
+}

@@ -1,0 +1,56 @@
+// The ranking, with each candidate's worst and best possible score.
+import avatar { Avatar }
+import /src/quiz { Quiz, Standing }
+
+pub view Standings(current: Quiz) {
+  live scale = max(1, current.standings.map(standing => standing.best).max() else 0)
+
+  <aside class="stack" aria-label="Ranking">
+    <h2>
+      if current.verdict is :undecided { "So far" } else { "Your ranking" }
+    </h2>
+    <ol>
+      for standing in current.standings {
+        <StandingRow standing={standing} scale={@scale} has_places={current.answered > 0}/>
+      }
+    </ol>
+    <p class="legend">
+      <span class="earned"></span>"Earned" <span class="possible"></span>"Still possible"
+    </p>
+    <details>
+      <summary>"How scoring works"</summary>
+      <p>
+        "A candidate earns a point for taking your side, or two if you count it double. Disagreement and silence earn nothing."
+      </p>
+      <p>
+        "Points are never lost, so what they've earned is their worst case. Their best is if you side with them, double, on all that you haven't answered."
+      </p>
+      <p>
+        "Candidates who agree with each other rise together. So someone can be out of reach even though their best is above the leader's points."
+      </p>
+    </details>
+  </aside>
+}
+
+view StandingRow(standing: Standing, scale: Int, has_places: Bool) {
+  <li class="standing" class.out={standing.is_out}>
+    <span class="place">
+      if has_places { "{standing.place}" } else { "–" }
+    </span>
+    <Avatar name={standing.name}/>
+    <div>
+      <p>
+        <strong>{standing.name}</strong>
+        <span class="points">{standing.points.with_noun("point", "points")}</span>
+      </p>
+      <div class="bar" aria-hidden="true">
+        <span class="possible" style.width="{standing.best * 100 / scale}%"></span>
+        <span class="earned" style.width="{standing.points * 100 / scale}%"></span>
+      </div>
+      <p class="muted">
+        <small class="range">"Worst {standing.points}, best {standing.best}"</small>
+        if standing.is_out { <small>"Can't catch up"</small> }
+      </p>
+    </div>
+  </li>
+}

@@ -1,0 +1,95 @@
+// The quiz as a voter sees it. quiz.tests has the candidates' positions.
+import test_tabs { BrowserTab, css }
+import server/scenarios { becomes_true, wait }
+import ./answers { responses }
+import ./main { play }
+import ./positions
+import ./quiz { settle_on_ann }
+import ./town { Town, agree, agree_double, disagree, topics }
+
+with scenarios, test_tabs
+
+const double = "This matters to me: count it double"
+
+fn open_quiz(town: Town) -> BrowserTab { town.vera.open_tab("/races/{town.race}") }
+fn asked(tab: BrowserTab) -> Text { tab.texts(css(".question h2")).join("") }
+fn outcome(tab: BrowserTab) -> List<Text> { tab.texts(css(".outcome .badge, .outcome h2")) }
+
+test "a voter answers until her match is settled, and isn't asked the rest" {
+  play(() => {
+    tab = Town().vera.open_tab("/")
+    tab.click("Find your match")
+    expect asked(tab) == "More Buses."
+    tab.click(double)
+    tab.click("Agree")
+    expect asked(tab) == "More Homes." and not tab.is_checked(double)
+    tab.click("Agree")
+    expect tab.is_visible("Statement 3 · Taxes")
+      and tab.has_text(css(".why"), "tell Ann and Cy apart")
+    expect tab.texts(css(".standing strong")) == ["Ann", "Cy", "Bo"]
+    expect tab.texts(css(".standing .points")) == ["3 points", "1 point", "0 points"]
+    expect tab.texts(css(".range")) == ["Worst 3, best 11", "Worst 1, best 5", "Worst 0, best 8"]
+    expect tab.texts(css(".out strong")) == ["Bo"]
+    expect tab.attribute(css(".standing:nth-child(2) .earned"), "style") == "width: 9%;"
+    expect tab.attribute(css(".standing:nth-child(2) .possible"), "style") == "width: 45%;"
+
+    tab.click("Agree")
+    expect outcome(tab) == ["Settled", "Ann is your closest match"]
+    expect tab.texts(css(".outcome dd")) == ["4 of 4", "3", "0", "3"]
+  })
+}
+
+test "a lead that a skipped statement could overturn isn't called settled" {
+  play(() => {
+    tab = open_quiz(Town())
+    for button in [double, "Agree", "Agree", "Skip"] { tab.click(button) }
+    expect outcome(tab) == ["Not settled", "Ann is ahead"]
+    tab.click("Undo last answer")
+    expect asked(tab) == "More Taxes."
+  })
+}
+
+test "candidates who are level share a place, and skipping everything matches nobody" {
+  play(() => {
+    town = Town()
+    for topic in topics { town.vera_says(topic, :skipped) }
+    expect outcome(open_quiz(town)) == ["No match", "Nobody matches you yet"]
+
+    town.vera_says("Buses", disagree)
+    tab = open_quiz(town)
+    expect outcome(tab) == ["A tie", "Bo and Cy are tied"]
+    expect tab.texts(css(".place")) == ["1", "1", "3"]
+  })
+}
+
+test "the keys answer, double and skip" {
+  play(() => {
+    town = Town()
+    tab = open_quiz(town)
+    for key in ["s", "2", "a", "d"] { tab.press(key) }
+    expect responses(town.vera, town.race)[1..4] == [:skipped, agree_double, disagree]
+  })
+}
+
+test "neither a double click nor a bad connection answers a second statement" {
+  play(() => {
+    town = Town()
+    tab = open_quiz(town)
+    tab.set_network(each(:ok, :lost_reply(1), :late_request(5s)))
+    tab.double_click("Agree")
+    wait(45s)
+    expect responses(town.vera, town.race).filter(it => it is not :unasked) == [agree]
+    expect asked(tab) == "More Homes."
+  })
+}
+
+test "an open screen stops saying settled when a candidate's edit reopens the match" {
+  play(() => {
+    town = Town()
+    settle_on_ann(town)
+    tab = open_quiz(town)
+    expect tab.is_visible("Settled")
+    town.cy.send(Server.positions.mark(town.race, town.statement("Trees"), :disagree))
+    expect becomes_true(15s, () => asked(tab) == "More Taxes." and not tab.is_visible("Settled"))
+  })
+}

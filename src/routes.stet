@@ -6,6 +6,7 @@ import ./account_mail
 import ./answers
 import ./ballot
 import ./candidates
+import ./head_to_head
 import ./people
 import ./positions
 import ./quiz
@@ -24,6 +25,7 @@ pub fn add(edit router: backend.Router) {
   answers.add_routes(edit router)
   ballot.add_routes(edit router)
   candidates.add_routes(edit router)
+  head_to_head.add_routes(edit router)
   people.add_routes(edit router)
   positions.add_routes(edit router)
   quiz.add_routes(edit router)

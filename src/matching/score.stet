@@ -16,9 +16,12 @@ pub const double_weight = 2
 
 pub type Points = Int where 0 <= it <= double_weight
 
+pub fn Answer.weight(self) -> Points {
+  if @is_double { double_weight } else { 1 }
+}
+
 pub fn Response.weight(self) -> Points {
-  :answered(answer) = self else return 0
-  if answer.is_double { double_weight } else { 1 }
+  if self is :answered(answer) { answer.weight() } else { 0 }
 }
 
 pub table Response.is_among(self, remaining: Remaining) -> Bool {
@@ -37,7 +40,7 @@ pub fn Issue.points(self, candidate: Str) -> Points {
   }
 
   :answered(answer) = @response else return 0
-  if @stances.get(candidate) == answer.stance { @response.weight() } else { 0 }
+  if @stances.get(candidate) == answer.stance { answer.weight() } else { 0 }
 }
 
 // Whether some answer would earn `rival` points, and `leader` none.

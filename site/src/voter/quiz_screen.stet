@@ -5,6 +5,7 @@ import /src/quiz { Quiz }
 import ../race_layout { RaceLayout }
 import ./outcome { Outcome }
 import ./question_card { QuestionCard }
+import ./reasons { Reasons }
 import ./standings { Standings }
 
 view QuizScreen(race_id: Text) at "/races/{race_id}" in RaceLayout {
@@ -22,6 +23,9 @@ view QuizScreen(race_id: Text) at "/races/{race_id}" in RaceLayout {
         <Outcome current={@current}/>
       }
       <QuizFooter race_id={race_id} current={@current}/>
+      if @current.question is none and @current.answered > 0 {
+        <Reasons race_id={race_id} standings={@current.standings}/>
+      }
     </div>
     <Standings current={@current}/>
   </div>

@@ -1,6 +1,8 @@
 import tasks
-import server/scenarios { TestClient, checkpoint }
+import test_tabs { css }
+import server/scenarios { TestClient, checkpoint, wait }
 import ./main { play }
+import ./quiz { settle_on_ann }
 import ./races
 import ./town { Town, agree, agree_double, disagree, topics }
 
@@ -58,5 +60,48 @@ test "the log has neither an answer nor the statement that it was for" {
     (town, since) = (Town(), checkpoint())
     town.vera_says("Buses", disagree)
     expect not since.was_logged(town.statement("Buses")) and not since.was_logged("disagree")
+  })
+}
+
+// ## Through the page
+
+test "a voter changes her answers, and the ranking follows" with test_tabs {
+  play(() => {
+    town = Town()
+    settle_on_ann(town)
+    tab = town.vera.open_tab("/races/{town.race}/answers")
+    expect tab.texts(css("[aria-pressed=true]")) == ["Agree", "Agree", "Disagree"]
+    tab.click("Disagree: More Buses.")
+    tab.click("Count double: More Homes.")
+    tab.click("Skip: More Bikes.")
+    expect tab.is_visible("You've answered 2 of 6")
+    expect tab.texts(css(".standing strong")) == ["Cy", "Ann", "Bo"]
+    expect tab.texts(css(".standing .points")) == ["4 points", "2 points", "2 points"]
+  })
+}
+
+test "doubling an answer doesn't undo a change of side that's still on its way" with test_tabs {
+  play(() => {
+    town = Town()
+    town.vera_says("Parks", disagree)
+    tab = town.vera.open_tab("/races/{town.race}/answers")
+    tab.set_network(:late_request(5s))
+    tab.click("Agree: More Parks.")
+    tab.click("Count double: More Parks.")
+    wait(45s)
+    expect responses(town.vera, town.race)[0] == agree_double
+  })
+}
+
+test "a voter erases her answers, and nobody else's" with test_tabs {
+  play(() => {
+    town = Town()
+    settle_on_ann(town)
+    town.bo.send(Server.answers.respond(town.race, town.statement("Parks"), agree))
+    tab = town.vera.open_tab("/races/{town.race}")
+    (screen, button) = each(("Your answers", "Start over"), ("Account", "Erase all my answers"))
+    for target in [screen, button, "Erase"] { tab.click(target) }
+    expect responses(town.vera, town.race).all(response => response is :unasked)
+    expect responses(town.bo, town.race)[0] == agree
   })
 }

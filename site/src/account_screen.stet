@@ -1,5 +1,8 @@
 // A user's own account.
-import ../../src/account
+import widgets/dialog
+import widgets/toasts
+import /src/account
+import /src/answers
 import ./layout { Field, Shell }
 
 view AccountScreen() at "/account" in Shell {
@@ -35,4 +38,28 @@ view AccountScreen() at "/account" in Shell {
       if @is_changed { "Your password has been changed." }
     </p>
   </form>
+  <EraseAnswers/>
+}
+
+view EraseAnswers() {
+  action erase() {
+    skip if running
+
+    if await dialog.confirm(
+      "Erase your answers in every race?",
+      accept: "Erase",
+      is_destructive: true,
+    ) {
+      await Server.answers.erase_all()
+      toasts.show("Your answers are erased.", kind: :success)
+    }
+  }
+
+  <div class="card stack short-form">
+    <h2>"Your answers"</h2>
+    <p class="muted">
+      "They're kept on this site's server so that you can come back to them. No candidate or moderator can see them."
+    </p>
+    <button on.click={erase()}>"Erase all my answers"</button>
+  </div>
 }

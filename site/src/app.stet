@@ -10,6 +10,7 @@ import ./positions_screen
 import ./reset_screens
 import ./moderator/race_screen
 import ./moderator/races_screen
+import ./voter/answers_screen
 import ./voter/quiz_screen
 import ./welcome { Welcome }
 

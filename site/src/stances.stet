@@ -12,8 +12,15 @@ pub view StanceIcon(stance: Stance) {
   <Icon name={if stance is :agree { icons.thumbs_up } else { icons.thumbs_down }}/>
 }
 
-// `neither` labels the button that takes no side.
-pub view StancePicker(about: Str, stance: Stance?, neither: Str, on.pick: Stance?) {
+// `neither` labels the button that takes no side. While the picker `is_blank`, not even that is
+// pressed.
+pub view StancePicker(
+  about: Str,
+  stance: Stance?,
+  neither: Str,
+  is_blank: Bool = false,
+  on.pick: Stance?,
+) {
   <div class="segmented picker" role="group" aria-label={about}>
     for side in Stance.all {
       <button
@@ -25,7 +32,11 @@ pub view StancePicker(about: Str, stance: Stance?, neither: Str, on.pick: Stance
         <StanceIcon stance={side}/>{label(side)}
       </button>
     }
-    <button aria-label="{neither}: {about}" aria-pressed={stance is none} on.click={on.pick(none)}>
+    <button
+      aria-label="{neither}: {about}"
+      aria-pressed={stance is none and not is_blank}
+      on.click={on.pick(none)}
+    >
       {neither}
     </button>
   </div>

@@ -44,6 +44,9 @@ view QuizFooter(race_id: Text, current: Quiz) {
         <Icon name={icons.undo_2}/>"Undo last answer"
       </button>
     }
+    if current.question is none and current.skipped > 0 {
+      <a class="button small" href="/races/{race_id}/answers">"Go back to what you skipped"</a>
+    }
     <small class="muted end">
       <Icon name={icons.lock}/>" No candidate or moderator can see your answers."
     </small>

@@ -5,8 +5,9 @@ import server/two_worlds
 import ./account { joined, signed_in }
 import ./answers
 import ./candidates
+import ./head_to_head
 import ./main { play }
-import ./people { invited }
+import ./people { id_of, invited }
 import ./positions
 import ./races { mayor }
 import ./statements
@@ -48,6 +49,13 @@ test "nobody else can tell what a voter answered, or whether she did" with scena
       town.vera.send(Server.answers.respond(town.race, buses, :skipped))
       town.vera.post_call(Server.answers.respond(town.race, homes, agree_double))
     })
+
+    ids = ["ann", "bo", "vera"].map(name => id_of(town.moderator, name))
+    for outsider in outsiders {
+      for (first, second) in [(0, 1), (0, 2), (2, 0)] {
+        _ = outsider.post_call(Server.head_to_head.rounds(town.race, ids[first], ids[second]))
+      }
+    }
   })
 }
 
@@ -85,6 +93,7 @@ fn take_part(admin: TestClient, user: TestClient, name: Str) {
   parks = admin.send(Server.statements.list(race_id))[0].id
   user.send(Server.positions.mark(race_id, parks, :agree))
   user.send(Server.answers.respond(race_id, parks, agree))
+  _ = user.send(Server.head_to_head.rounds(race_id, id_of(admin, name), id_of(admin, name)))
   _ = user.send(
     Server.positions.explain(race_id, parks, :agree, Edit.of("", "{name} likes shade."))
   )

@@ -9,6 +9,7 @@ import ./candidates
 import ./head_to_head
 import ./people
 import ./positions
+import ./profiles
 import ./quiz
 import ./races
 import ./reset
@@ -28,6 +29,7 @@ pub fn add(edit router: backend.Router) {
   head_to_head.add_routes(edit router)
   people.add_routes(edit router)
   positions.add_routes(edit router)
+  profiles.add_routes(edit router)
   quiz.add_routes(edit router)
   races.add_routes(edit router)
   reset.add_routes(edit router)

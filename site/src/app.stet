@@ -11,6 +11,7 @@ import ./reset_screens
 import ./moderator/race_screen
 import ./moderator/races_screen
 import ./voter/answers_screen
+import ./voter/candidates_screen
 import ./voter/quiz_screen
 import ./welcome { Welcome }
 

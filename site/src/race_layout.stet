@@ -20,6 +20,9 @@ pub view RaceLayout(race_id: Text, children: view()) at "/races/{race_id}" in Sh
       <a href="/races/{race_id}/answers" aria-current={if @part == "answers" { "page" }}>
         "Your answers"
       </a>
+      <a href="/races/{race_id}/candidates" aria-current={if @part == "candidates" { "page" }}>
+        "Candidates"
+      </a>
       if @race.is_running {
         <a href="/races/{race_id}/positions" aria-current={if @part == "positions" { "page" }}>
           "Your positions"

@@ -1,8 +1,9 @@
 import test_tabs { css }
 import server/scenarios { anonymous }
 import ./main { play }
+import ./quiz { settle_on_ann }
 import ./races
-import ./town { Town }
+import ./town { Town, agree }
 
 with scenarios
 
@@ -25,5 +26,25 @@ test "a closed race is seen only by moderators and its candidates" with test_tab
     expect anonymous().send(Server.ballot.list()) fails e and e.kind is :signed_out
     expect town.ann.send(Server.ballot.race(town.race)).is_running
     expect not town.moderator.send(Server.ballot.race(town.race)).is_running
+  })
+}
+
+test "the ballot shows a voter how far she has got" with test_tabs {
+  play(() => {
+    town = Town()
+    town.vera_says("Parks", agree)
+    expect town.vera.open_tab("/").texts(css(".progress > *")) == ["1 answered so far", "Continue"]
+    settle_on_ann(town)
+    expect town.vera.open_tab("/").texts(css(".progress p"))
+      == ["Settled Ann is your closest match"]
+  })
+}
+
+test "the ballot tells a candidate what they have yet to mark" with test_tabs {
+  play(() => {
+    tab = Town().cy.open_tab("/")
+    expect tab.has_text(css(".alert"), "You have no position on 2 statements.")
+    tab.click("Edit your positions")
+    expect tab.is_visible("Where do you stand?")
   })
 }

@@ -3,3 +3,5 @@
 h2 { font-size: 1.45rem }
 ul { display: grid; grid-template-columns: 1fr 1fr; gap: 0.6rem; margin: 0 0 auto; padding: 0 }
 li { display: flex; align-items: center; gap: 0.5rem; overflow-wrap: anywhere }
+.progress { min-height: 3.5rem; padding-top: 1rem; border-top: 1px solid var(--border) }
+.progress p { flex: 1 }

@@ -2,7 +2,10 @@
 import avatar { Avatar }
 import /src/account
 import /src/ballot { BallotRace }
+import /src/positions
+import /src/quiz
 import ./layout { Shell }
+import ./voter/outcome { VerdictBadge, headline }
 
 view BallotScreen() at "/" in Shell {
   live races = await Server.ballot.list()
@@ -36,6 +39,48 @@ view RaceCard(race: BallotRace) {
         <li><Avatar name={nominee.name}/><span class="nominee">{nominee.name}</span></li>
       }
     </ul>
-    <div class="row"><a class="button primary" href="/races/{race.id}">"Find your match"</a></div>
+    if race.is_running { <OwnCampaign race_id={race.id}/> }
+    <Progress race_id={race.id}/>
   </article>
+}
+
+view OwnCampaign(race_id: Text) {
+  live loaded = Server.positions.mine(race_id)
+
+  platform = @loaded else return
+  unmarked = platform.positions.count(position => position.stance is none)
+
+  <div class="alert" class.warning={unmarked > 0}>
+    <p>
+      "You're running in this race. "
+      if unmarked > 0 {
+        "You have no position on {unmarked.with_noun("statement", "statements")}. "
+      }
+      <a href="/races/{race_id}/positions">"Edit your positions"</a>
+    </p>
+  </div>
+}
+
+view Progress(race_id: Text) {
+  live loaded = Server.quiz.current(race_id)
+
+  <div class="row progress">
+    match @loaded {
+      some(current) if current.latest_id is none => <a
+        class="button primary"
+        href="/races/{race_id}"
+      >
+        "Find your match"
+      </a>
+      some(current) if current.verdict is :undecided => {
+        <p>"{current.answered} answered so far"</p>
+        <a class="button primary" href="/races/{race_id}">"Continue"</a>
+      }
+      some(current) => {
+        <p><VerdictBadge verdict={current.verdict}/>" " <strong>{headline(current)}</strong></p>
+        <a class="button" href="/races/{race_id}">"See why"</a>
+      }
+      none => {}
+    }
+  </div>
 }

@@ -30,7 +30,7 @@ pub view VerdictBadge(verdict: Verdict) {
   }
 }
 
-fn headline(current: Quiz) -> Text {
+pub fn headline(current: Quiz) -> Text {
   leaders = locale.list(current.standings.filter(it => it.place == 1).map(it => it.name))
   match current.verdict {
     :settled(_) => "{leaders} is your closest match"

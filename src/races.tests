@@ -78,3 +78,19 @@ test "a race is deleted only once it's closed, and only by a moderator" with tes
     expect town.ann.send(Server.ballot.list()).is_empty()
   })
 }
+
+test "a moderator sees who has yet to answer, and how each statement divides them" with test_tabs {
+  play(() => {
+    town = Town()
+    tab = town.moderator.open_tab("/manage/{town.race}")
+    expect tab.texts(css(".marked")) == ["6 of 6 marked", "6 of 6 marked", "4 of 6 marked"]
+    expect tab.texts(css(".tally")) == [
+      "3 for, 0 against, 0 silent. It separates nobody, so it won't be asked.",
+      "1 for, 2 against, 0 silent",
+      "2 for, 1 against, 0 silent",
+      "2 for, 1 against, 0 silent",
+      "1 for, 1 against, 1 silent",
+      "2 for, 0 against, 1 silent",
+    ]
+  })
+}

@@ -3,14 +3,17 @@ import avatar { Avatar }
 import icons { Icon }
 import widgets/dialog
 import /src/candidates { Entrant }
+import /src/profiles { Comparison }
 import ../layout { Field }
 
-pub view CandidateList(race_id: Text, running: List<Entrant>) {
+pub view CandidateList(race_id: Text, running: List<Entrant>, comparison: Comparison) {
   <section tabindex="-1">
     <h2>"Candidates"</h2>
     if running.is_empty() { <p class="empty">"Nobody is running yet."</p> }
     <ul class="list">
-      for entrant in running { <EntrantRow race_id={race_id} entrant={entrant}/> }
+      for entrant in running {
+        <EntrantRow race_id={race_id} entrant={entrant} comparison={comparison}/>
+      }
     </ul>
     <form
       class="card"
@@ -29,7 +32,9 @@ pub view CandidateList(race_id: Text, running: List<Entrant>) {
   </section>
 }
 
-view EntrantRow(race_id: Text, entrant: Entrant) {
+view EntrantRow(race_id: Text, entrant: Entrant, comparison: Comparison) {
+  live marked = comparison.profiles.first_where(it => it.id == entrant.id)?.stands.size else 0
+
   action remove() {
     skip if running
 
@@ -48,6 +53,7 @@ view EntrantRow(race_id: Text, entrant: Entrant) {
         if entrant.is_invited { " " <span class="badge">"Invited"</span> }
       </p>
       <small>{entrant.email}</small>
+      <small class="marked">"{@marked} of {comparison.written.size} marked"</small>
     </div>
     <button class="icon ghost" aria-label="Remove {entrant.name}" on.click={remove()}>
       <Icon name={icons.user_minus}/>

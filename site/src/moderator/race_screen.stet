@@ -4,6 +4,7 @@ import editing { Draft }
 import router
 import widgets/dialog
 import /src/candidates
+import /src/profiles
 import /src/races { ManagedRace }
 import /src/statements
 import ../layout { Field, LongField, Shell }
@@ -14,13 +15,14 @@ import ./statement_list { StatementList }
 view RaceScreen(race_id: Text) at "/manage/{race_id}" in Shell {
   live race = await Server.races.one(race_id)
   live written = await Server.statements.list(race_id)
+  live comparison = await Server.profiles.compare(race_id)
   live running = await Server.candidates.list(race_id)
 
   <title>"Manage {@race.details.title}"</title>
   <RaceHeader race={@race}/>
   <div class="columns">
-    <StatementList race_id={race_id} written={@written}/>
-    <CandidateList race_id={race_id} running={@running}/>
+    <StatementList race_id={race_id} written={@written} profiles={@comparison.profiles}/>
+    <CandidateList race_id={race_id} running={@running} comparison={@comparison}/>
   </div>
 }
 
@@ -48,6 +50,7 @@ view RaceHeader(race: ManagedRace) {
       <div class="row"><h1>{race.details.title}</h1><OpenBadge is_open={race.is_open}/></div>
       <p>{race.details.summary}</p>
     </hgroup>
+    <a class="button ghost" href="/races/{race.id}">"Try the quiz"</a>
     <button class="ghost" on.click={@is_editing = true}>"Edit details"</button>
     if race.is_open {
       <button on.click={await Server.races.set_open(race.id, false)}>"Close to voters"</button>

@@ -3,10 +3,12 @@ import calls
 import editing { Draft }
 import icons { Icon }
 import widgets/dialog
+import /src/profiles { Profile }
 import /src/statements { ShownStatement, Wording }
 import ../layout { Field, LongField }
+import ../stances { StatementLine }
 
-pub view StatementList(race_id: Text, written: List<ShownStatement>) {
+pub view StatementList(race_id: Text, written: List<ShownStatement>, profiles: List<Profile>) {
   var is_adding = false
 
   <section class="wide" tabindex="-1">
@@ -20,7 +22,9 @@ pub view StatementList(race_id: Text, written: List<ShownStatement>) {
       </p>
     }
     <ul class="list">
-      for statement in written { <StatementRow race_id={race_id} statement={statement}/> }
+      for statement in written {
+        <StatementRow race_id={race_id} statement={statement} profiles={profiles}/>
+      }
     </ul>
     if @is_adding {
       <NewStatement race_id={race_id} on.close={@is_adding = false}/>
@@ -28,7 +32,7 @@ pub view StatementList(race_id: Text, written: List<ShownStatement>) {
   </section>
 }
 
-view StatementRow(race_id: Text, statement: ShownStatement) {
+view StatementRow(race_id: Text, statement: ShownStatement, profiles: List<Profile>) {
   live text = statement.wording.text
   live decision = calls.deciding_on(statement)
   var is_editing = false
@@ -49,8 +53,8 @@ view StatementRow(race_id: Text, statement: ShownStatement) {
 
   <li>
     <div>
-      <p class="statement-text">{@text}</p>
-      <small>{statement.wording.topic}</small>
+      <StatementLine wording={statement.wording}/>
+      <Split statement_id={statement.id} profiles={profiles}/>
     </div>
     <button class="icon ghost" aria-label="Edit {@text}" on.click={@is_editing = true}>
       <Icon name={icons.pencil}/>
@@ -62,6 +66,21 @@ view StatementRow(race_id: Text, statement: ShownStatement) {
       <StatementEditor race_id={race_id} statement={statement} on.close={@is_editing = false}/>
     }
   </li>
+}
+
+// How the candidates divide on a statement.
+view Split(statement_id: Text, profiles: List<Profile>) {
+  stands =
+    profiles.flat_map(profile => profile.stands.filter(it => it.statement_id == statement_id))
+  agreeing = stands.count(stand => stand.stance is :agree)
+  disagreeing = stands.size - agreeing
+
+  <small class="tally">
+    "{agreeing} for, {disagreeing} against, {profiles.size - stands.size} silent"
+    if profiles.size >= 2 and max(agreeing, disagreeing) == profiles.size {
+      ". It separates nobody, so it won't be asked."
+    }
+  </small>
 }
 
 view NewStatement(race_id: Text, on.close) {

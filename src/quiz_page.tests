@@ -1,10 +1,12 @@
 // The quiz as a voter sees it. quiz.tests has the candidates' positions.
+import calls { Seen }
 import test_tabs { BrowserTab, css }
 import server/scenarios { becomes_true, wait }
 import ./answers { responses }
 import ./main { play }
 import ./positions
 import ./quiz { settle_on_ann }
+import ./statements
 import ./town { Town, agree, agree_double, disagree, topics }
 
 with scenarios, test_tabs
@@ -91,5 +93,30 @@ test "an open screen stops saying settled when a candidate's edit reopens the ma
     expect tab.is_visible("Settled")
     town.cy.send(Server.positions.mark(town.race, town.statement("Trees"), :disagree))
     expect becomes_true(15s, () => asked(tab) == "More Taxes." and not tab.is_visible("Settled"))
+  })
+}
+
+test "a candidate's edit doesn't swap the statement that a voter is reading" {
+  play(() => {
+    town = Town()
+    tab = open_quiz(town)
+    town.ann.send(Server.positions.mark(town.race, town.statement("Buses"), :disagree))
+    wait(15s)
+    tab.click("Agree")
+    expect responses(town.vera, town.race)[1..3] == [agree, :unasked]
+  })
+}
+
+test "a voter is told if the statement that she's reading has gone, and gets another" {
+  play(() => {
+    town = Town()
+    tab = open_quiz(town)
+    buses = copy town.moderator.send(Server.statements.list(town.race))[1]
+    town.moderator.send(Server.statements.remove(town.race, Seen.of(buses)))
+    wait(each(0s, 15s))
+    tab.click("Agree")
+    expect tab.is_visible("That statement has been reworded or removed.")
+    expect asked(tab) == "More Homes."
+    expect responses(town.vera, town.race).all(it => it is :unasked)
   })
 }

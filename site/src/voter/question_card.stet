@@ -16,26 +16,34 @@ const commands: List<Command<Choice>> = [
   Command { id: :toggle_double, label: "count double", keys: "2" },
 ]
 
+// Give this `number` as its key, so that it starts over after each answer.
 pub view QuestionCard(race_id: Text, question: Question, number: Int) {
-  live id = question.statement.id
-  live wording = question.statement.wording
-
-  // This holds an id and not a Bool, so that it can't carry over to the next statement.
-  var doubled_id = ""
-  live is_double = @doubled_id == @id
+  // A candidate's edit can change which statement is best. The card keeps the one that the voter is
+  // reading, or her answer could go to one that she never saw.
+  var held: Question? = question
+  live shown = @held else question
+  live wording = @shown.statement.wording
+  var is_double = false
   var listener = shortcuts.Listener()
 
   action respond(response: Response) {
     skip if running
 
-    await Server.answers.respond(race_id, @id, response)
+    await Server.answers.respond(race_id, @shown.statement.id, response) catch error {
+      if error.kind is :not_found {
+        @held = none
+        @is_double = false
+      }
+
+      fail error
+    }
   }
 
   fn choose(choice: Choice) {
     match choice {
       :side(stance) => respond(:answered(Answer { stance, is_double: @is_double }))
       :skip => respond(:skipped)
-      :toggle_double => @doubled_id = if @is_double { "" } else { @id }
+      :toggle_double => @is_double = not @is_double
     }
   }
 
@@ -45,16 +53,16 @@ pub view QuestionCard(race_id: Text, question: Question, number: Int) {
   }
 
   <article
-    id="question"
+    aria-labelledby="asked"
     class="card question"
     tabindex="-1"
     autofocus
     aria-busy={respond.running}
     on.keydown={press(event)}
   >
-    <div class="words" aria-live="polite">
+    <div class="words">
       <p class="topic">"Statement {number} · {@wording.topic}"</p>
-      <h2>{@wording.text}</h2>
+      <h2 id="asked">{@wording.text}</h2>
       <p class="muted">{@wording.background}</p>
     </div>
     <label>
@@ -71,7 +79,7 @@ pub view QuestionCard(race_id: Text, question: Question, number: Int) {
     </div>
     <div class="notes">
       <p class="why">
-        <Icon name={icons.split}/>" Picked to tell {names_of(question.separates)} apart."
+        <Icon name={icons.split}/>" Picked to tell {names_of(@shown.separates)} apart."
       </p>
       <p class="keys wide-only">
         for command in commands key command.label {

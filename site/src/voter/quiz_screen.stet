@@ -10,15 +10,12 @@ import ./standings { Standings }
 
 view QuizScreen(race_id: Text) at "/races/{race_id}" in RaceLayout {
   live current = await Server.quiz.current(race_id)
+  live number = @current.answered + @current.skipped + 1
 
   <div class="with-aside">
     <div class="stack" tabindex="-1">
       if @current.question is some(question) {
-        <QuestionCard
-          race_id={race_id}
-          question={question}
-          number={@current.answered + @current.skipped + 1}
-        />
+        <QuestionCard race_id={race_id} question={question} number={@number} key={@number}/>
       } else {
         <Outcome current={@current}/>
       }
@@ -34,13 +31,7 @@ view QuizScreen(race_id: Text) at "/races/{race_id}" in RaceLayout {
 view QuizFooter(race_id: Text, current: Quiz) {
   <div class="row">
     if current.latest_id is some(id) {
-      <button
-        class="ghost small"
-        on.click={
-          await Server.answers.respond(race_id, id, :unasked)
-          Window.focus("question")
-        }
-      >
+      <button class="ghost small" on.click={await Server.answers.respond(race_id, id, :unasked)}>
         <Icon name={icons.undo_2}/>"Undo last answer"
       </button>
     }

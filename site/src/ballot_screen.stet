@@ -28,7 +28,7 @@ view BallotScreen() at "/" in Shell {
 }
 
 view RaceCard(race: BallotRace) {
-  <article class="card race">
+  <div class="card stack race">
     <div class="row">
       <h2>{race.title}</h2>
       if not race.is_open { <span class="badge">"Closed to voters"</span> }
@@ -41,7 +41,7 @@ view RaceCard(race: BallotRace) {
     </ul>
     if race.is_running { <OwnCampaign race_id={race.id}/> }
     <Progress race_id={race.id}/>
-  </article>
+  </div>
 }
 
 view OwnCampaign(race_id: Text) {

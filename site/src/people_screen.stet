@@ -24,11 +24,11 @@ view PeopleScreen() at "/people" in Shell {
   <data_table.DataTable table={@table} label="People">
     view cell(person, field) {
       match field {
-        "name" => {
-          "{person.name} "
+        "name" => <div class="row">
+          <span>{person.name}</span>
           if person.is_invited { <span class="badge">"Invited"</span> }
           if person.is_disabled { <span class="badge danger">"Disabled"</span> }
-        }
+        </div>
         "actions" => if person.may_change { <PersonMenu person={person} is_admin={@is_admin}/> }
         else => "{@table.cell_text(person, field)}"
       }

@@ -6,7 +6,7 @@ pub view Welcome() {
   <main class="welcome">
     <div class="stack">
       <p class="name"><Icon name={icons.vote}/>"Voter Match"</p>
-      <h1>"Find your candidate, without the long questionnaire."</h1>
+      <h1>"Find your candidate in fewer questions."</h1>
       <ul>
         <li>
           <Icon name={icons.split}/>

@@ -20,7 +20,7 @@ view RaceScreen(race_id: Text) at "/manage/{race_id}" in Shell {
 
   <title>"Manage {@race.details.title}"</title>
   <RaceHeader race={@race}/>
-  <div class="columns">
+  <div class="with-aside">
     <StatementList race_id={race_id} written={@written} profiles={@comparison.profiles}/>
     <CandidateList race_id={race_id} running={@running} comparison={@comparison}/>
   </div>
@@ -50,16 +50,18 @@ view RaceHeader(race: ManagedRace) {
       <div class="row"><h1>{race.details.title}</h1><OpenBadge is_open={race.is_open}/></div>
       <p>{race.details.summary}</p>
     </hgroup>
-    <a class="button ghost" href="/races/{race.id}">"Try the quiz"</a>
-    <button class="ghost" on.click={@is_editing = true}>"Edit details"</button>
-    if race.is_open {
-      <button on.click={await Server.races.set_open(race.id, false)}>"Close to voters"</button>
-    } else {
-      <button class="ghost" on.click={delete()}>"Delete race"</button>
-      <button class="primary" on.click={await Server.races.set_open(race.id, true)}>
-        "Open to voters"
-      </button>
-    }
+    <div class="row">
+      <a class="button ghost" href="/races/{race.id}">"Try the quiz"</a>
+      <button class="ghost" on.click={@is_editing = true}>"Edit details"</button>
+      if race.is_open {
+        <button on.click={await Server.races.set_open(race.id, false)}>"Close to voters"</button>
+      } else {
+        <button class="ghost" on.click={delete()}>"Delete race"</button>
+        <button class="primary" on.click={await Server.races.set_open(race.id, true)}>
+          "Open to voters"
+        </button>
+      }
+    </div>
   </header>
   if @is_editing {
     <DetailsEditor race={race} on.close={@is_editing = false}/>

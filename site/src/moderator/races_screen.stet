@@ -13,8 +13,8 @@ view RacesScreen() at "/manage" in Shell {
       "Write the statements, name the candidates, and open the race once they've had their say."
     </p>
   </hgroup>
-  <div class="columns">
-    <section class="wide">
+  <div class="with-aside">
+    <section>
       <h2>"Races"</h2>
       if @all_races.is_empty() {
         <p class="empty">"There are no races yet. Add the first one."</p>

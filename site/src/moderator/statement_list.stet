@@ -11,7 +11,7 @@ import ../stances { StatementLine }
 pub view StatementList(race_id: Text, written: List<ShownStatement>, profiles: List<Profile>) {
   var is_adding = false
 
-  <section class="wide" tabindex="-1">
+  <section tabindex="-1">
     <header>
       <h2>"Statements"</h2>
       <button on.click={@is_adding = true}><Icon name={icons.plus}/>"Add statement"</button>

@@ -12,7 +12,7 @@ view CandidatesScreen(race_id: Text) at "/races/{race_id}/candidates" in RaceLay
 
   <div class="profiles">
     for profile in @comparison.profiles {
-      <article class="card stack">
+      <div class="card stack">
         <div class="row"><Avatar name={profile.name}/><h2>{profile.name}</h2></div>
         <p>
           if profile.introduction.is_blank() {
@@ -24,7 +24,7 @@ view CandidatesScreen(race_id: Text) at "/races/{race_id}/candidates" in RaceLay
         <small class="muted">
           "Has a position on {profile.stands.size} of {@comparison.written.size}"
         </small>
-      </article>
+      </div>
     }
   </div>
   <PositionsTable comparison={@comparison}/>

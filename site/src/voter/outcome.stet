@@ -4,7 +4,7 @@ import /src/matching/verdict { Verdict }
 import /src/quiz { Quiz }
 
 pub view Outcome(current: Quiz) {
-  <article class="card stack outcome" role="status">
+  <div class="card stack feature outcome" role="status">
     <p><VerdictBadge verdict={current.verdict}/></p>
     <h2>{headline(current)}</h2>
     <p class="explanation">{explanation(current)}</p>
@@ -17,7 +17,7 @@ pub view Outcome(current: Quiz) {
       <div><dt>"Skipped"</dt><dd>"{current.skipped}"</dd></div>
       <div><dt>"Not asked"</dt><dd>"{current.unasked}"</dd></div>
     </dl>
-  </article>
+  </div>
 }
 
 pub view VerdictBadge(verdict: Verdict) {

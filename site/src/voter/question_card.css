@@ -1,8 +1,8 @@
-.question { display: grid; gap: 1.25rem; padding: clamp(1.1rem, 4vw, 2.25rem); border-top: 4px solid var(--primary); outline: none }
+.question { --gap: 1.25rem; outline: none }
 
 /* The least height keeps the buttons still from one statement to the next. */
-.words { display: grid; align-content: start; gap: 0.75rem; min-height: 11.5rem }
-h2 { font-size: clamp(1.45rem, 3.5vw, 2.1rem); line-height: 1.2 }
+.words { display: grid; align-content: start; gap: 0.75rem; min-height: 10.5rem }
+p { margin: 0 }
 
 .choices { display: grid; grid-template-columns: 2fr 2fr 1fr; gap: 0.75rem }
 .choices button { min-height: 3.5rem; font-size: 1.1rem }

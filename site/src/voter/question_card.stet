@@ -52,9 +52,10 @@ pub view QuestionCard(race_id: Text, question: Question, number: Int) {
     if not key.repeat and @listener.press(key, commands) is some(choice) { choose(choice) }
   }
 
-  <article
+  <div
     aria-labelledby="asked"
-    class="card question"
+    class="card stack feature question"
+    role="group"
     tabindex="-1"
     autofocus
     aria-busy={respond.running}
@@ -87,7 +88,7 @@ pub view QuestionCard(race_id: Text, question: Question, number: Int) {
         }
       </p>
     </div>
-  </article>
+  </div>
 }
 
 fn names_of(group: [Text]) -> Text {

@@ -20,11 +20,11 @@ view QuizScreen(race_id: Text) at "/races/{race_id}" in RaceLayout {
         <Outcome current={@current}/>
       }
       <QuizFooter race_id={race_id} current={@current}/>
-      if @current.question is none and @current.answered > 0 {
-        <Reasons race_id={race_id} standings={@current.standings}/>
-      }
     </div>
     <Standings current={@current}/>
+    if @current.question is none and @current.answered > 0 {
+      <Reasons race_id={race_id} standings={@current.standings}/>
+    }
   </div>
 }
 

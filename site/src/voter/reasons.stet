@@ -53,7 +53,7 @@ view HeadToHead(race_id: Text, leader: Standing, rival: Standing) {
 fn margin(round: Round) -> Int { round.leader.points - round.rival.points }
 
 view RoundCard(round: Round, leader: Str, rival: Str) {
-  <article class="card round">
+  <div class="card round">
     <div class="about">
       <div><StatementLine wording={round.statement.wording}/></div>
       <span class="badge primary">
@@ -64,7 +64,7 @@ view RoundCard(round: Round, leader: Str, rival: Str) {
     </div>
     <SideBox name={leader} side={round.leader}/>
     <SideBox name={rival} side={round.rival}/>
-  </article>
+  </div>
 }
 
 view SideBox(name: Str, side: Side) {

@@ -3,7 +3,7 @@ aside { --bar: var(--primary) }
 
 ol { display: grid; gap: 1rem; margin: 0; padding: 0 }
 .standing { display: grid; grid-template-columns: 1.1rem auto minmax(0, 1fr); align-items: center; gap: 0.6rem }
-.standing p { display: flex; justify-content: space-between; gap: 0.5rem }
+.standing p { margin: 0; display: flex; justify-content: space-between; gap: 0.5rem }
 .place { font-weight: 600; text-align: center; color: var(--muted-foreground) }
 .points { white-space: nowrap; font-size: 0.9rem }
 

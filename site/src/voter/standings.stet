@@ -3,6 +3,7 @@ import avatar { Avatar }
 import /src/quiz { Quiz, Standing }
 
 pub view Standings(current: Quiz) {
+  live top = current.standings.first()?.points else 0
   live scale = max(1, current.standings.map(standing => standing.best).max() else 0)
 
   <aside class="stack" aria-label="Ranking">
@@ -17,6 +18,11 @@ pub view Standings(current: Quiz) {
     <p class="legend">
       <span class="earned"></span>"Earned" <span class="possible"></span>"Still possible"
     </p>
+    if current.standings.any(it => it.is_out and it.best >= @top) {
+      <small class="muted">
+        "Someone with a high best score may still not catch up, because the same answers would lift the leader too."
+      </small>
+    }
     <details>
       <summary>"How scoring works"</summary>
       <p>
@@ -25,9 +31,7 @@ pub view Standings(current: Quiz) {
       <p>
         "Points are never lost, so what they've earned is their worst case. Their best is if you side with them, double, on all that you haven't answered."
       </p>
-      <p>
-        "Candidates who agree with each other rise together. So someone can be out of reach even though their best is above the leader's points."
-      </p>
+      <p>"The quiz only settles first place. More answers could still reorder the rest."</p>
     </details>
   </aside>
 }

@@ -53,7 +53,10 @@ export mutation delete(moderator: Staff, edit db: State, seen: Seen<ManagedRace>
   race = access.moderated_race(db, moderator, id)
   seen.check_unchanged(shown(id, race))
   if race.is_open { fail calls.invalid("Close the race before you delete it.") }
+  remove_with_its_rows(edit db, id)
+}
 
+fn remove_with_its_rows(edit db: State, id: Str) {
   db.races.remove(id)
   for key in db.statements.all().under(id).keys() { db.statements.remove(key) }
   for key in db.candidates.all().under(id).keys() { db.candidates.remove(key) }

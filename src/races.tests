@@ -1,8 +1,10 @@
 import test_tabs { css }
+import server/private_rows { Private }
 import server/scenarios { anonymous, kill, start }
 import ./account { joined, signed_in }
 import ./ballot
 import ./main { play }
+import ./state { Candidate, Platform, Sheet, Statement }
 import ./town { Town }
 
 with scenarios
@@ -93,4 +95,21 @@ test "a moderator sees who has yet to answer, and how each statement divides the
       "2 for, 0 against, 1 silent",
     ]
   })
+}
+
+test "deleting a race leaves none of its rows, and all of another's" {
+  var db = State {}
+  for id in ["mayor", "mayor2"] {
+    db.races.insert(id, Race { title: "Mayor", summary: "" })
+    db.statements.insert((id, "parks"), Statement { topic: "Parks", text: "More.", background: "" })
+    db.candidates.insert((id, "ann"), Candidate { name: "Ann" })
+    db.platforms.insert((id, "ann"), Platform {})
+    db.sheets.insert((id, "vera"), Private("vera", Sheet {}))
+  }
+
+  remove_with_its_rows(edit db, "mayor")
+  for (id, left) in [("mayor", 0), ("mayor2", 1)] {
+    expect db.statements.count_under(id) == left and db.candidates.count_under(id) == left
+    expect db.platforms.count_under(id) == left and db.sheets.count_under(id) == left
+  }
 }

@@ -27,9 +27,12 @@ The rules:
 - A candidate earns 1 point for each statement on which they take the voter's side, or 2 if she counts it double. She may count any number double.
 - The next statement is the one that best splits the front-runners, who are the leaders and their nearest challengers. A pair on opposite sides counts 2, and a pair with one silent counts 1. Ties go to the statement that best splits everyone still in reach, and then to the oldest.
 - Candidates with equal points share a place, and are listed by name. Someone with no points is never called a match.
+- Only first place is ever settled. More answers could still reorder the rest.
+- The statement on a voter's screen isn't swapped for another while she reads it.
 - A voter can change any answer, answer statements that she wasn't asked, or erase all her answers in a race.
 - Rewording a statement replaces it with a new one, so its positions and answers no longer count. Changing only its topic or background keeps them.
 - A race opens only with a statement and two candidates. While it's closed, voters can't see it, and their answers are kept.
-- A race has at most 100 statements and 30 candidates.
+- A race has at most 100 statements and 30 candidates, and no two with the same words or name. It has to be closed before it's deleted.
+- A candidate's reason is deleted when they change the position that it was for.
 - A candidate is named by email address, and is invited if it has no account. Deleting that invitation takes them out of their races.
 - A candidate who is taken out of a race and put back finds their positions as they left them.

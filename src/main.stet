@@ -13,7 +13,7 @@ import server/http
 import server/private_rows
 import server/saved_state
 import ./access
-import ./matching/promises  // so that they are proved
+import ./matching/promises  // so that a release has to prove them
 import ./people
 import ./routes
 import ./state { database }

@@ -46,6 +46,7 @@ test "a lead that a skipped statement could overturn isn't called settled" {
     tab = open_quiz(Town())
     for button in [double, "Agree", "Agree", "Skip"] { tab.click(button) }
     expect outcome(tab) == ["Not settled", "Ann is ahead"]
+    expect tab.texts(css(".out strong")) == ["Bo"]
     tab.click("Undo last answer")
     expect asked(tab) == "More Taxes."
   })

@@ -3,9 +3,11 @@ import server/private_rows { Private }
 import server/scenarios { anonymous, kill, start }
 import ./account { joined, signed_in }
 import ./ballot
+import ./candidates
 import ./main { play }
 import ./state { Candidate, Platform, Sheet, Statement }
-import ./town { Town }
+import ./statements
+import ./town { Town, wording_on }
 
 with scenarios
 
@@ -60,6 +62,21 @@ test "a race doesn't open until there's something to compare" with test_tabs {
     tab = admin.open_tab("/manage/{admin.send(Server.races.add(mayor))}")
     tab.click("Open to voters")
     expect tab.is_visible("A race needs a statement and two candidates before it opens.")
+  })
+}
+
+test "a race opens with one statement and two candidates, and no fewer" {
+  play(() => {
+    admin = signed_in("admin")
+    race = admin.send(Server.races.add(mayor))
+    (has_statement, running) = (each(false, true), each(1, 2))
+    if has_statement { admin.send(Server.statements.add(race, wording_on("Parks"))) }
+    for n in 0..running {
+      admin.send(Server.candidates.add(race, "No. {n}", "c{n}@example.com"))
+    }
+
+    is_refused = admin.send(Server.races.set_open(race, true)) fails _
+    expect is_refused == (not has_statement or running == 1)
   })
 }
 

@@ -1,7 +1,7 @@
 // What the quiz promises a voter, proved for every race and every way that she could go on. None of
 // this runs.
 import ./score { Answer, Issue, Remaining, best_score, possible_gain, score }
-import ./verdict { can_catch, judge, leads }
+import ./verdict { can_catch, judge, leads_alone }
 
 // `later` is the same quiz after the voter has done anything at all with the remaining statements.
 spec fn continues(now: [Issue], remaining: Remaining, later: [Issue]) -> Bool {
@@ -52,35 +52,70 @@ pub proof fn never_stops_early(
   gain_is_limited(now, :unasked, later, rival, leader)
 }
 
-// `judge` claims to go on only while someone `can_catch` a leader. This shows that they really can:
-// if the voter sides with them from here on, they gain ground, and end level or in front.
-pub proof fn never_asks_in_vain(now: [Issue], later: [Issue], leader: Text, rival: Text) {
-  require can_catch(now, :unasked, rival, leader) and sides_with(now, later, rival)
-  claim continues(now, :unasked, later)
+// `judge` claims to go on, or to say just "ahead", only while someone `can_catch` a leader. This
+// shows that they really can: if the voter sides with them from here on, they gain ground, and end
+// level or in front.
+pub proof fn can_really_catch(now: [Issue], remaining: Remaining, leader: Text, rival: Text) {
+  require can_catch(now, remaining, rival, leader)
+
+  spec later = siding_with(now, remaining, rival)
+  claim continues(now, remaining, later)
   claim score(later, rival) >= score(later, leader)
   claim score(later, rival) - score(later, leader) > score(now, rival) - score(now, leader)
 
-  gain_is_reached(now, later, rival, leader)
+  gain_is_reached(now, remaining, rival, leader)
 }
 
-// `later` is the same quiz after the voter has taken `rival`'s side, double, wherever she could.
-spec fn sides_with(now: [Issue], later: [Issue], rival: Str) -> Bool {
-  now.size == later.size and every i in 0..now.size {
-    identical(later[i].stances, now[i].stances)
-      and if now[i].response is :unasked and now[i].stances.get(rival) is some(stance) {
-        later[i].response == :answered(Answer { stance, is_double: true })
-      } else {
-        later[i].response == now[i].response
-      }
+// A lead that would survive even her siding with any one rival on all the rest is called settled.
+pub proof fn safe_lead_is_settled(now: [Issue], candidates: [Text], leader: Text) {
+  require leads_alone(now, candidates, leader)
+  require every rival in candidates {
+    later = siding_with(now, :unanswered, rival)
+    rival == leader or score(later, rival) < score(later, leader)
+  }
+
+  claim judge(now, candidates) == :settled(leader)
+
+  prove every rival in candidates { not can_catch(now, :unanswered, rival, leader) } by {
+    gain_is_reached(now, :unanswered, rival, leader)
+  }
+
+  prove every rival in candidates { not can_catch(now, :unasked, rival, leader) } by {
+    skips_only_add_gain(now, rival, leader)
   }
 }
 
-proof fn gain_is_reached(now: [Issue], later: [Issue], rival: Str, leader: Str) {
-  require sides_with(now, later, rival)
-  claim score(later, rival) - score(later, leader)
-    == score(now, rival) - score(now, leader) + possible_gain(now, :unasked, rival, leader)
+// The best score that she's shown is one that the candidate can really get.
+pub proof fn best_score_is_reached(now: [Issue], candidate: Str) {
+  spec later = siding_with(now, :unanswered, candidate)
+  claim continues(now, :unanswered, later)
+  claim score(later, candidate) == best_score(now, candidate)
+}
 
-  if now.size > 0 { gain_is_reached(now[1..], later[1..], rival, leader) }
+// The same quiz after the voter has taken `rival`'s side, double, on every remaining statement.
+pub spec fn siding_with(now: [Issue], remaining: Remaining, rival: Str) -> [Issue] {
+  now.map(issue => {
+    is_open =
+      issue.response is :unasked or (issue.response is :skipped and remaining is :unanswered)
+    if is_open and issue.stances.get(rival) is some(stance) {
+      Issue { ..issue, response: :answered(Answer { stance, is_double: true }) }
+    } else {
+      issue
+    }
+  })
+}
+
+proof fn gain_is_reached(now: [Issue], remaining: Remaining, rival: Str, leader: Str) {
+  spec later = siding_with(now, remaining, rival)
+  claim score(later, rival) - score(later, leader)
+    == score(now, rival) - score(now, leader) + possible_gain(now, remaining, rival, leader)
+
+  if now.size > 0 { gain_is_reached(now[1..], remaining, rival, leader) }
+}
+
+proof fn skips_only_add_gain(now: [Issue], rival: Str, leader: Str) {
+  claim possible_gain(now, :unasked, rival, leader)
+    <= possible_gain(now, :unanswered, rival, leader)
 }
 
 // No answers gain a rival more than `possible_gain`.

@@ -9,6 +9,18 @@ pub type Verdict =
   | tied
   | no_match  // Nobody has a point.
 
+// Nobody has more points.
+pub spec fn is_first(issues: [Issue], candidates: [Text], id: Str) -> Bool {
+  every other in candidates { score(issues, other) <= score(issues, id) }
+}
+
+// They have a point, and more than anyone else.
+pub spec fn leads_alone(issues: [Issue], candidates: [Text], id: Text) -> Bool {
+  candidates.has(id)
+    and score(issues, id) > 0
+    and every other in candidates { other == id or score(issues, other) < score(issues, id) }
+}
+
 pub fn leads(issues: [Issue], candidates: [Text], candidate: Str) -> Bool {
   points = score(issues, candidate)
   candidates.all(other => score(issues, other) <= points)
@@ -30,14 +42,37 @@ pub fn judge(issues: [Issue], candidates: [Text]) -> Verdict {
       and any rival in candidates { can_catch(issues, :unasked, rival, first) }
   }
 
+  claim match result {
+    :undecided => true
+    :settled(leader) => leads_alone(issues, candidates, leader)
+      and every rival in candidates { not can_catch(issues, :unanswered, rival, leader) }
+    :ahead(leader) => leads_alone(issues, candidates, leader)
+      and any rival in candidates { can_catch(issues, :unanswered, rival, leader) }
+    :tied => any first in candidates {
+      is_first(issues, candidates, first)
+        and score(issues, first) > 0
+        and any other in candidates { other != first and is_first(issues, candidates, other) }
+    }
+    :no_match => every id in candidates { score(issues, id) == 0 }
+  }
+
   is_contested = candidates.any(
     id => leads(issues, candidates, id) and not is_safe(issues, candidates, :unasked, id)
   )
   if is_contested { return :undecided }
 
+  proof someone_is_first(issues, candidates)
   leader = candidates.first_where(id => leads(issues, candidates, id)) else return :no_match
   top = score(issues, leader)
   if top == 0 { return :no_match }
   if candidates.any(id => id != leader and score(issues, id) == top) { return :tied }
   if is_safe(issues, candidates, :unanswered, leader) { :settled(leader) } else { :ahead(leader) }
+}
+
+proof fn someone_is_first(issues: [Issue], candidates: [Text]) {
+  claim candidates.is_empty() or any id in candidates { is_first(issues, candidates, id) }
+
+  if candidates.max_by(id => score(issues, id)) is some(top) {
+    prove is_first(issues, candidates, top)
+  }
 }

@@ -15,6 +15,7 @@ import server/saved_state
 import ./access
 import ./matching/promises  // so that a release has to prove them
 import ./people
+import ./quiz_promises
 import ./routes
 import ./state { database }
 

@@ -5,7 +5,7 @@ import ./access
 import ./candidates { Nominee }
 import ./matching/picking { Contest }
 import ./matching/score { Issue, Stance, best_score, score }
-import ./matching/verdict { Verdict, can_catch, judge, leads }
+import ./matching/verdict { Verdict, can_catch, is_first, judge, leads }
 import ./state { Platform, Sheet, State }
 import ./statements { ShownStatement }
 
@@ -70,16 +70,58 @@ fn next_question(written: [ShownStatement], issues: [Issue], nominees: [Nominee]
   }
 }
 
+// Each candidate is listed once, with their own figures, and nobody is below someone with fewer
+// points.
+pub spec fn is_ranking(standings: [Standing], issues: [Issue], nominees: [Nominee]) -> Bool {
+  ids = nominees.map(it => it.id)
+  is_permutation(standings.map(it => Nominee { id: it.id, name: it.name }), nominees)
+    and (every standing in standings { standing.is_true_of(issues, ids) })
+    and every i in 0..standings.size {
+      every j in i..standings.size { standings[i].points >= standings[j].points }
+    }
+}
+
+pub spec fn Standing.is_true_of(self, issues: [Issue], ids: [Text]) -> Bool {
+  opaque
+
+  @points == score(issues, @id)
+    and @best == best_score(issues, @id)
+    and @place == 1 + ids.count(other => score(issues, other) > @points)
+    and @is_out == any leader in ids {
+      is_first(issues, ids, leader)
+        and score(issues, leader) > @points
+        and not can_catch(issues, :unanswered, @id, leader)
+    }
+}
+
 fn rank(issues: [Issue], nominees: [Nominee]) -> List<Standing> {
+  claim is_ranking(result, issues, nominees)
+
   ids = nominees.map(it => it.id)
   scores = ids.map(id => score(issues, id))
   leaders = ids.filter(id => leads(issues, ids, id))
   standings = nominees.map((Nominee { id, name }) => {
     points = score(issues, id)
     place = 1 + scores.count(other => other > points)
-    is_out = place > 1 and leaders.any(leader => not can_catch(issues, :unanswered, id, leader))
-    Standing { id, name, place, points, best: best_score(issues, id), is_out }
+    is_out = place > 1 and not can_catch_all(issues, id, leaders)
+    prove (place > 1) == any other in ids { score(issues, other) > points }
+    prove every leader in leaders { ids.has(leader) and is_first(issues, ids, leader) }
+    prove every leader in ids { leaders.has(leader) == is_first(issues, ids, leader) }
+    standing = Standing { id, name, place, points, best: best_score(issues, id), is_out }
+    prove standing.is_true_of(issues, ids)
+    standing
   })
 
-  standings.sorted_by(standing => standing.place)
+  spec unsorted = standings
+  ranked = standings.sorted_by(standing => -standing.points)
+  proof permutation_map(ranked, unsorted, it => Nominee { id: it.id, name: it.name })
+  prove identical(unsorted.map(it => Nominee { id: it.id, name: it.name }), nominees)
+  ranked
+}
+
+fn can_catch_all(issues: [Issue], id: Str, leaders: [Text]) -> Bool {
+  claim never panics
+  claim result == every leader in leaders { can_catch(issues, :unanswered, id, leader) }
+
+  leaders.all(leader => can_catch(issues, :unanswered, id, leader))
 }

@@ -4,7 +4,7 @@ import ./score { Answer, Issue, Remaining, best_score, possible_gain, score }
 import ./verdict { can_catch, judge, leads_alone }
 
 // `later` is the same quiz after the voter has done anything at all with the remaining statements.
-spec fn continues(now: [Issue], remaining: Remaining, later: [Issue]) -> Bool {
+pub spec fn continues(now: [Issue], remaining: Remaining, later: [Issue]) -> Bool {
   now.size == later.size and every i in 0..now.size {
     identical(later[i].stances, now[i].stances)
       and (later[i].response == now[i].response
@@ -105,7 +105,7 @@ pub spec fn siding_with(now: [Issue], remaining: Remaining, rival: Str) -> [Issu
   })
 }
 
-proof fn gain_is_reached(now: [Issue], remaining: Remaining, rival: Str, leader: Str) {
+pub proof fn gain_is_reached(now: [Issue], remaining: Remaining, rival: Str, leader: Str) {
   spec later = siding_with(now, remaining, rival)
   claim score(later, rival) - score(later, leader)
     == score(now, rival) - score(now, leader) + possible_gain(now, remaining, rival, leader)
@@ -119,7 +119,7 @@ proof fn skips_only_add_gain(now: [Issue], rival: Str, leader: Str) {
 }
 
 // No answers gain a rival more than `possible_gain`.
-proof fn gain_is_limited(
+pub proof fn gain_is_limited(
   now: [Issue],
   remaining: Remaining,
   later: [Issue],

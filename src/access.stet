@@ -2,7 +2,6 @@
 // test the user themselves.
 import calls
 import server/backend { Staff, User }
-import server/private_rows { Private }
 import ./roles { Role }
 import ./state { Platform, Race, Sheet, State, Statement }
 
@@ -56,15 +55,5 @@ pub fn own_platform(db: State, user: User, race_id: Str) -> Platform {
 
 pub fn own_sheet(db: State, user: User, race_id: Str) -> Sheet {
   _ = race(db, user, race_id)
-  stored = db.sheets.get((race_id, user.id)) else return Sheet {}
-  open_sheet(user, stored) else panic("a sheet is saved under its owner's id")
-}
-
-// This is the only way into a sheet, as main.stet claims, and no role gets an exception.
-pub fn open_sheet(user: User, stored: Private<Sheet>) -> read Sheet? {
-  from stored
-
-  claim (result is not none) == (stored.owner == user.id)
-
-  stored.read(private_rows.read_as(user.id))
+  db.sheet(user, race_id)
 }

@@ -1,6 +1,5 @@
 // A voter's own answers.
 import server/backend { User }
-import server/private_rows { Private }
 import ./access
 import ./matching/score { Response }
 import ./state { State }
@@ -27,14 +26,12 @@ export mutation respond(
   _ = access.statement(db, race_id, statement_id)
   sheet.responses.retain((id, _) => id != statement_id and db.statements.has((race_id, id)))
   if response is not :unasked { sheet.responses[statement_id] = response }
-  db.sheets.put((race_id, user.id), Private(user.id, sheet))
+  db.save_sheet(user, race_id, sheet)
 }
 
-export mutation erase(user: User, edit db: State, race_id: Text) {
-  db.sheets.remove((race_id, user.id))
-}
+export mutation erase(user: User, edit db: State, race_id: Text) { db.erase_sheet(user, race_id) }
 
 // This includes the races that have closed, which she can no longer see.
 export mutation erase_all(user: User, edit db: State) {
-  for race_id in db.races.all().keys() { db.sheets.remove((race_id, user.id)) }
+  for race_id in db.races.all().keys() { db.erase_sheet(user, race_id) }
 }

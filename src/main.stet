@@ -12,15 +12,16 @@ import server/earlier_pages
 import server/http
 import server/private_rows
 import server/saved_state
-import ./access
-import ./matching/promises  // so that a release has to prove them
 import ./people
-import ./quiz_promises
 import ./routes
 import ./state { database }
 
-// Only access.open_sheet can look at a voter's saved answers.
-claim never uses private_rows.read_as except [access.open_sheet]
+// These are imported so that a release has to prove them.
+import ./matching/promises
+import ./quiz_promises
+
+// Only state.open_sheet can look at a voter's saved answers.
+claim never uses private_rows.read_as except [state.open_sheet]
 
 fn main() {
   system.private_file_modes()  // so that this machine's other users can't read what it saves

@@ -61,5 +61,5 @@ fn remove_with_its_rows(edit db: State, id: Str) {
   for key in db.statements.all().under(id).keys() { db.statements.remove(key) }
   for key in db.candidates.all().under(id).keys() { db.candidates.remove(key) }
   for key in db.platforms.all().under(id).keys() { db.platforms.remove(key) }
-  for key in db.sheets.all().under(id).keys() { db.sheets.remove(key) }
+  db.erase_every_sheet(id)
 }

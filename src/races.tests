@@ -1,5 +1,4 @@
 import test_tabs { css }
-import server/private_rows { Private }
 import server/scenarios { anonymous, kill, start }
 import ./account { joined, signed_in }
 import ./ballot
@@ -115,18 +114,18 @@ test "a moderator sees who has yet to answer, and how each statement divides the
 }
 
 test "deleting a race leaves none of its rows, and all of another's" {
-  var db = State {}
+  var db = state.empty_state()
   for id in ["mayor", "mayor2"] {
     db.races.insert(id, Race { title: "Mayor", summary: "" })
     db.statements.insert((id, "parks"), Statement { topic: "Parks", text: "More.", background: "" })
     db.candidates.insert((id, "ann"), Candidate { name: "Ann" })
     db.platforms.insert((id, "ann"), Platform {})
-    db.sheets.insert((id, "vera"), Private("vera", Sheet {}))
+    db.save_sheet(backend.fake_user("vera"), id, Sheet {})
   }
 
   remove_with_its_rows(edit db, "mayor")
   for (id, left) in [("mayor", 0), ("mayor2", 1)] {
     expect db.statements.count_under(id) == left and db.candidates.count_under(id) == left
-    expect db.platforms.count_under(id) == left and db.sheets.count_under(id) == left
+    expect db.platforms.count_under(id) == left and state.count_sheets(db, id) == left
   }
 }

@@ -1,5 +1,7 @@
 // What the server saves, and the rules that it follows. Rows are held in memory, and each change is
 // synced to a log on disk before the reply is sent.
+part sheets
+
 import server/members
 import server/private_rows { Private }
 import server/saved_state
@@ -50,7 +52,7 @@ pub type State {
   pub statements: store.Table<InRace, Statement> = store.Table(),
   pub candidates: store.Table<InRace, Candidate> = store.Table(),
   pub platforms: store.Table<InRace, Platform> = store.Table(),
-  pub sheets: store.Table<InRace, Private<Sheet>> = store.Table(),
+  sheets: store.Table<InRace, Private<Sheet>> = store.Table(),  // Keep this private (sheets.stet).
 }
 
 pub State is store.Tables

@@ -76,3 +76,7 @@ test "only a voter can change her answers" {
   )
   expect not is_allowed("mo", :admin, db => db.sheets.remove(veras))
 }
+
+// Other modules can't build a State or count its sheets, so their tests use these.
+pub fn empty_state() -> State { State {} }
+pub fn count_sheets(db: State, race_id: Str) -> Int { db.sheets.count_under(race_id) }

@@ -1,0 +1,39 @@
+// The only code that can reach the table of voters' sheets. It gives a user her own, and nothing
+// about anyone else's, so no export can count them or tell whether somebody has one.
+part of state
+
+import server/backend { User }
+
+// Call this only once the user has been let into the race.
+pub fn State.sheet(self, user: User, race_id: Str) -> Sheet {
+  claim identical(result, @saved_sheet(user, race_id))
+
+  stored = @sheets.get((race_id, user.id)) else return Sheet {}
+  open_sheet(user, stored) else panic("a sheet is saved under its owner's id")
+}
+
+pub fn State.save_sheet(edit self, user: User, race_id: Str, take sheet: Sheet) {
+  @sheets.put((race_id, user.id), Private(user.id, sheet))
+}
+
+pub fn State.erase_sheet(edit self, user: User, race_id: Str) { @sheets.remove((race_id, user.id)) }
+
+// `State.rules` allows this only if the race is being deleted.
+pub fn State.erase_every_sheet(edit self, race_id: Str) {
+  for key in @sheets.all().under(race_id).keys() { @sheets.remove(key) }
+}
+
+// This is the only way into a sheet, as main.stet claims, and no role gets an exception.
+pub fn open_sheet(user: User, stored: Private<Sheet>) -> read Sheet? {
+  from stored
+
+  claim (result is not none) == (stored.owner == user.id)
+
+  stored.read(private_rows.read_as(user.id))
+}
+
+// What's saved for this voter in this race, which is an empty sheet until she responds.
+pub spec fn State.saved_sheet(self, user: User, race_id: Str) -> Sheet {
+  stored = @sheets.row((race_id, user.id)) else return Sheet {}
+  open_sheet(user, stored) else Sheet {}
+}

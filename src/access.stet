@@ -14,7 +14,17 @@ fn may_see(db: State, user: User, race_id: Str, saved: Race) -> Bool {
   saved.is_open or user.role >= Role.moderator.rank() or is_running(db, user, race_id)
 }
 
+// This is `may_see` again, for claims. Keep the two apart, so that a slip in one is noticed.
+pub spec fn is_let_in(db: State, user: User, race_id: Str) -> Bool {
+  db.races.row(race_id) is some(saved)
+    and (saved.is_open
+      or user.role >= Role.moderator.rank()
+      or db.candidates.row((race_id, user.id)) is not none)
+}
+
 pub fn race(db: State, user: User, race_id: Str) -> Race {
+  claim succeeds == is_let_in(db, user, race_id)
+
   if db.races.get(race_id) is some(saved) and may_see(db, user, race_id, saved) { return saved }
   fail calls.not_found("That race isn't open.")
 }
@@ -43,6 +53,21 @@ pub fn platform(db: State, race_id: Str, candidate_id: Str) -> Platform {
   }
 
   db.platforms.get((race_id, candidate_id)) else Platform {}
+}
+
+// The platforms of these candidates, by their ids. Call this only once the user has been let into
+// the race.
+pub fn platforms(db: State, race_id: Str, ids: [Text]) -> Map<Text, Platform> {
+  claim every id: Text {
+    identical(result.get(id), if ids.has(id) { db.platforms.row((race_id, id)) } else { none })
+  }
+
+  var found = Map<Text, Platform>()
+  for id in ids {
+    if db.platforms.get((race_id, id)) is some(saved) { found[id] = saved }
+  }
+
+  found
 }
 
 pub fn own_platform(db: State, user: User, race_id: Str) -> Platform {

@@ -18,10 +18,23 @@ pub data Nominee { key id: Text, name: Text }
 
 // Gives them in the order of their names. Call this only once the user has been let into the race.
 pub fn in_race(db: State, race_id: Str) -> List<Nominee> {
-  nominees = db.candidates.all()
-    .under(race_id)
-    .map(row => Nominee { id: row.key().1, name: row.value().name })
+  claim are_all_in(result, db, race_id)
+
+  rows = db.candidates.all().under(race_id).to_list()
+  nominees = rows.map(((key, saved)) => Nominee { id: key.1, name: saved.name })
+  prove are_all_in(nominees, db, race_id)
   nominees.sorted_by(nominee => text_search.fold(nominee.name))
+}
+
+// The list has each of the race's candidates once, under their own name, and nobody else.
+pub spec fn are_all_in(nominees: [Nominee], db: State, race_id: Str) -> Bool {
+  (every nominee in nominees {
+    db.candidates.row((race_id, nominee.id))?.name == nominee.name
+  })
+    and (every id: Text {
+      db.candidates.row((race_id, id)) is none or any nominee in nominees { nominee.id == id }
+    })
+    and nominees.all_distinct(it => it.id)
 }
 
 export query list(moderator: Staff, race_id: Text) -> List<Entrant> {

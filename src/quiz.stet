@@ -33,11 +33,98 @@ pub data Quiz {
 }
 
 export query current(user: User, db: State, race_id: Text) -> Quiz {
+  claim succeeds == access.is_let_in(db, user, race_id)
+  claim if succeeds {
+    written = statements.in_race(db, race_id)
+    any issues: List<Issue> {
+      are_as_saved(issues, written, db, user, race_id)
+        and result.follows_from(issues, written, candidates.in_race(db, race_id))
+    }
+  }
+
   sheet = access.own_sheet(db, user, race_id)
   written = statements.in_race(db, race_id)
   nominees = candidates.in_race(db, race_id)
-  platforms = Map.of(nominees, it => (it.id, access.platform(db, race_id, it.id)))
-  issues = written.map(statement => issue_for(statement.id, sheet, platforms))
+  issues = issues_for(written, sheet, access.platforms(db, race_id, nominees.map(it => it.id)))
+  prove are_as_saved(issues, written, db, user, race_id)
+  Quiz(issues, written, nominees, sheet)
+}
+
+// Each statement has the response that this voter saved for it, and the stance of each candidate
+// who saved one.
+pub spec fn are_as_saved(
+  issues: [Issue],
+  written: [ShownStatement],
+  db: State,
+  user: User,
+  race_id: Str,
+) -> Bool {
+  issues.size == written.size and every i, statement in written {
+    issues[i].response == db.saved_response(user, race_id, statement.id) and every id: Text {
+      issues[i].stances.get(id) == db.saved_stance(race_id, id, statement.id)
+    }
+  }
+}
+
+fn issues_for(
+  written: [ShownStatement],
+  sheet: Sheet,
+  platforms: Map<Text, Platform>,
+) -> List<Issue> {
+  claim result.size == written.size and every i, statement in written {
+    result[i].response == (sheet.responses.get(statement.id) else :unasked) and every id: Text {
+      result[i].stances.get(id) == platforms.get(id)?.positions.get(statement.id)?.stance
+    }
+  }
+
+  written.map(statement => issue_for(statement.id, sheet, platforms))
+}
+
+fn issue_for(statement_id: Str, sheet: Sheet, platforms: Map<Text, Platform>) -> Issue {
+  claim result.response == (sheet.responses.get(statement_id) else :unasked)
+  claim every id: Text {
+    result.stances.get(id) == platforms.get(id)?.positions.get(statement_id)?.stance
+  }
+
+  var stances = Map<Text, Stance>()
+  for candidate_id, platform in platforms {
+    if platform.positions.get(statement_id) is some(position) {
+      stances[candidate_id] = position.stance
+    }
+  }
+
+  Issue { response: sheet.responses.get(statement_id) else :unasked, stances }
+}
+
+// The verdict and the figures are those of these issues, and she's asked the statement that was
+// picked, for just as long as the verdict is undecided.
+pub spec fn Quiz.follows_from(
+  self,
+  issues: [Issue],
+  written: [ShownStatement],
+  nominees: [Nominee],
+) -> Bool {
+  opaque
+
+  ids = nominees.map(it => it.id)
+  @verdict == judge(issues, ids)
+    and is_ranking(@standings, issues, nominees)
+    and @full_marks == issues.sum(issue => issue.response.weight())
+    and @answered == issues.count(issue => issue.response is :answered(_))
+    and @skipped == issues.count(issue => issue.response is :skipped)
+    and @unasked == issues.count(issue => issue.response is :unasked)
+    and (@question is not none) == (@verdict is :undecided)
+    and if @question is some(question) {
+      Contest(issues, ids).next_issue(issues) is some(i)
+        and i < written.size
+        and question.statement == written[i]
+    }
+}
+
+fn Quiz.new(issues: [Issue], written: [ShownStatement], nominees: [Nominee], sheet: Sheet) -> Quiz {
+  require issues.size == written.size
+  claim result.follows_from(issues, written, nominees)
+
   verdict = judge(issues, nominees.map(it => it.id))
   Quiz {
     verdict,
@@ -49,17 +136,6 @@ export query current(user: User, db: State, race_id: Text) -> Quiz {
     unasked: issues.count(issue => issue.response is :unasked),
     latest_id: sheet.responses.keys().last_where(id => written.any(it => it.id == id)),
   }
-}
-
-fn issue_for(statement_id: Str, sheet: Sheet, platforms: Map<Text, Platform>) -> Issue {
-  var stances = Map<Text, Stance>()
-  for candidate_id, platform in platforms {
-    if platform.positions.get(statement_id) is some(position) {
-      stances[candidate_id] = position.stance
-    }
-  }
-
-  Issue { response: sheet.responses.get(statement_id) else :unasked, stances }
 }
 
 fn next_question(written: [ShownStatement], issues: [Issue], nominees: [Nominee]) -> Question? {

@@ -37,3 +37,7 @@ pub spec fn State.saved_sheet(self, user: User, race_id: Str) -> Sheet {
   stored = @sheets.row((race_id, user.id)) else return Sheet {}
   open_sheet(user, stored) else Sheet {}
 }
+
+pub spec fn State.saved_response(self, user: User, race_id: Str, statement_id: Str) -> Response {
+  @saved_sheet(user, race_id).responses.get(statement_id) else :unasked
+}

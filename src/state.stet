@@ -57,6 +57,17 @@ pub type State {
 
 pub State is store.Tables
 
+// A candidate's saved stance on a statement. It's none if they're silent, or aren't running.
+pub spec fn State.saved_stance(
+  self,
+  race_id: Str,
+  candidate_id: Str,
+  statement_id: Str,
+) -> Stance? {
+  if @candidates.row((race_id, candidate_id)) is none { return none }
+  @platforms.row((race_id, candidate_id))?.positions.get(statement_id)?.stance
+}
+
 pub const database = saved_state.Database<State>.new()
 
 // Users sign in with an email address that they've shown is theirs. Their session is in a cookie.

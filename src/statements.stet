@@ -21,8 +21,21 @@ fn Wording.to_save(self) -> Statement {
 
 // Gives the oldest first. Call this only once the user has been let into the race.
 pub fn in_race(db: State, race_id: Str) -> List<ShownStatement> {
-  rows = db.statements.all().under(race_id)
-  rows.map(row => ShownStatement { id: row.key().1, wording: Wording(row.value()) })
+  claim are_all_in(result, db, race_id)
+
+  rows = db.statements.all().under(race_id).to_list()
+  rows.map(((key, saved)) => ShownStatement { id: key.1, wording: Wording(saved) })
+}
+
+// The list has each of the race's statements once, in its saved words, and no others.
+pub spec fn are_all_in(written: [ShownStatement], db: State, race_id: Str) -> Bool {
+  (every shown in written {
+    db.statements.row((race_id, shown.id))?.text == shown.wording.text
+  })
+    and (every id: Text {
+      db.statements.row((race_id, id)) is none or any shown in written { shown.id == id }
+    })
+    and written.all_distinct(it => it.id)
 }
 
 export query list(moderator: Staff, db: State, race_id: Text) -> List<ShownStatement> {

@@ -6,7 +6,7 @@ import ./verdict { can_catch, judge, leads_alone }
 // `later` is the same quiz after the voter has done anything at all with the remaining statements.
 pub spec fn continues(now: [Issue], remaining: Remaining, later: [Issue]) -> Bool {
   now.size == later.size and every i in 0..now.size {
-    identical(later[i].stances, now[i].stances)
+    (every id: Text { later[i].stances.get(id) == now[i].stances.get(id) })
       and (later[i].response == now[i].response
         or now[i].response is :unasked
         or (now[i].response is :skipped and remaining is :unanswered))

@@ -43,7 +43,7 @@ pub fn judge(issues: [Issue], candidates: [Text]) -> Verdict {
   }
 
   claim match result {
-    :undecided => true
+    :undecided => any issue in issues { issue.response is :unasked }
     :settled(leader) => leads_alone(issues, candidates, leader)
       and every rival in candidates { not can_catch(issues, :unanswered, rival, leader) }
     :ahead(leader) => leads_alone(issues, candidates, leader)

@@ -1,8 +1,103 @@
 // What the figures on a voter's screen promise her. None of this runs.
+import server/backend { User }
+import ./candidates { Nominee }
 import ./matching/promises { continues, gain_is_limited }
 import ./matching/score { Issue, score }
 import ./matching/verdict { can_catch, is_first }
-import ./quiz { Standing }
+import ./quiz { Quiz, Standing, are_as_saved }
+import ./state { State }
+import ./statements { ShownStatement }
+
+// `later` is what's saved once the voter has done anything at all with the statements that she
+// hadn't answered, and other voters anything with theirs.
+spec fn goes_on(db: State, later: State, user: User, race_id: Str) -> Bool {
+  db.differs_only_in_answers(later) and every id: Text {
+    was = db.saved_response(user, race_id, id)
+    was is not :answered(_) or later.saved_response(user, race_id, id) == was
+  }
+}
+
+// What one reply promises about a later one, in the words of the screen.
+spec fn is_borne_out(earlier: Quiz, later: Quiz) -> Bool {
+  every shown in earlier.standings {
+    every final in later.standings {
+      if final.id == shown.id {
+        shown.points <= final.points <= shown.best
+          and (not shown.is_out or final.place > 1)
+          and if earlier.verdict is :settled(leader) { (final.place == 1) == (final.id == leader) }
+      }
+    }
+  }
+}
+
+// This goes from the saved rows to the replies, and names none of the code in between.
+pub proof fn later_replies_bear_it_out(db: State, later: State, user: User, race_id: Text) {
+  require goes_on(db, later, user, race_id)
+  require quiz.current(user, db, race_id) returns _ and quiz.current(user, later, race_id) returns _
+
+  spec shown = quiz.current(user, db, race_id)
+  spec final = quiz.current(user, later, race_id)
+  claim is_borne_out(shown, final)
+
+  spec written = statements.in_race(db, race_id)
+  spec nominees = candidates.in_race(db, race_id)
+  prove identical(statements.in_race(later, race_id), written)
+  prove identical(candidates.in_race(later, race_id), nominees)
+  prove every now: List<Issue> {
+    every then: List<Issue> {
+      if are_as_saved(now, written, db, user, race_id)
+          and shown.follows_from(now, written, nominees)
+          and are_as_saved(then, written, later, user, race_id)
+          and final.follows_from(then, written, nominees) {
+        is_borne_out(shown, final)
+      }
+    }
+  } by {
+    prove continues(now, :unanswered, then)
+    later_issues_bear_it_out(shown, final, now, then, written, nominees)
+  }
+}
+
+proof fn later_issues_bear_it_out(
+  shown: Quiz,
+  final: Quiz,
+  now: [Issue],
+  later: [Issue],
+  written: [ShownStatement],
+  nominees: [Nominee],
+) {
+  require shown.follows_from(now, written, nominees)
+    and final.follows_from(later, written, nominees)
+  require continues(now, :unanswered, later)
+
+  claim is_borne_out(shown, final)
+
+  spec ids = nominees.map(it => it.id)
+  prove every one in shown.standings { ids.has(one.id) and one.is_true_of(now, ids) }
+  prove every one in final.standings { ids.has(one.id) and one.is_true_of(later, ids) }
+  prove every one in final.standings { (one.place == 1) == is_first(later, ids, one.id) } by {
+    places_follow_points(one, one, later, ids)
+  }
+
+  prove every one in shown.standings { one.points <= score(later, one.id) <= one.best } by {
+    promises.ends_between_worst_and_best(now, later, one.id)
+  }
+
+  prove every one in shown.standings {
+    if one.is_out { not is_first(later, ids, one.id) }
+  } by {
+    out_is_never_first(one, now, later, ids)
+  }
+
+  if shown.verdict is :settled(leader) {
+    prove ids.has(leader)
+    prove every rival in ids {
+      if rival != leader { score(later, rival) < score(later, leader) }
+    } by {
+      promises.settled_is_never_overturned(now, later, ids, leader, rival)
+    }
+  }
+}
 
 // However she answers what's unasked or skipped, someone who "can't catch up" never comes first,
 // even in a tie.

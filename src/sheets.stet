@@ -41,3 +41,7 @@ pub spec fn State.saved_sheet(self, user: User, race_id: Str) -> Sheet {
 pub spec fn State.saved_response(self, user: User, race_id: Str, statement_id: Str) -> Response {
   @saved_sheet(user, race_id).responses.get(statement_id) else :unasked
 }
+
+pub spec fn State.differs_only_in_answers(self, other: State) -> Bool {
+  identical(other, State { ..self, sheets: other.sheets })
+}

@@ -1,7 +1,7 @@
 // The agreements and disagreements that put one candidate ahead of another, for one voter.
 import server/backend { User }
 import ./access
-import ./matching/score { Answer, Response }
+import ./matching/score { Answer, Response, Stance }
 import ./state { Position, State }
 import ./statements { ShownStatement }
 
@@ -20,20 +20,58 @@ export query rounds(
   leader_id: Text,
   rival_id: Text,
 ) -> List<Round> {
+  spec written = statements.in_race(db, race_id)
+  claim succeeds
+    == (access.is_let_in(db, user, race_id)
+      and db.candidates.row((race_id, leader_id)) is not none
+      and db.candidates.row((race_id, rival_id)) is not none)
+  claim if succeeds {
+    every round in result {
+      id = round.statement.id
+      written.has(round.statement)
+        and db.saved_response(user, race_id, id) == :answered(round.answer)
+        and round.leader.is_true_of(db.saved_stance(race_id, leader_id, id), round.answer)
+        and round.rival.is_true_of(db.saved_stance(race_id, rival_id, id), round.answer)
+    }
+  }
+
+  claim if succeeds {
+    result.size == written.count(it => db.saved_response(user, race_id, it.id) is :answered(_))
+      and result.sum(it => it.leader.points)
+        == written.sum(it => db.saved_points(user, race_id, leader_id, it.id))
+      and result.sum(it => it.rival.points)
+        == written.sum(it => db.saved_points(user, race_id, rival_id, it.id))
+  }
+
   sheet = access.own_sheet(db, user, race_id)
   leader = access.platform(db, race_id, leader_id)
   rival = access.platform(db, race_id, rival_id)
-  answered = statements.in_race(db, race_id).filter_map(statement => {
-    some(:answered(answer)) = sheet.responses.get(statement.id) else return none
-    some(Round {
+  shown = statements.in_race(db, race_id)
+  var answered = List<Round>()
+  for at, statement in shown {
+    invariant answered.sum(it => it.leader.points)
+      == shown[..at].sum(it => db.saved_points(user, race_id, leader_id, it.id))
+    invariant answered.sum(it => it.rival.points)
+      == shown[..at].sum(it => db.saved_points(user, race_id, rival_id, it.id))
+
+    some(:answered(answer)) = sheet.responses.get(statement.id) else continue
+    answered.push(Round {
       statement,
       answer,
       leader: Side(leader.positions.get(statement.id), answer),
       rival: Side(rival.positions.get(statement.id), answer),
     })
-  })
+  }
 
   answered.sorted_by(round => not round.answer.is_double)
+}
+
+spec fn Side.is_true_of(self, stance: Stance?, answer: Answer) -> Bool {
+  match @relation {
+    :agrees => stance == answer.stance and @points == if answer.is_double { 2 } else { 1 }
+    :disagrees => stance is some(side) and side != answer.stance and @points == 0
+    :silent => stance is none and @points == 0
+  }
 }
 
 fn Side.new(position: Position?, answer: Answer) -> Side {

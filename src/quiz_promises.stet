@@ -1,12 +1,74 @@
 // What the figures on a voter's screen promise her. None of this runs.
 import server/backend { User }
 import ./candidates { Nominee }
+import ./head_to_head
 import ./matching/promises { continues, gain_is_limited }
 import ./matching/score { Issue, score }
 import ./matching/verdict { can_catch, is_first }
 import ./quiz { Quiz, Standing, are_as_saved }
 import ./state { State }
 import ./statements { ShownStatement }
+
+// The points that she's sent are earned just where the candidate's saved stance is her saved
+// answer. So silence earns nothing.
+pub proof fn points_are_as_saved(db: State, user: User, race_id: Text, standing: Standing) {
+  require quiz.current(user, db, race_id) returns shown and shown.standings.has(standing)
+
+  spec written = statements.in_race(db, race_id)
+  claim standing.points == written.sum(it => db.saved_points(user, race_id, standing.id, it.id))
+
+  prove any issues: List<Issue> {
+    are_as_saved(issues, written, db, user, race_id)
+      and standing.points == score(issues, standing.id)
+  }
+
+  prove every issues: List<Issue> {
+    if are_as_saved(issues, written, db, user, race_id) {
+      score(issues, standing.id)
+        == written.sum(it => db.saved_points(user, race_id, standing.id, it.id))
+    }
+  } by {
+    score_is_as_saved(issues, written, db, user, race_id, standing.id)
+  }
+}
+
+proof fn score_is_as_saved(
+  issues: [Issue],
+  written: [ShownStatement],
+  db: State,
+  user: User,
+  race_id: Str,
+  id: Text,
+) {
+  require are_as_saved(issues, written, db, user, race_id)
+
+  claim score(issues, id) == written.sum(it => db.saved_points(user, race_id, id, it.id))
+
+  if issues.size > 0 {
+    score_is_as_saved(issues[1..], written[1..], db, user, race_id, id)
+  }
+}
+
+// "What decided it" adds up to the points that the two candidates have in the ranking.
+pub proof fn reasons_add_up(
+  db: State,
+  user: User,
+  race_id: Text,
+  leader: Standing,
+  rival: Standing,
+) {
+  require quiz.current(user, db, race_id) returns shown
+    and shown.standings.has(leader)
+    and shown.standings.has(rival)
+  require head_to_head.rounds(user, db, race_id, leader.id, rival.id) returns _
+
+  spec rounds = head_to_head.rounds(user, db, race_id, leader.id, rival.id)
+  claim rounds.sum(it => it.leader.points) == leader.points
+  claim rounds.sum(it => it.rival.points) == rival.points
+
+  points_are_as_saved(db, user, race_id, leader)
+  points_are_as_saved(db, user, race_id, rival)
+}
 
 // `later` is what's saved once the voter has done anything at all with the statements that she
 // hadn't answered, and other voters anything with theirs.

@@ -2,8 +2,6 @@
 // about anyone else's, so no export can count them or tell whether somebody has one.
 part of state
 
-import server/backend { User }
-
 // Call this only once the user has been let into the race.
 pub fn State.sheet(self, user: User, race_id: Str) -> Sheet {
   claim identical(result, @saved_sheet(user, race_id))

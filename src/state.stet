@@ -2,6 +2,7 @@
 // synced to a log on disk before the reply is sent.
 part sheets
 
+import server/backend { User }
 import server/members
 import server/private_rows { Private }
 import server/saved_state
@@ -66,6 +67,20 @@ pub spec fn State.saved_stance(
 ) -> Stance? {
   if @candidates.row((race_id, candidate_id)) is none { return none }
   @platforms.row((race_id, candidate_id))?.positions.get(statement_id)?.stance
+}
+
+// What a statement has earned a candidate, by the saved rows alone. This is the scoring rule
+// written out afresh, so keep it apart from the code in matching/.
+pub spec fn State.saved_points(
+  self,
+  user: User,
+  race_id: Str,
+  candidate_id: Str,
+  statement_id: Str,
+) -> Int {
+  :answered(answer) = @saved_response(user, race_id, statement_id) else return 0
+  stance = @saved_stance(race_id, candidate_id, statement_id) else return 0
+  if stance != answer.stance { 0 } else if answer.is_double { 2 } else { 1 }
 }
 
 pub const database = saved_state.Database<State>.new()

@@ -8,6 +8,12 @@ import ./statements { ShownStatement }
 pub data OwnAnswer { statement: ShownStatement, response: Response }
 
 export query mine(user: User, db: State, race_id: Text) -> List<OwnAnswer> {
+  claim if succeeds {
+    every own in result {
+      own.response == db.saved_response(user, race_id, own.statement.id)
+    }
+  }
+
   sheet = access.own_sheet(db, user, race_id)
   statements.in_race(db, race_id).map(statement => {
     OwnAnswer { statement, response: sheet.responses.get(statement.id) else :unasked }
@@ -22,6 +28,21 @@ export mutation respond(
   statement_id: Text,
   response: Response,
 ) {
+  claim succeeds
+    == (access.is_let_in(old db, user, race_id)
+      and (old db).statements.row((race_id, statement_id)) is not none)
+  claim if succeeds {
+    db.saved_response(user, race_id, statement_id) == response and every id: Text {
+      id == statement_id
+        or db.statements.row((race_id, id)) is none
+        or db.saved_response(user, race_id, id) == (old db).saved_response(user, race_id, id)
+    }
+  }
+
+  claim every other: Text {
+    other == race_id or identical(db.saved_sheet(user, other), (old db).saved_sheet(user, other))
+  }
+
   var sheet = access.own_sheet(db, user, race_id)
   _ = access.statement(db, race_id, statement_id)
   sheet.responses.retain((id, _) => id != statement_id and db.statements.has((race_id, id)))
@@ -29,9 +50,20 @@ export mutation respond(
   db.save_sheet(user, race_id, sheet)
 }
 
-export mutation erase(user: User, edit db: State, race_id: Text) { db.erase_sheet(user, race_id) }
+export mutation erase(user: User, edit db: State, race_id: Text) {
+  claim db.saved_sheet(user, race_id).responses.is_empty()
+  claim every other: Text {
+    other == race_id or identical(db.saved_sheet(user, other), (old db).saved_sheet(user, other))
+  }
+
+  db.erase_sheet(user, race_id)
+}
 
 // This includes the races that have closed, which she can no longer see.
 export mutation erase_all(user: User, edit db: State) {
+  claim every race_id: Text {
+    db.races.row(race_id) is none or db.saved_sheet(user, race_id).responses.is_empty()
+  }
+
   for race_id in db.races.all().keys() { db.erase_sheet(user, race_id) }
 }

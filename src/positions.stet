@@ -31,6 +31,17 @@ export mutation mark(
   statement_id: Text,
   stance: Stance?,
 ) {
+  claim succeeds
+    == ((old db).candidates.row((race_id, user.id)) is not none
+      and (old db).statements.row((race_id, statement_id)) is not none)
+  claim if succeeds {
+    db.saved_stance(race_id, user.id, statement_id) == stance and every id: Text {
+      id == statement_id
+        or db.statements.row((race_id, id)) is none
+        or db.saved_stance(race_id, user.id, id) == (old db).saved_stance(race_id, user.id, id)
+    }
+  }
+
   var platform = access.own_platform(db, user, race_id)
   _ = access.statement(db, race_id, statement_id)
   if platform.positions.get(statement_id)?.stance == stance { return }
@@ -50,6 +61,10 @@ export mutation explain(
   stance: Stance,
   change: Edit<Paragraph>,
 ) -> Paragraph {
+  claim every id: Text {
+    db.saved_stance(race_id, user.id, id) == (old db).saved_stance(race_id, user.id, id)
+  }
+
   var platform = access.own_platform(db, user, race_id)
   _ = access.statement(db, race_id, statement_id)
   saved = platform.positions.get(statement_id)
@@ -69,6 +84,10 @@ export mutation introduce(
   race_id: Text,
   change: Edit<Paragraph>,
 ) -> Paragraph {
+  claim every id: Text {
+    db.saved_stance(race_id, user.id, id) == (old db).saved_stance(race_id, user.id, id)
+  }
+
   var platform = access.own_platform(db, user, race_id)
   platform.introduction = change.over(platform.introduction)
   db.platforms.put((race_id, user.id), platform)

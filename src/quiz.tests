@@ -4,12 +4,14 @@
 //     Ann    +      +      +      +      -      +
 //     Bo     +      -      -      +      +      +
 //     Cy     +      -      +      -
-import calls { Seen }
+import calls { Edit, Seen }
 import server/scenarios
 import ./main { play }
 import ./people { id_of }
 import ./positions
-import ./town { Town, agree, agree_double, disagree }
+import ./statements { Wording }
+import ./town { Town, agree, agree_double, disagree, wording_on }
+import ./answers
 
 with scenarios
 
@@ -60,5 +62,32 @@ test "a removed statement or candidate no longer counts" {
 
     town.moderator.send(Server.candidates.remove(town.race, id_of(town.moderator, "ann")))
     expect veras_quiz(town).standings.map(it => it.name) == ["Cy", "Bo"]
+  })
+}
+
+test "words that are removed or changed, and then come back, bring no answer or position back" {
+  play(() => {
+    town = Town()
+    town.vera_says("Buses", agree_double)
+    buses = copy town.moderator.send(Server.statements.list(town.race))[1]
+    if each(false, true) {
+      town.moderator.send(Server.statements.remove(town.race, Seen.of(buses)))
+      town.moderator.send(Server.statements.add(town.race, wording_on("Buses")))
+    } else {
+      fewer = Wording { ..buses.wording, text: "Fewer Buses." }
+      for change in [Edit.of(buses.wording, fewer), Edit.of(fewer, buses.wording)] {
+        _ = town.moderator.send(
+          Server.statements.update(town.race, town.statement("Buses"), change)
+        )
+      }
+    }
+
+    expect town.vera.send(Server.answers.respond(town.race, buses.id, agree)) fails e
+      and e.kind is :not_found
+    expect town.ann.send(Server.positions.mark(town.race, buses.id, :agree)) fails e
+      and e.kind is :not_found
+    expect veras_quiz(town).unasked == 6
+    town.vera_says("Buses", agree)
+    expect veras_quiz(town).standings.map(it => it.points) == [0, 0, 0]
   })
 }

@@ -3,6 +3,7 @@ import calls { Edit, Seen }
 import server/backend { Staff, Tx }
 import ./access
 import ./state { Paragraph, Race, State, Title }
+import ./statements
 
 pub data RaceDetails { title: Title, summary: Paragraph }
 pub data ManagedRace { key id: Text, details: RaceDetails, is_open: Bool }
@@ -58,7 +59,7 @@ export mutation delete(moderator: Staff, edit db: State, seen: Seen<ManagedRace>
 
 fn remove_with_its_rows(edit db: State, id: Str) {
   db.races.remove(id)
-  for key in db.statements.all().under(id).keys() { db.statements.remove(key) }
+  for key in db.statements.all().under(id).keys() { statements.retire(edit db, key) }
   for key in db.candidates.all().under(id).keys() { db.candidates.remove(key) }
   for key in db.platforms.all().under(id).keys() { db.platforms.remove(key) }
   db.erase_every_sheet(id)

@@ -5,7 +5,6 @@ import ./ballot
 import ./candidates
 import ./main { play }
 import ./state { Candidate, Platform, Sheet, Statement }
-import ./statements
 import ./town { Town, wording_on }
 
 with scenarios
@@ -113,7 +112,7 @@ test "a moderator sees who has yet to answer, and how each statement divides the
   })
 }
 
-test "deleting a race leaves none of its rows, and all of another's" {
+test "deleting a race leaves only its statements' ids, and all of another's rows" {
   var db = state.empty_state()
   for id in ["mayor", "mayor2"] {
     db.races.insert(id, Race { title: "Mayor", summary: "" })
@@ -127,5 +126,6 @@ test "deleting a race leaves none of its rows, and all of another's" {
   for (id, left) in [("mayor", 0), ("mayor2", 1)] {
     expect db.statements.count_under(id) == left and db.candidates.count_under(id) == left
     expect db.platforms.count_under(id) == left and state.count_sheets(db, id) == left
+    expect db.retired.count_under(id) == 1 - left
   }
 }

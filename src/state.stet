@@ -51,6 +51,8 @@ pub type State {
   pub names: store.Table<Text, UserName> = store.Table(),
   pub races: store.Table<Text, Race> = store.Table(),  // by id
   pub statements: store.Table<InRace, Statement> = store.Table(),
+  // The ids of statements that have gone. Positions, answers and open screens may still name them.
+  pub retired: store.Table<InRace, ()> = store.Table(),
   pub candidates: store.Table<InRace, Candidate> = store.Table(),
   pub platforms: store.Table<InRace, Platform> = store.Table(),
   sheets: store.Table<InRace, Private<Sheet>> = store.Table(),  // Keep this private (sheets.stet).
@@ -83,6 +85,15 @@ pub spec fn State.saved_points(
   if stance != answer.stance { 0 } else if answer.is_double { 2 } else { 1 }
 }
 
+// The statement has these words, or else has gone for good.
+spec fn State.has_no_words_but(self, key: InRace, words: Str) -> Bool {
+  if @statements.row(key) is some(saved) {
+    saved.text == words
+  } else {
+    @retired.row(key) is not none
+  }
+}
+
 pub const database = saved_state.Database<State>.new()
 
 // Users sign in with an email address that they've shown is theirs. Their session is in a cookie.
@@ -103,7 +114,7 @@ pub State is saved_state.Stored {
   // This runs after every change, whichever mutation, job or sign-up made it. If a rule is broken,
   // nothing is saved. Each `proved require` has `stet prove` show that no mutation breaks its rule.
   fn rules(before: State, after: State, edit tx: saved_state.Tx) {
-    State { names, races, statements, candidates, platforms, sheets } = after
+    State { names, races, statements, retired, candidates, platforms, sheets } = after
     is_moderator = tx.role >= Role.moderator.rank()
 
     only_own_name = names.all_changes(before.names, (user_id, _, _) => user_id == tx.user_id)
@@ -111,6 +122,7 @@ pub State is saved_state.Stored {
 
     same_ballot = races.all_changes(before.races, (_, _, _) => false)
       and statements.all_changes(before.statements, (_, _, _) => false)
+      and retired.all_changes(before.retired, (_, _, _) => false)
       and candidates.all_changes(before.candidates, (_, _, _) => false)
     kept_ballot =
       tx.keeps_rule("only a moderator can change the ballot", is_moderator or same_ballot)
@@ -122,6 +134,24 @@ pub State is saved_state.Stored {
 
     kept_words = tx.keeps_rule("a statement's words never change", same_words)
     proved require kept_words
+
+    // The rule above sees one change at a time. This stops an id from coming back in a later one.
+    ids_are_used_once = retired.all_old_rows(before.retired, _ => false)
+      and statements.all_changes(before.statements, (key, was, now) => {
+        (now is not none or retired.has(key)) and (was is not none or not before.retired.has(key))
+      })
+
+    kept_ids = tx.keeps_rule("a statement's id is never used again", ids_are_used_once)
+    proved require kept_ids
+
+    // So once an id has had some words, it has no others after any number of changes.
+    if not tx.skips_proof {
+      proved require every key: InRace {
+        every words: Text {
+          not before.has_no_words_but(key, words) or after.has_no_words_but(key, words)
+        }
+      }
+    }
 
     only_own_platform = platforms.all_changes(before.platforms, (key, _, now) => {
       (key.1 == tx.user_id and candidates.has(key)) or (now is none and not races.has(key.0))

@@ -1,5 +1,6 @@
 // These tests break each rule in `State.rules` on purpose. The mutations never do, so nothing else
 // would notice if a rule were weakened or removed.
+import ./statements
 
 const mayor = Race { title: "Mayor", summary: "" }
 const parks = Statement { topic: "Parks", text: "Build a park.", background: "" }
@@ -8,6 +9,7 @@ fn sample_state() -> State {
   var db = State {}
   db.races.insert("mayor", mayor)
   db.statements.insert(("mayor", "parks"), parks)
+  db.retired.insert(("mayor", "roads"), ())
   db.candidates.insert(("mayor", "ann"), Candidate { name: "Ann" })
   db.candidates.insert(("mayor", "bo"), Candidate { name: "Bo" })
   db.platforms.insert(("mayor", "ann"), Platform { introduction: "Hello" })
@@ -35,7 +37,8 @@ test "only a moderator can change the ballot" {
   expect is_allowed("mo", role, db => db.races.put("other", mayor)) == may
   expect is_allowed("mo", role, db => db.races.remove("mayor")) == may
   expect is_allowed("mo", role, db => db.statements.put(("mayor", "more"), parks)) == may
-  expect is_allowed("mo", role, db => db.statements.remove(("mayor", "parks"))) == may
+  expect is_allowed("mo", role, db => statements.retire(edit db, ("mayor", "parks"))) == may
+  expect is_allowed("mo", role, db => db.retired.put(("mayor", "more"), ())) == may
   expect is_allowed("mo", role, db => db.candidates.put(("mayor", "mo"), Candidate { name: "Mo" }))
     == may
   expect is_allowed("mo", role, db => db.candidates.remove(("mayor", "ann"))) == may
@@ -52,6 +55,15 @@ test "a statement's words never change" {
     ..parks,
     text: "Close a park.",
   }))
+}
+
+test "a statement's id can't be freed, or saved again once it has gone" {
+  parks_key: InRace = ("mayor", "parks")
+  gone_key: InRace = ("mayor", "roads")
+  expect is_allowed("mo", :admin, db => statements.retire(edit db, parks_key))
+  expect not is_allowed("mo", :admin, db => db.statements.remove(parks_key))
+  expect not is_allowed("mo", :admin, db => db.statements.put(gone_key, parks))
+  expect not is_allowed("mo", :admin, db => db.retired.remove(gone_key))
 }
 
 test "only a candidate can change their positions" {

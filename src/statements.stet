@@ -3,7 +3,7 @@ import calls { Edit, Seen }
 import unicode
 import server/backend { Staff, Tx }
 import ./access
-import ./state { Paragraph, State, Statement, StatementText, Topic }
+import ./state { InRace, Paragraph, State, Statement, StatementText, Topic }
 
 // This bounds the work behind each answer, for which the whole quiz is judged again.
 const max_statements = 100
@@ -56,7 +56,7 @@ export mutation add(
   }
 
   check_is_new(db, race_id, wording.text)
-  db.statements.insert((race_id, tx.new_id()), wording.to_save())
+  save_as_new(edit db, edit tx, race_id, wording)
 }
 
 // New words get a new id, so the positions and answers that were given to the old ones don't count.
@@ -75,8 +75,8 @@ export mutation update(
     db.statements.put((race_id, statement_id), wording.to_save())
   } else {
     check_is_new(db, race_id, wording.text, replacing: statement_id)
-    db.statements.insert((race_id, tx.new_id()), wording.to_save())
-    db.statements.remove((race_id, statement_id))
+    save_as_new(edit db, edit tx, race_id, wording)
+    retire(edit db, (race_id, statement_id))
   }
 
   wording
@@ -91,7 +91,18 @@ export mutation remove(
   _ = access.moderated_race(db, moderator, race_id)
   id = seen.value.id
   seen.check_unchanged(ShownStatement { id, wording: Wording(access.statement(db, race_id, id)) })
-  db.statements.remove((race_id, id))
+  retire(edit db, (race_id, id))
+}
+
+fn save_as_new(edit db: State, edit tx: Tx, race_id: Str, wording: Wording) {
+  key: InRace = (race_id, tx.new_id())
+  if db.retired.has(key) { panic("a new id has never been used") }
+  db.statements.insert(key, wording.to_save())
+}
+
+pub fn retire(edit db: State, key: InRace) {
+  db.statements.remove(key)
+  db.retired.put(key, ())
 }
 
 // A statement that was there twice would count twice.

@@ -43,6 +43,8 @@ export mutation respond(
     other == race_id or identical(db.saved_sheet(user, other), (old db).saved_sheet(user, other))
   }
 
+  claim (old db).differs_only_in_answers(db)
+
   var sheet = access.own_sheet(db, user, race_id)
   _ = access.statement(db, race_id, statement_id)
   sheet.responses.retain((id, _) => id != statement_id and db.statements.has((race_id, id)))
@@ -56,6 +58,8 @@ export mutation erase(user: User, edit db: State, race_id: Text) {
     other == race_id or identical(db.saved_sheet(user, other), (old db).saved_sheet(user, other))
   }
 
+  claim (old db).differs_only_in_answers(db)
+
   db.erase_sheet(user, race_id)
 }
 
@@ -64,6 +68,8 @@ export mutation erase_all(user: User, edit db: State) {
   claim every race_id: Text {
     db.races.row(race_id) is none or db.saved_sheet(user, race_id).responses.is_empty()
   }
+
+  claim (old db).differs_only_in_answers(db)
 
   for race_id in db.races.all().keys() { db.erase_sheet(user, race_id) }
 }

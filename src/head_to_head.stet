@@ -2,7 +2,7 @@
 import server/backend { User }
 import ./access
 import ./matching/score { Answer, Response, Stance }
-import ./state { Position, State }
+import ./state { Platform, Position, Sheet, State }
 import ./statements { ShownStatement }
 
 pub type Relation = agrees | disagrees | silent
@@ -46,13 +46,29 @@ export query rounds(
   sheet = access.own_sheet(db, user, race_id)
   leader = access.platform(db, race_id, leader_id)
   rival = access.platform(db, race_id, rival_id)
-  shown = statements.in_race(db, race_id)
+  rounds_for(statements.in_race(db, race_id), sheet, leader, rival)
+}
+
+fn rounds_for(
+  written: [ShownStatement],
+  sheet: Sheet,
+  leader: Platform,
+  rival: Platform,
+) -> List<Round> {
+  claim every round in result {
+    id = round.statement.id
+    written.has(round.statement)
+      and sheet.responses.get(id) == :answered(round.answer)
+      and round.leader.is_true_of(leader.positions.get(id)?.stance, round.answer)
+      and round.rival.is_true_of(rival.positions.get(id)?.stance, round.answer)
+  }
+
   var answered = List<Round>()
-  for at, statement in shown {
+  for at, statement in written {
     invariant answered.sum(it => it.leader.points)
-      == shown[..at].sum(it => db.saved_points(user, race_id, leader_id, it.id))
+      == written[..at].sum(it => earned(sheet, leader, it.id))
     invariant answered.sum(it => it.rival.points)
-      == shown[..at].sum(it => db.saved_points(user, race_id, rival_id, it.id))
+      == written[..at].sum(it => earned(sheet, rival, it.id))
 
     some(:answered(answer)) = sheet.responses.get(statement.id) else continue
     answered.push(Round {
@@ -64,6 +80,11 @@ export query rounds(
   }
 
   answered.sorted_by(round => not round.answer.is_double)
+}
+
+spec fn earned(sheet: Sheet, platform: Platform, statement_id: Str) -> Int {
+  some(:answered(answer)) = sheet.responses.get(statement_id) else return 0
+  if platform.positions.get(statement_id)?.stance == answer.stance { answer.weight() } else { 0 }
 }
 
 spec fn Side.is_true_of(self, stance: Stance?, answer: Answer) -> Bool {

@@ -18,6 +18,7 @@ import ./state { database }
 
 // These are imported so that a release has to prove them.
 import ./matching/promises
+import ./privacy
 import ./quiz_promises
 
 // Only state.open_sheet can look at a voter's saved answers.

@@ -43,3 +43,9 @@ pub spec fn State.saved_response(self, user: User, race_id: Str, statement_id: S
 pub spec fn State.differs_only_in_answers(self, other: State) -> Bool {
   identical(other, State { ..self, sheets: other.sheets })
 }
+
+pub spec fn State.differs_only_in_others_answers(self, other: State, user: User) -> Bool {
+  @differs_only_in_answers(other) and every race_id: Text {
+    identical(@sheets.row((race_id, user.id)), other.sheets.row((race_id, user.id)))
+  }
+}

@@ -52,6 +52,24 @@ test "a lead that a skipped statement could overturn isn't called settled" {
   })
 }
 
+test "\"Can't catch up\" is taken back when a skip leaves a way to catch up" {
+  play(() => {
+    town = Town()
+    settle_on_ann(town)
+    tab = open_quiz(town)
+    expect tab.texts(css(".standing small")) == [
+      "Worst 4, best 10", "Worst 1, best 5", "Can't catch up", "Worst 0, best 6", "Can't catch up",
+    ]
+
+    // Ann has 3 points and Cy 1, and only the skipped Taxes could gain Cy 2.
+    town.vera_says("Bikes", :skipped)
+    town.vera_says("Taxes", :skipped)
+    expect becomes_true(15s, () => tab.is_visible("Not settled"))
+    expect tab.texts(css(".standing small"))
+      == ["Worst 3, best 11", "Worst 1, best 5", "Worst 0, best 8", "Can't catch up"]
+  })
+}
+
 test "candidates who are level share a place, and skipping everything matches nobody" {
   play(() => {
     town = Town()

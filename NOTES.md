@@ -13,24 +13,26 @@ Who may do what:
 - A **moderator** sets up races, writes statements, names candidates and invites people. An **admin** is a moderator who also gives out roles.
 
 The rules:
-1. A match is called settled only when no way of answering the remaining statements, single or double, lets anyone catch the leader.
+1. A match is called settled when the leader has a point, and no way of answering the remaining statements, single or double, lets anyone catch them. It's never called so otherwise.
 2. The quiz stops as soon as the statements that it hasn't asked can't change who leads, and no sooner.
 3. A candidate's silence never counts as agreement.
-4. However a voter answers the rest, each candidate ends between the worst and best scores that she was shown.
+4. However a voter answers the rest, each candidate ends between the worst and best scores that she was shown, and one who "can't catch up" never comes first, even in a tie.
 5. Only a candidate can change their positions. They go only if the whole race is deleted.
-6. Nobody else sees a voter's answers or her result: no candidate, no moderator and no admin.
+6. Nobody else sees a voter's answers or her result, or whether she has any: no candidate, no moderator and no admin.
 7. Only a voter can change her answers. They go only if she erases them, or the whole race is deleted.
 8. Only a moderator changes a race, its statements or who is running in it.
-9. Nobody is held to words that they didn't see: a statement's wording never changes under a position or an answer.
+9. Nobody is held to words that they didn't see: a statement's wording never changes under a position or an answer, and its id is never used again.
+10. "What decided it" adds up to the points in the ranking.
 
 ## Other rules that a user would notice
 - A candidate earns 1 point for each statement on which they take the voter's side, or 2 if she counts it double. She may count any number double.
 - The next statement is the one that best splits the front-runners, who are the leaders and their nearest challengers. A pair on opposite sides counts 2, and a pair with one silent counts 1. Ties go to the statement that best splits everyone still in reach, and then to the oldest.
 - Candidates with equal points share a place, and are listed by name. Someone with no points is never called a match.
+- A candidate "can't catch up" if there's a leader with whom no remaining answers could bring them level. Someone without that label can reach today's leaders, though a third candidate might pass them all.
 - Only first place is ever settled. More answers could still reorder the rest.
 - The statement on a voter's screen isn't swapped for another while she reads it.
 - A voter can change any answer, answer statements that she wasn't asked, or erase all her answers in a race.
-- Rewording a statement replaces it with a new one, so its positions and answers no longer count. Changing only its topic or background keeps them.
+- Rewording a statement replaces it with a new one, so its positions and answers no longer count, even if the old words come back. Changing only its topic or background keeps them.
 - A race opens only with a statement and two candidates. While it's closed, voters can't see it, and their answers are kept.
 - A race has at most 100 statements and 30 candidates, and no two with the same words or name. It has to be closed before it's deleted.
 - A candidate's reason is deleted when they change the position that it was for.

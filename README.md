@@ -9,25 +9,43 @@ That needs Node 22.15 or later. Open http://127.0.0.1:8081, sign in, and set up 
 NOTES.md has the rules. Start reading at src/matching/, which is the quiz as pure functions, and then src/state.stet and src/access.stet. The page is in site/.
 
 ## What's proved
-For any statements, positions and answers (src/matching/):
-- A leader who is called settled stays ahead of everyone, however the voter answers what's unasked or skipped.
+The quiz's rules, for any statements, positions and answers (src/matching/):
+- A leader is called settled just when they have a point, are alone in front, and would stay so however the voter answered what's unasked or skipped.
 - Once the quiz stops, what it didn't ask couldn't let anyone pass or join a leader. While it goes on, some answers really would let a rival catch one.
-- A candidate earns points only by taking the voter's side, and never by silence.
-- However she answers the rest, each candidate ends between their worst and best scores.
+- If it stops unsettled, "ahead" means a lone leader whom the skipped statements could let a rival catch, "a tie" that several share the most points, and "no match" that nobody has a point.
+- A candidate's best score is one that they really could get.
 - No unasked statement separates the front-runners more than the one that's picked. Who they are, and the measure of separation, are only tested.
 
-For every mutation (src/state.stet):
+What a voter is sent, for any saved rows (src/quiz.stet, src/head_to_head.stet and src/quiz_promises.stet):
+- She gets a quiz just when she may see the race. Its verdict, scores and next statement are the ones above, for her saved answers, all of the race's statements, and the saved positions of all who are running.
+- A candidate earns 1 point, or 2 if she counts it double, just where their saved position is her saved answer. Silence earns nothing, and is never sent as agreement.
+- The ranking has each candidate once, with the most points first. A place is one more than the number who have more points.
+- However she answers the rest, every later ranking has each candidate between the worst and best scores that she was sent, a settled leader alone in first place, and nobody there who "can't catch up". Anyone without that label could still draw level with today's leaders.
+- The points in "What decided it" add up to the two candidates' points in the ranking.
+
+These hold while the race's statements, candidates and positions stay as they are, and she keeps the answers that she has given.
+
+What's saved (src/state.stet for every mutation, and src/answers.stet and src/positions.stet):
 - Only a candidate changes their positions, and only a voter her answers, except that both are deleted with their race.
 - Only a moderator or an admin changes a race, its statements or who is running.
-- The words that are saved under a statement's id never change.
+- An answer or a position is accepted just when its statement exists and the person may give it. It's saved as it was given, and leaves those on the race's other statements alone.
+- A statement's id never has other words, even after it has been removed. That a new statement's id is unused is checked on every call.
 
-Saved answers can be opened by just one function, and it opens only those of the user that it's given.
+Who can learn a voter's answers (src/privacy.stet and src/sheets.stet):
+- Other people's answers make no difference to a query's reply or refusal, whatever the user's role. That covers every query that reads the saved rows, but for the moderators' lists of people and of candidates.
+- Answering and erasing change none of the app's tables but the one that holds answers.
+- The compiler keeps that table private to one module, so no export can count its rows, and just one function can open a row, for its owner alone.
+
+The proofs stop at the server's functions. They trust Stet's store and sign-in, and say nothing of a call that panics. The rules about what's saved cover this build's changes, and not rows from an earlier one, which kept no list of the ids that it removed.
 
 ## What's only tested
-- That no reply gives a voter's answers away. A test plays a scene with and without them, and compares what a candidate, a moderator, an admin, another voter and a stranger are sent.
-- That the saved rows reach the proved functions rightly, the ranking's order, that a best score isn't too high, and all that the page shows.
-- Who sees a closed race, accounts, screens that are out of date, people acting at once, lost replies and crashes.
+- That the lists of people, and the replies to other people's saves, give nothing of a voter's answers away. Three scenes are each played twice, differing in whether she answered, whom she matched or whether she erased, and compare what the others are sent. Between them they have open, closed and deleted races.
+- That open pages give nothing away. Candidates', a moderator's and an admin's pages are pushed the same messages, to within two seconds, whether or not she's answering, and a page that polls is told the same things.
+- All that the page shows, including its sums in "What decided it". Also the order of statements and of candidates who share a place, the candidates' reasons, and which answer Undo takes back.
+- Which races the ballot lists, accounts, screens that are out of date, people acting at once, lost replies and crashes.
 - The largest race, of 100 statements and 30 candidates, with one voter. Many voters at once haven't been measured.
+
+That only a moderator sets someone else's name is checked at each change, and isn't proved. Nothing checks how long a reply takes, so someone who timed the server might tell that it's busy with a save.
 
 Answers are hidden from the app's users, but not from whoever can read the server's disk or its backups, where erased ones may linger. Moderators see each account's name and email address, and are trusted to name a candidate by that person's own address.
 

@@ -20,10 +20,8 @@ What a voter is sent, for any saved rows (src/quiz.stet, src/head_to_head.stet a
 - She gets a quiz just when she may see the race. Its verdict, scores and next statement are the ones above, for her saved answers, all of the race's statements, and the saved positions of all who are running.
 - A candidate earns 1 point, or 2 if she counts it double, just where their saved position is her saved answer. Silence earns nothing, and is never sent as agreement.
 - The ranking has each candidate once, with the most points first. A place is one more than the number who have more points.
-- However she answers the rest, every later ranking has each candidate between the worst and best scores that she was sent, a settled leader alone in first place, and nobody there who "can't catch up". Anyone without that label could still draw level with today's leaders.
+- However she answers the rest, every later ranking has each candidate between the worst and best scores that she was sent, a settled leader alone in first place, and nobody there who "can't catch up". Anyone without that label could still draw level with today's leaders. This holds while the race and its positions stay as they are, and she keeps the answers that she has given.
 - The points in "What decided it" add up to the two candidates' points in the ranking.
-
-These hold while the race's statements, candidates and positions stay as they are, and she keeps the answers that she has given.
 
 What's saved (src/state.stet for every mutation, and src/answers.stet and src/positions.stet):
 - Only a candidate changes their positions, and only a voter her answers, except that both are deleted with their race.

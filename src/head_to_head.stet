@@ -63,8 +63,14 @@ fn rounds_for(
       and round.rival.is_true_of(rival.positions.get(id)?.stance, round.answer)
   }
 
+  claim result.size == written.count(it => sheet.responses.get(it.id) is some(:answered(_)))
+  claim result.sum(it => it.leader.points) == written.sum(it => earned(sheet, leader, it.id))
+  claim result.sum(it => it.rival.points) == written.sum(it => earned(sheet, rival, it.id))
+
   var answered = List<Round>()
   for at, statement in written {
+    invariant answered.size
+      == written[..at].count(it => sheet.responses.get(it.id) is some(:answered(_)))
     invariant answered.sum(it => it.leader.points)
       == written[..at].sum(it => earned(sheet, leader, it.id))
     invariant answered.sum(it => it.rival.points)

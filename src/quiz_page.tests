@@ -1,12 +1,10 @@
 // The quiz as a voter sees it. quiz.tests has the candidates' positions.
-import calls { Seen }
 import test_tabs { BrowserTab, css }
 import server/scenarios { becomes_true, wait }
 import ./answers { responses }
 import ./main { play }
 import ./positions
 import ./quiz { settle_on_ann }
-import ./statements
 import ./town { Town, agree, agree_double, disagree, topics }
 
 with scenarios, test_tabs
@@ -130,12 +128,49 @@ test "a voter is told if the statement that she's reading has gone, and gets ano
   play(() => {
     town = Town()
     tab = open_quiz(town)
-    buses = copy town.moderator.send(Server.statements.list(town.race))[1]
-    town.moderator.send(Server.statements.remove(town.race, Seen.of(buses)))
+    town.remove_statement("Buses")
     wait(each(0s, 15s))
     tab.click("Agree")
     expect tab.is_visible("That statement has been reworded or removed.")
     expect asked(tab) == "More Homes."
     expect responses(town.vera, town.race).all(it => it is :unasked)
+  })
+}
+
+test "removing a statement that she has answered doesn't swap the one that she's reading" {
+  play(() => {
+    town = Town()
+    town.vera_says("Parks", agree)
+    tab = open_quiz(town)
+    tab.click(double)
+    town.ann.send(Server.positions.mark(town.race, town.statement("Buses"), :disagree))
+    town.remove_statement("Parks")
+    wait(15s)
+    expect asked(tab) == "More Buses." and tab.is_checked(double)
+  })
+}
+
+test "the statement that follows one that has gone isn't swapped either" {
+  play(() => {
+    town = Town()
+    tab = open_quiz(town)
+    town.remove_statement("Buses")
+    tab.click("Agree")
+    town.bo.send(Server.positions.mark(town.race, town.statement("Homes"), :agree))
+    wait(15s)
+    expect asked(tab) == "More Homes."
+  })
+}
+
+test "the quiz moves on, even if an earlier statement is removed while her answer is saved" {
+  play(() => {
+    town = Town()
+    town.vera_says("Parks", agree)
+    tab = open_quiz(town)
+    tab.set_network(:late_request(5s))
+    tab.click("Agree")
+    town.remove_statement("Parks")
+    wait(45s)
+    expect asked(tab) == "More Homes."
   })
 }

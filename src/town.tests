@@ -1,4 +1,5 @@
 // A small open race for the scenes to share.
+import calls { Seen }
 import server/scenarios { TestClient }
 import ./account { joined }
 import ./answers
@@ -72,4 +73,10 @@ pub fn Town.statement(self, topic: Str) -> Text {
 
 pub fn Town.vera_says(self, topic: Str, response: Response) {
   @vera.send(Server.answers.respond(@race, @statement(topic), response))
+}
+
+pub fn Town.remove_statement(self, topic: Str) {
+  written = @moderator.send(Server.statements.list(@race))
+  shown = written.first_where(it => it.wording.topic == topic) else panic("no such topic")
+  @moderator.send(Server.statements.remove(@race, Seen.of(shown)))
 }

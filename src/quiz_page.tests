@@ -9,10 +9,10 @@ import ./town { Town, agree, agree_double, disagree, topics }
 
 with scenarios, test_tabs
 
-const double = "This matters to me: count it double"
+pub const double = "This matters to me: count it double"
 
-fn open_quiz(town: Town) -> BrowserTab { town.vera.open_tab("/races/{town.race}") }
-fn asked(tab: BrowserTab) -> Text { tab.texts(css(".question h2")).join("") }
+pub fn open_quiz(town: Town) -> BrowserTab { town.vera.open_tab("/races/{town.race}") }
+pub fn asked(tab: BrowserTab) -> Text { tab.texts(css(".question h2")).join("") }
 fn outcome(tab: BrowserTab) -> List<Text> { tab.texts(css(".outcome .badge, .outcome h2")) }
 
 test "a voter answers until her match is settled, and isn't asked the rest" {

@@ -30,6 +30,9 @@ pub data Quiz {
   skipped: Int,
   unasked: Int,
   latest_id: Text?,  // The statement that she last answered or skipped.
+  // All that she has answered or skipped, even those that have since gone. Unlike the counts above,
+  // this changes only by what she does.
+  responded_ids: List<Text>,
 }
 
 export query current(user: User, db: State, race_id: Text) -> Quiz {
@@ -135,6 +138,7 @@ fn Quiz.new(issues: [Issue], written: [ShownStatement], nominees: [Nominee], she
     skipped: issues.count(issue => issue.response is :skipped),
     unasked: issues.count(issue => issue.response is :unasked),
     latest_id: sheet.responses.keys().last_where(id => written.any(it => it.id == id)),
+    responded_ids: sheet.responses.keys(),
   }
 }
 

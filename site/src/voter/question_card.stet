@@ -16,12 +16,12 @@ const commands: List<Command<Choice>> = [
   Command { id: :toggle_double, label: "count double", keys: "2" },
 ]
 
-// Give this `number` as its key, so that it starts over after each answer.
-pub view QuestionCard(race_id: Text, question: Question, number: Int) {
-  // A candidate's edit can change which statement is best. The card keeps the one that the voter is
+// Give this a key that changes when the voter responds, and at `on.gone`, which says that she tried
+// to and the statement had gone. Nobody else's edit may change the key.
+pub view QuestionCard(race_id: Text, question: Question, number: Int, on.gone) {
+  // Someone's edit can change which statement is best. The card keeps the one that the voter is
   // reading, or her answer could go to one that she never saw.
-  var held: Question? = question
-  live shown = @held else question
+  var shown = question
   live wording = @shown.statement.wording
   var is_double = false
   var listener = shortcuts.Listener()
@@ -30,11 +30,7 @@ pub view QuestionCard(race_id: Text, question: Question, number: Int) {
     skip if running
 
     await Server.answers.respond(race_id, @shown.statement.id, response) catch error {
-      if error.kind is :not_found {
-        @held = none
-        @is_double = false
-      }
-
+      if error.kind is :not_found { await on.gone() }
       fail error
     }
   }

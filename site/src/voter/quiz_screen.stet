@@ -11,11 +11,18 @@ import ./standings { Standings }
 view QuizScreen(race_id: Text) at "/races/{race_id}" in RaceLayout {
   live current = await Server.quiz.current(race_id)
   live number = @current.answered + @current.skipped + 1
+  var gone_count = 0  // How often she has been told that her statement has gone.
 
   <div class="with-aside">
     <div class="stack" tabindex="-1">
       if @current.question is some(question) {
-        <QuestionCard race_id={race_id} question={question} number={@number} key={@number}/>
+        <QuestionCard
+          race_id={race_id}
+          question={question}
+          number={@number}
+          on.gone={@gone_count += 1}
+          key={(@current.responded_ids, @gone_count)}
+        />
       } else {
         <Outcome current={@current}/>
       }

@@ -1,6 +1,6 @@
 import tasks
 import test_tabs { css }
-import server/scenarios { TestClient }
+import server/scenarios { TestClient, wait }
 import ./candidates
 import ./main { play }
 import ./people { id_of }
@@ -116,5 +116,32 @@ test "a candidate marks, explains and withdraws a position on the page" with tes
     tab.type("Introduce yourself to voters", "I drive the 14 bus.")
     tab.click("Save introduction")
     expect town.cy.send(Server.positions.mine(town.race)).introduction == "I drive the 14 bus."
+  })
+}
+
+test "a reason that's still being saved isn't deleted without a warning" with test_tabs {
+  play(() => {
+    town = Town()
+    tab = town.cy.open_tab("/races/{town.race}/positions")
+    tab.click("Add a reason: More Parks.")
+    tab.type("Why you agree", "Shade.")
+    tab.set_network(:late_request(3s))
+    tab.click("Save reason")
+    tab.click("Disagree: More Parks.")
+    wait(45s)
+    expect town.cy.send(Server.positions.mine(town.race)).positions[0].reason == "Shade."
+  })
+}
+
+test "a reason from another device isn't deleted without a warning" with test_tabs {
+  play(() => {
+    town = Town()
+    tab = town.cy.open_tab("/races/{town.race}/positions")
+    tab.set_network(:late_request(3s))
+    tab.click("No position: More Parks.")
+    shade: Edit<Paragraph> = Edit.of("", "Shade.")
+    _ = town.cy.send(Server.positions.explain(town.race, town.statement("Parks"), :agree, shade))
+    wait(45s)
+    expect town.cy.send(Server.positions.mine(town.race)).positions[0].reason == "Shade."
   })
 }

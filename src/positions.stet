@@ -23,14 +23,23 @@ export query mine(user: User, db: State, race_id: Text) -> OwnPlatform {
 }
 
 // With no stance, the candidate goes back to silence. A reason goes with the stance that it was
-// for.
+// for, and `discarding` is the one that they've agreed to lose.
 export mutation mark(
   user: User,
   edit db: State,
   race_id: Text,
   statement_id: Text,
   stance: Stance?,
+  discarding: Paragraph = "",
 ) {
+  // A candidate loses no reason but the one that they agreed to.
+  claim every id: Text {
+    was = (old db).saved_reason(race_id, user.id, id)
+    db.statements.row((race_id, id)) is none
+      or db.saved_reason(race_id, user.id, id) == was
+      or (id == statement_id and was == discarding)
+  }
+
   claim succeeds
     == ((old db).candidates.row((race_id, user.id)) is not none
       and (old db).statements.row((race_id, statement_id)) is not none)
@@ -61,6 +70,12 @@ export mutation explain(
   stance: Stance,
   change: Edit<Paragraph>,
 ) -> Paragraph {
+  claim if succeeds { db.saved_reason(race_id, user.id, statement_id) == result }
+  claim every id: Text {
+    id == statement_id
+      or db.saved_reason(race_id, user.id, id) == (old db).saved_reason(race_id, user.id, id)
+  }
+
   claim every id: Text {
     db.saved_stance(race_id, user.id, id) == (old db).saved_stance(race_id, user.id, id)
   }
@@ -86,6 +101,7 @@ export mutation introduce(
 ) -> Paragraph {
   claim every id: Text {
     db.saved_stance(race_id, user.id, id) == (old db).saved_stance(race_id, user.id, id)
+      and db.saved_reason(race_id, user.id, id) == (old db).saved_reason(race_id, user.id, id)
   }
 
   var platform = access.own_platform(db, user, race_id)

@@ -71,6 +71,11 @@ pub spec fn State.saved_stance(
   @platforms.row((race_id, candidate_id))?.positions.get(statement_id)?.stance
 }
 
+// The reason that's saved with a candidate's stance. It's empty if they gave none.
+pub spec fn State.saved_reason(self, race_id: Str, candidate_id: Str, statement_id: Str) -> Text {
+  @platforms.row((race_id, candidate_id))?.positions.get(statement_id)?.reason else ""
+}
+
 // What a statement has earned a candidate, by the saved rows alone. This is the scoring rule
 // written out afresh, so keep it apart from the code in matching/.
 pub spec fn State.saved_points(

@@ -40,9 +40,13 @@ export mutation mark(
       or (id == statement_id and was == discarding)
   }
 
+  spec reason = (old db).saved_reason(race_id, user.id, statement_id)
   claim succeeds
     == ((old db).candidates.row((race_id, user.id)) is not none
-      and (old db).statements.row((race_id, statement_id)) is not none)
+      and (old db).statements.row((race_id, statement_id)) is not none
+      and (reason == ""
+        or reason == discarding
+        or (old db).saved_stance(race_id, user.id, statement_id) == stance))
   claim if succeeds {
     db.saved_stance(race_id, user.id, statement_id) == stance and every id: Text {
       id == statement_id
@@ -54,6 +58,10 @@ export mutation mark(
   var platform = access.own_platform(db, user, race_id)
   _ = access.statement(db, race_id, statement_id)
   if platform.positions.get(statement_id)?.stance == stance { return }
+  lost: Text = platform.positions.get(statement_id)?.reason else ""
+  if lost != "" and lost != discarding {
+    fail calls.invalid("That would delete a reason that you've just saved, so nothing was changed.")
+  }
 
   platform.positions.retain((id, _) => id != statement_id and db.statements.has((race_id, id)))
   if stance is some(side) { platform.positions[statement_id] = Position { stance: side } }

@@ -58,7 +58,7 @@ test "a reason is never attached to the opposite stance" {
     explaining = Server.positions.explain(town.race, parks, :agree, Edit.of("", "Shade."))
     _ = town.ann.send(explaining)
     for (stance, reason) in [(Stance.agree, "Shade."), (Stance.disagree, "")] {
-      town.ann.send(Server.positions.mark(town.race, parks, stance))
+      town.ann.send(Server.positions.mark(town.race, parks, stance, "Shade."))
       expect town.ann.send(Server.positions.mine(town.race)).positions[0].reason == reason
     }
 
@@ -130,6 +130,11 @@ test "a reason that's still being saved isn't deleted without a warning" with te
     tab.click("Disagree: More Parks.")
     wait(45s)
     expect town.cy.send(Server.positions.mine(town.race)).positions[0].reason == "Shade."
+    expect tab.screen().contains("That would delete a reason that you've just saved")
+
+    tab.click("Disagree: More Parks.")
+    tab.click("Change it")
+    expect marks_of(town.cy, town.race) == "--+-.." and tab.count(css("q")) == 0
   })
 }
 

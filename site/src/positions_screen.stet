@@ -48,14 +48,15 @@ view PositionRow(race_id: Text, position: OwnPosition) {
   action mark(stance: Stance?) {
     queue if running
 
-    if stance != position.stance and not position.reason.is_blank() {
+    reason = copy position.reason  // It may change while they're being asked.
+    if stance != position.stance and not reason.is_blank() {
       detail = "The reason that you gave for it will be deleted."
       if not await dialog.confirm("Change your position?", detail: detail, accept: "Change it") {
         return
       }
     }
 
-    await Server.positions.mark(race_id, position.statement.id, stance)
+    await Server.positions.mark(race_id, position.statement.id, stance, reason)
   }
 
   <li>

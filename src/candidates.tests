@@ -1,6 +1,7 @@
 import test_tabs { css }
-import server/scenarios { anonymous, checkpoint }
+import server/scenarios { anonymous, checkpoint, wait }
 import ./account { joined, mailed_code, signed_in }
+import ./ballot
 import ./main { play }
 import ./people { id_of }
 import ./races { mayor }
@@ -23,6 +24,21 @@ test "a moderator names candidates, and one with no account is invited" with tes
     tab.click("Remove Ann Reyes")
     tab.click("Remove")
     expect tab.texts(css(".entrant")) == ["Bo Lindqvist"]
+  })
+}
+
+test "a candidate whose invitation has expired gets a new one when they're put back" {
+  play(() => {
+    race = signed_in("admin").send(Server.races.add(mayor))
+    naming = Server.candidates.add(race, "Ann", "ann@example.com")
+    signed_in("admin").send(naming)
+    wait(200h)
+
+    (admin, since) = (signed_in("admin"), checkpoint())
+    admin.send(Server.candidates.remove(race, id_of(admin, "ann")))
+    admin.send(naming)
+    anonymous().send(Server.reset.set_password(mailed_code("ann", since), "a-password"))
+    expect signed_in("ann").send(Server.ballot.race(race)).is_running
   })
 }
 

@@ -1,9 +1,9 @@
 import test_tabs { css }
-import server/scenarios { anonymous, checkpoint, wait }
+import server/scenarios { Checkpoint, anonymous, checkpoint, wait }
 import ./account { joined, mailed_code, signed_in }
 import ./ballot
 import ./main { play }
-import ./people { id_of }
+import ./people { id_of, invited }
 import ./races { mayor }
 import ./reset
 
@@ -38,6 +38,48 @@ test "a candidate whose invitation has expired gets a new one when they're put b
     admin.send(Server.candidates.remove(race, id_of(admin, "ann")))
     admin.send(naming)
     anonymous().send(Server.reset.set_password(mailed_code("ann", since), "a-password"))
+    expect signed_in("ann").send(Server.ballot.race(race)).is_running
+  })
+}
+
+// What can have happened to an address before a moderator names it.
+type Event = invitation | nomination | withdrawal | acceptance | week_passing
+type History = List<Event> where it.size <= 5
+
+// Has Ann use the newest link that she has been mailed, if it works.
+fn follow_link(since: Checkpoint) {
+  wait(1m)
+  if since.outgoing_calls("MAIL ann@example.com").is_empty() { return }
+  _ = anonymous().post_call(Server.reset.set_password(mailed_code("ann", since), "a-password"))
+}
+
+fn play_out(event: Event, since: Checkpoint) {
+  mo = signed_in("mo")
+  match event {
+    :invitation => _ = mo.post_call(Server.people.invite("Ann", "ann@example.com", :voter))
+    :nomination =>
+      mo.send(Server.candidates.add(mo.send(Server.races.add(mayor)), "Ann", "ann@example.com"))
+    :withdrawal => for person in mo.send(Server.people.list()) {
+      if person.is_invited { mo.send(Server.people.withdraw(person.id)) }
+    }
+    :acceptance => follow_link(since)
+    :week_passing => wait(200h)
+  }
+
+  wait(1m)
+}
+
+test "whatever an address has been through, whoever is named by it can get in" (history: History) {
+  set_time_limit(5m)
+  play(() => {
+    (_, since) = (invited("mo", :moderator), checkpoint())
+    for event in history { play_out(event, since) }
+
+    mo = signed_in("mo")
+    race = mo.send(Server.races.add(mayor))
+    mo.send(Server.candidates.add(race, "Ann", "ann@example.com"))
+    follow_link(since)
+    expect mo.send(Server.candidates.list(race)).map(it => it.is_invited) == [false]
     expect signed_in("ann").send(Server.ballot.race(race)).is_running
   })
 }

@@ -36,5 +36,5 @@ The rules:
 - A race opens only with a statement and two candidates. While it's closed, voters can't see it, and their answers are kept.
 - A race has at most 100 statements and 30 candidates, and no two with the same words or name. It has to be closed before it's deleted.
 - A candidate's reason is deleted when they change the position that it was for. They're asked first, and the change is refused if there's a newer reason than the one that they were asked about.
-- A candidate is named by email address, and is invited if it has no account. Deleting that invitation takes them out of their races.
+- A candidate is named by email address, and is invited if it has no account. If they have yet to accept an invitation, they're mailed a new link and the old one stops working, unless they're disabled or were invited at the moderator's own rank or above. Deleting that invitation takes them out of their races.
 - A candidate who is taken out of a race and put back finds their positions as they left them.

@@ -40,6 +40,8 @@ pub fn moderated_race(db: State, _moderator: Staff, race_id: Str) -> Race {
   db.races.get(race_id) else fail calls.not_found("That race has been deleted.")
 }
 
+pub fn outranks(moderator: Staff, rank: Int) -> Bool { moderator.role > rank }
+
 // Call this only once the user has been let into the race.
 pub fn statement(db: State, race_id: Str, statement_id: Str) -> Statement {
   db.statements.get((race_id, statement_id))

@@ -58,13 +58,27 @@ Nomination is backend.Change {
   fn save(self, moderator: Staff, edit db: State, edit tx: Tx) {
     _ = access.moderated_race(db, moderator, @race_id)
     check_has_room(db, @race_id, @name)
-    user_id = tx.members.by_name(@email)?.id else @invite(moderator, edit db, edit tx)
+    user_id = match tx.members.by_name(@email) {
+      some(member) => @remind(member, moderator, edit tx)
+      none => @invite(moderator, edit db, edit tx)
+    }
+
     if db.candidates.has((@race_id, user_id)) {
       fail calls.invalid("They're already in this race.", field: "email")
     }
 
     db.candidates.insert((@race_id, user_id), Candidate { name: @name })
   }
+}
+
+// Mails an invitee a new link, since their last may have expired. Returns the account's id.
+fn Nomination.remind(self, member: members.Member, moderator: Staff, edit tx: Tx) -> Text {
+  is_waiting = member.invited and not member.disabled
+  if is_waiting and @can_invite and access.outranks(moderator, member.role) {
+    _ = password_reset.invite(edit tx, @email, members.as_staff(moderator), database)
+  }
+
+  member.id
 }
 
 // Returns the new account's id.

@@ -6,6 +6,7 @@ import ./main { play }
 import ./people { id_of, invited }
 import ./races { mayor }
 import ./reset
+import ./roles { Role }
 
 with scenarios
 
@@ -81,6 +82,24 @@ test "whatever an address has been through, whoever is named by it can get in" (
     follow_link(since)
     expect mo.send(Server.candidates.list(race)).map(it => it.is_invited) == [false]
     expect signed_in("ann").send(Server.ballot.race(race)).is_running
+  })
+}
+
+test "naming someone doesn't renew an invitation that the moderator couldn't have sent" {
+  play(() => {
+    (admin, (mo, _)) = (signed_in("admin"), invited("mo", :moderator))
+    (role, is_disabled) = each((Role.moderator, false), (Role.admin, false), (Role.voter, true))
+    admin.send(Server.people.invite("Ann", "ann@example.com", role))
+    wait(1m)
+    if is_disabled {
+      admin.send(Server.people.set_disabled(id_of(admin, "ann"), true))
+    }
+
+    (race, since) = (mo.send(Server.races.add(mayor)), checkpoint())
+    mo.send(Server.candidates.add(race, "Ann", "ann@example.com"))
+    wait(1m)
+    expect since.outgoing_calls("MAIL ann@example.com").is_empty()
+    expect mo.send(Server.candidates.list(race)).size == 1
   })
 }
 

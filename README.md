@@ -14,7 +14,7 @@ The quiz's rules, for any statements, positions and answers (src/matching/):
 - Once the quiz stops, what it didn't ask couldn't let anyone pass or join a leader. While it goes on, some answers really would let a rival catch one.
 - If it stops unsettled, "ahead" means a lone leader whom the skipped statements could let a rival catch, "a tie" that several share the most points, and "no match" that nobody has a point.
 - A candidate's best score is one that they really could get.
-- No unasked statement separates the front-runners more than the one that's picked. Who they are, and the measure of separation, are only tested.
+- The front-runners are the leaders, and those with the most points of all who could still catch one. While the quiz goes on, two of them differ on the statement that's picked, and no unasked one separates them more, counting 2 for each pair on opposite sides and 1 for each with one silent. How a tie between statements is broken is only tested.
 
 What a voter is sent, for any saved rows (src/quiz.stet, src/head_to_head.stet and src/quiz_promises.stet):
 - She gets a quiz just when she may see the race. Its verdict, scores and next statement are the ones above, for her saved answers, all of the race's statements, and the saved positions of all who are running.

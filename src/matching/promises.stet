@@ -1,5 +1,6 @@
 // What the quiz promises a voter, proved for every race and every way that she could go on. None of
 // this runs.
+import ./picking { Contest, divides, is_challenger }
 import ./score { Answer, Issue, Remaining, best_score, possible_gain, score }
 import ./verdict { can_catch, judge, leads_alone }
 
@@ -64,6 +65,26 @@ pub proof fn can_really_catch(now: [Issue], remaining: Remaining, leader: Text, 
   claim score(later, rival) - score(later, leader) > score(now, rival) - score(now, leader)
 
   gain_is_reached(now, remaining, rival, leader)
+}
+
+// No question is wasted: while the quiz goes on, she's asked one on which two front-runners differ.
+pub proof fn question_tells_front_runners_apart(now: [Issue], candidates: [Text]) {
+  require judge(now, candidates) is :undecided
+
+  spec contest = Contest(now, candidates)
+  claim contest.next_issue(now) is some(picked) and divides(now[picked], contest.front_runners)
+
+  spec challengers = candidates.filter(id => is_challenger(now, candidates, id))
+  prove any id in candidates { is_challenger(now, candidates, id) }
+  prove not challengers.is_empty()
+  if challengers.max_by(id => score(now, id)) is some(nearest) {
+    prove is_challenger(now, candidates, nearest)
+    prove contest.front_runners.has(nearest)
+    prove any leader in contest.front_runners { can_catch(now, :unasked, nearest, leader) }
+    prove any issue in now {
+      issue.response is :unasked and divides(issue, contest.front_runners)
+    }
+  }
 }
 
 // A lead that would survive even her siding with any one rival on all the rest is called settled.

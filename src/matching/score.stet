@@ -65,7 +65,9 @@ fn Issue.best_points(self, candidate: Str) -> Points {
 // The most that the remaining statements could gain `rival` on `leader`. Where the two take the
 // same side they rise together, so this is often far less than their best and worst scores suggest.
 pub fn possible_gain(issues: [Issue], remaining: Remaining, rival: Str, leader: Str) -> Int {
-  claim result == 0 or any issue in issues { issue.response.is_among(remaining) }
+  claim result == 0 or any issue in issues {
+    issue.response.is_among(remaining) and issue.stances.get(rival) != issue.stances.get(leader)
+  }
 
   issues.sum(issue => issue.possible_gain(remaining, rival, leader))
 }

@@ -16,12 +16,14 @@ The quiz's rules, for any statements, positions and answers (src/matching/):
 - A candidate's best score is one that they really could get.
 - The front-runners are the leaders, and those with the most points of all who could still catch one. While the quiz goes on, two of them differ on the statement that's picked, and no unasked one separates them more, counting 2 for each pair on opposite sides and 1 for each with one silent. How a tie between statements is broken is only tested.
 
-What a voter is sent, for any saved rows (src/quiz.stet, src/head_to_head.stet and src/quiz_promises.stet):
+What a voter is sent, for any saved rows (src/quiz.stet, src/head_to_head.stet, src/quiz_promises.stet, src/profiles.stet and src/answers.stet):
 - She gets a quiz just when she may see the race. Its verdict, scores and next statement are the ones above, for her saved answers, all of the race's statements, and the saved positions of all who are running.
 - A candidate earns 1 point, or 2 if she counts it double, just where their saved position is her saved answer. Silence earns nothing, and is never sent as agreement.
 - The ranking has each candidate once, with the most points first. A place is one more than the number who have more points.
 - However she answers the rest, every later ranking has each candidate between the worst and best scores that she was sent, a settled leader alone in first place, and nobody there who "can't catch up". Anyone without that label could still draw level with today's leaders. This holds while the race and its positions stay as they are, and she keeps the answers that she has given.
 - The points in "What decided it" add up to the two candidates' points in the ranking.
+- Each stance on the Candidates screen is the one that that candidate saved. That none is left out is only tested.
+- "Your answers" has every statement in the race, with her saved response.
 
 What's saved (src/state.stet for every mutation, and src/answers.stet and src/positions.stet):
 - Only a candidate changes their positions, and only a voter her answers, except that both are deleted with their race.

@@ -8,8 +8,9 @@ import ./statements { ShownStatement }
 pub data OwnAnswer { statement: ShownStatement, response: Response }
 
 export query mine(user: User, db: State, race_id: Text) -> List<OwnAnswer> {
+  claim succeeds == access.is_let_in(db, user, race_id)
   claim if succeeds {
-    every own in result {
+    result.map(own => own.statement) == statements.in_race(db, race_id) and every own in result {
       own.response == db.saved_response(user, race_id, own.statement.id)
     }
   }

@@ -11,6 +11,18 @@ pub data Profile { key id: Text, name: Text, introduction: Text, stands: List<St
 pub data Comparison { written: List<ShownStatement>, profiles: List<Profile> }
 
 export query compare(user: User, db: State, race_id: Text) -> Comparison {
+  claim succeeds == access.is_let_in(db, user, race_id)
+
+  // Each stance that's sent is that candidate's own, and so silence is sent as silence.
+  claim if succeeds {
+    every profile in result.profiles {
+      db.candidates.row((race_id, profile.id))?.name == profile.name
+        and every stand in profile.stands {
+          db.saved_stance(race_id, profile.id, stand.statement_id) == stand.stance
+        }
+    }
+  }
+
   _ = access.race(db, user, race_id)
   written = statements.in_race(db, race_id)
   profiles = candidates.in_race(db, race_id).map((Nominee { id, name }) => {

@@ -1,7 +1,15 @@
 # Notes
 
 ## Open questions
-- **Is a skipped statement a "remaining answer"?** We say yes, since a voter can go back to it. The quiz never asks it again, and stops once the unasked statements can't change the leader. But if answering the skipped ones could, the leader is called "ahead", and not "settled".
+Each of these five is a harm that today's rules permit. Decide them before a real election.
+- **Is a moderator trusted with candidates' names?** Today, yes. One can take Ann out, add "Ann" under their own address and mark "her" positions, or put two candidates back under each other's names, and voters aren't told. A moderator may also run in a race. The alternative is to fix the names once a race has opened, unless a second person agrees.
+- **May a moderator change a statement's topic or background under its positions?** Today, yes, so that a typo costs nobody their answers. But a new background can reverse what "Measure B should pass" means, and a match stays settled. The alternative is to treat any edit as a rewording.
+- **May a moderator disable a candidate's account?** Today, yes, and may name one who is disabled. They stay in every ranking and can't change their positions. The alternative is to leave that to admins.
+- **Are answers secret from whoever runs the server?** Today, no. Its log has a line with the voter's id and the time for each answer, though not what it was, and erasing leaves those lines, and her old answers on the disk for a time. Setting `audit_before_write` to false in src/routes.stet would drop the lines, but also the only record of who edited a race.
+- **Should the quiz ask anything if it can't separate anyone?** Today, no. With one candidate left, or several who stand the same on all that's unasked, a voter whose answers have earned nobody a point is told "No match", though she might agree with them on everything else. The alternative is to ask until someone has a point.
+
+These are how we read the spec:
+- **Is a skipped statement a "remaining answer"?** We say yes, since a voter can go back to it. The quiz never asks it again, and stops once the unasked statements can't change the leader. But if answering the skipped ones, and then the rest, could, the leader is called "ahead", and not "settled".
 - **Can a candidate's later edit unsettle a match?** We say yes. "Remaining answers" are the voter's. A result is worked out afresh from today's statements, candidates and positions, so a quiz can reopen.
 - **Is silence better than disagreement?** We say no: both earn nothing. Otherwise a candidate could win by saying nothing.
 - **Does a possible tie overturn a lead?** We say yes. A match isn't settled while anyone could still draw level.
@@ -21,7 +29,7 @@ The rules:
 6. Nobody else sees a voter's answers or her result, or whether she has any: no candidate, no moderator and no admin.
 7. Only a voter can change her answers. They go only if she erases them, or the whole race is deleted.
 8. Only a moderator changes a race, its statements or who is running in it.
-9. Nobody is held to words that they didn't see: a statement's wording never changes under a position or an answer, and its id is never used again.
+9. Nobody is held to words that they didn't see: a statement's own words never change under a position or an answer, and its id is never used again. Its topic and background can.
 10. "What decided it" adds up to the points in the ranking.
 
 ## Other rules that a user would notice
@@ -30,11 +38,11 @@ The rules:
 - Candidates with equal points share a place, and are listed by name. Someone with no points is never called a match.
 - A candidate "can't catch up" if there's a leader with whom no remaining answers could bring them level. Someone without that label can reach today's leaders, though a third candidate might pass them all.
 - Only first place is ever settled. More answers could still reorder the rest.
-- The statement on a voter's screen isn't swapped for another while she reads it.
+- The statement on a voter's screen isn't swapped for another while she reads it, whatever anyone else does. It changes when she responds, on any device, and gives way to the result if an edit ends the quiz.
 - A voter can change any answer, answer statements that she wasn't asked, or erase all her answers in a race.
 - Rewording a statement replaces it with a new one, so its positions and answers no longer count, even if the old words come back. Changing only its topic or background keeps them.
 - A race opens only with a statement and two candidates. While it's closed, voters can't see it, and their answers are kept.
-- A race has at most 100 statements and 30 candidates, and no two with the same words or name. It has to be closed before it's deleted.
+- A race has at most 100 statements and 30 candidates, and no two with the same words or name. It has to be closed before it's deleted. It stays open if its statements or candidates are removed.
 - A candidate's reason is deleted when they change the position that it was for. They're asked first, and the change is refused if there's a newer reason than the one that they were asked about.
 - A candidate is named by email address, and is invited if it has no account. If they have yet to accept an invitation, they're mailed a new link and the old one stops working, unless they're disabled or were invited at the moderator's own rank or above. Deleting that invitation takes them out of their races.
 - A candidate who is taken out of a race and put back finds their positions as they left them.

@@ -12,7 +12,7 @@ NOTES.md has the rules. Start reading at src/matching/, which is the quiz as pur
 The quiz's rules, for any statements, positions and answers (src/matching/):
 - A leader is called settled just when they have a point, are alone in front, and would stay so however the voter answered what's unasked or skipped.
 - Once the quiz stops, what it didn't ask couldn't let anyone pass or join a leader. While it goes on, some answers really would let a rival catch one.
-- If it stops unsettled, "ahead" means a lone leader whom the skipped statements could let a rival catch, "a tie" that several share the most points, and "no match" that nobody has a point.
+- If it stops unsettled, "ahead" means a lone leader whom the skipped and unasked statements together could let a rival catch, "a tie" that several share the most points, and "no match" that nobody has a point.
 - A candidate's best score is one that they really could get.
 - The front-runners are the leaders, and those with the most points of all who could still catch one. While the quiz goes on, two of them differ on the statement that's picked, and no unasked one separates them more, counting 2 for each pair on opposite sides and 1 for each with one silent. How a tie between statements is broken is only tested.
 
@@ -43,11 +43,15 @@ The proofs stop at the server's functions. They trust Stet's store and sign-in, 
 - That open pages give nothing away. Candidates', a moderator's and an admin's pages are pushed the same messages, to within two seconds, whether or not she's answering, and a page that polls is told the same things.
 - All that the page shows, including its sums in "What decided it". Also the order of statements and of candidates who share a place, the candidates' reasons, and which answer Undo takes back.
 - Which races the ballot lists, accounts, screens that are out of date, people acting at once, lost replies and crashes.
-- The largest race, of 100 statements and 30 candidates, with one voter. Many voters at once haven't been measured.
+- That the statement on a voter's screen stays put and moves on when it should, and that whoever is named as a candidate can get in. Both are tried on drawn histories.
+- That a query which is missing from src/privacy.stet gives nothing away. The scenes that are played twice find each one by themselves.
+- The largest race, of 100 statements and 30 candidates, with one voter.
+
+Load was measured by hand, on eight cores. With 1,000 voters' pages open and 100 answers a second, a race of 25 statements and 6 candidates took a third of a core, and the largest took two. No answer took over 20 ms. Nothing limits one account's share, and one that followed the largest quiz 3,200 times over kept six cores busy, and slowed answers to 90 ms.
 
 That only a moderator sets someone else's name is checked at each change, and isn't proved. Nothing checks how long a reply takes, so someone who timed the server might tell that it's busy with a save.
 
-Answers are hidden from the app's users, but not from whoever can read the server's disk or its backups, where erased ones may linger. Moderators see each account's name and email address, and are trusted to name a candidate by that person's own address.
+Answers are hidden from the app's users, but not from whoever can read the server's disk or its backups, where erased ones may linger. Its log says who answered and when, so guard that as you would the data. Moderators see each account's name and email address, and are trusted to name a candidate by that person's own address.
 
 ## Ready-made parts
 The page uses Stet's look, data_table, dialog, menus, tabs, toasts, shortcuts, avatar and icons. A race's own sections are links and not widgets/tabs, since each has an address. The ranking is a list of bars and not a data_table, since it has just one order. A candidate's address is typed and not picked in a combobox, since most have no account yet.

@@ -91,6 +91,7 @@ fn take_part(admin: TestClient, user: TestClient, name: Str) {
   admin.send(Server.statements.add(race_id, wording_on("Parks")))
   admin.send(Server.candidates.add(race_id, name, "{name}@example.com"))
   parks = admin.send(Server.statements.list(race_id))[0].id
+  user.send(Server.positions.mark(race_id, parks, :disagree))
   user.send(Server.positions.mark(race_id, parks, :agree))
   user.send(Server.answers.respond(race_id, parks, agree))
   _ = user.send(Server.head_to_head.rounds(race_id, id_of(admin, name), id_of(admin, name)))

@@ -94,6 +94,9 @@ fn separation(issue: Issue, group: [Text]) -> Int {
   2 * agreeing * disagreeing + silent * (agreeing + disagreeing)
 }
 
+// ## For the proofs
+
+// Two of the group stand differently on it.
 pub spec fn divides(issue: Issue, group: [Text]) -> Bool {
   any one in group {
     any other in group { issue.stances.get(one) != issue.stances.get(other) }

@@ -174,3 +174,61 @@ test "the quiz moves on, even if an earlier statement is removed while her answe
     expect asked(tab) == "More Homes."
   })
 }
+
+// ## While nobody has a point
+
+const looking = "Asked to see whether anyone matches you"
+
+fn why(tab: BrowserTab) -> Text { tab.texts(css(".why")).join("") }
+fn points(tab: BrowserTab) -> List<Text> { tab.texts(css(".standing .points")) }
+
+test "with candidates who stand the same, she's asked the oldest until they have a point" {
+  play(() => {
+    tab = open_quiz(Town.small("+++", "+++"))
+    expect asked(tab) == "More Parks." and why(tab) == looking
+    tab.click("Disagree")
+    expect asked(tab) == "More Buses." and why(tab) == looking
+    tab.click("Agree")
+    expect outcome(tab) == ["A tie", "Ann and Bo are tied"] and asked(tab) == ""
+    expect points(tab) == ["1 point", "1 point"]
+  })
+}
+
+test "skipping the only statement that separates them doesn't end the quiz" {
+  play(() => {
+    tab = open_quiz(Town.small("+++", "++-"))
+    expect asked(tab) == "More Homes." and why(tab) == "Picked to tell Ann and Bo apart."
+    tab.click("Skip")
+    expect asked(tab) == "More Parks." and why(tab) == looking
+    tab.click(double)
+    tab.click("Agree")
+    expect outcome(tab) == ["A tie", "Ann and Bo are tied"] and asked(tab) == ""
+    expect points(tab) == ["2 points", "2 points"]
+  })
+}
+
+test "with one candidate left, she's asked just what that one has a position on" {
+  play(() => {
+    town = Town.small(".+-", "+++")
+    town.take_out("bo")
+    tab = open_quiz(town)
+    expect asked(tab) == "More Buses." and why(tab) == looking
+    if each(false, true) {
+      tab.click("Agree")
+      expect outcome(tab) == ["Settled", "Ann is your closest match"] and points(tab) == ["1 point"]
+    } else {
+      tab.click("Disagree")
+      expect asked(tab) == "More Homes."
+      tab.click("Agree")
+      expect outcome(tab) == ["No match", "Nobody matches you yet"] and points(tab) == ["0 points"]
+    }
+
+    expect responses(town.vera, town.race)[0] is :unasked
+  })
+}
+
+test "if nobody has marked anything, there's no match and nothing to ask" {
+  play(() => {
+    expect outcome(open_quiz(Town.small("...", "..."))) == ["No match", "Nobody matches you yet"]
+  })
+}

@@ -5,7 +5,7 @@ import ./account { joined }
 import ./answers
 import ./candidates
 import ./matching/score { Answer, Response, Stance }
-import ./people { invited }
+import ./people { id_of, invited }
 import ./positions
 import ./races { mayor }
 import ./statements { Wording }
@@ -21,7 +21,7 @@ pub data Town {
   ann: TestClient,
   bo: TestClient,
   cy: TestClient,
-  vera: TestClient,  // She's a voter, and the three above are candidates.
+  vera: TestClient,  // She's a voter, and the three above may be candidates.
   race: Text,
 }
 
@@ -30,6 +30,24 @@ pub fn wording_on(topic: Str) -> Wording {
 }
 
 pub fn Town.new() -> Town {
+  town = Town.preparing(topics, ["Cy", "Ann", "Bo"])
+  town.mark(town.ann, "++++-+")
+  town.mark(town.bo, "+--+++")
+  town.mark(town.cy, "+-+-..")
+  town.set_open(true)
+  town
+}
+
+// A race between just Ann and Bo, on Parks, Buses and Homes.
+pub fn Town.small(anns_marks: Str, bos_marks: Str, is_open: Bool = true) -> Town {
+  town = Town.preparing(topics[..3], ["Ann", "Bo"])
+  town.mark(town.ann, anns_marks)
+  town.mark(town.bo, bos_marks)
+  if is_open { town.set_open(true) }
+  town
+}
+
+fn Town.preparing(subjects: [Text], running: [Str]) -> Town {
   (moderator, _) = invited("mo", :moderator)
   race = moderator.send(Server.races.add(mayor))
   town = Town {
@@ -41,19 +59,21 @@ pub fn Town.new() -> Town {
     vera: joined("vera"),
   }
 
-  for topic in topics {
+  for topic in subjects {
     moderator.send(Server.statements.add(race, wording_on(topic)))
   }
 
-  for name in ["Cy", "Ann", "Bo"] {
+  for name in running {
     moderator.send(Server.candidates.add(race, name, "{name}@example.com"))
   }
 
-  town.mark(town.ann, "++++-+")
-  town.mark(town.bo, "+--+++")
-  town.mark(town.cy, "+-+-..")
-  moderator.send(Server.races.set_open(race, true))
   town
+}
+
+pub fn Town.set_open(self, is_open: Bool) { @moderator.send(Server.races.set_open(@race, is_open)) }
+
+pub fn Town.take_out(self, name: Str) {
+  @moderator.send(Server.candidates.remove(@race, id_of(@moderator, name)))
 }
 
 // Marks a candidate's stance on each of the topics. A dot is silence.

@@ -49,6 +49,22 @@ proof fn score_is_as_saved(
   }
 }
 
+// When she's sent "No match", nobody who is running has a position on a statement that she hasn't
+// been asked.
+pub proof fn no_match_leaves_nothing_to_ask(
+  db: State,
+  user: User,
+  race_id: Text,
+  statement_id: Text,
+  candidate_id: Text,
+) {
+  require quiz.current(user, db, race_id) returns shown and shown.verdict is :no_match
+  require db.statements.row((race_id, statement_id)) is not none
+  require db.saved_response(user, race_id, statement_id) is :unasked
+
+  claim db.saved_stance(race_id, candidate_id, statement_id) is none
+}
+
 // "What decided it" adds up to the points that the two candidates have in the ranking.
 pub proof fn reasons_add_up(
   db: State,

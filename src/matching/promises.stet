@@ -53,6 +53,13 @@ pub proof fn never_stops_early(
   gain_is_limited(now, :unasked, later, rival, leader)
 }
 
+// She's told "No match" only if no answers to what she hasn't been asked could earn anyone a point.
+pub proof fn no_match_is_never_early(now: [Issue], later: [Issue], candidates: [Text], id: Text) {
+  require judge(now, candidates) is :no_match and continues(now, :unasked, later)
+  require candidates.has(id)
+  claim score(later, id) == 0
+}
+
 // `judge` claims to go on, or to say just "ahead", only while someone `can_catch` a leader. This
 // shows that they really can: if the voter sides with them from here on, they gain ground, and end
 // level or in front.

@@ -49,6 +49,7 @@ pub fn Row.issue(self) -> Issue {
   Issue { response: @response, stances }
 }
 
+// Those with the most points. Nobody wins without one.
 fn model_winners(rows: [Row]) -> List<Text> {
   var totals = [0, 0, 0]
   for row in rows {
@@ -60,7 +61,7 @@ fn model_winners(rows: [Row]) -> List<Text> {
     }
   }
 
-  [0, 1, 2].filter(i => totals.max() == totals[i]).map(i => three[i])
+  [0, 1, 2].filter(i => totals[i] > 0 and totals.max() == totals[i]).map(i => three[i])
 }
 
 fn model_always_ends_in(winners: List<Text>, rows: [Row], open: [Response]) -> Bool {
@@ -81,8 +82,10 @@ test "the verdict agrees with trying every way of going on" (rows: FewRows) {
   winners = model_winners(rows)
   if not model_always_ends_in(winners, rows, [:unasked]) {
     expect verdict is :undecided
+  } else if winners.is_empty() {
+    expect verdict is :no_match
   } else if winners.size > 1 {
-    expect verdict is :tied | :no_match
+    expect verdict is :tied
   } else if model_always_ends_in(winners, rows, [:unasked, :skipped]) {
     expect verdict == :settled(winners[0])
   } else {

@@ -1,12 +1,11 @@
 # Notes
 
 ## Open questions
-Each of these five is a harm that today's rules permit. Decide them before a real election.
+Each of these is a harm that today's rules permit. Decide them before a real election.
 - **Is a moderator trusted with candidates' names?** Today, yes. One can take Ann out, add "Ann" under their own address and mark "her" positions, or put two candidates back under each other's names, and voters aren't told. A moderator may also run in a race. The alternative is to fix the names once a race has opened, unless a second person agrees.
 - **May a moderator change a statement's topic or background under its positions?** Today, yes, so that a typo costs nobody their answers. But a new background can reverse what "Measure B should pass" means, and a match stays settled. The alternative is to treat any edit as a rewording.
 - **May a moderator disable a candidate's account?** Today, yes, and may name one who is disabled. They stay in every ranking and can't change their positions. The alternative is to leave that to admins.
 - **Are answers secret from whoever runs the server?** Today, no. Its log has a line with the voter's id and the time for each answer, though not what it was, and erasing leaves those lines, and her old answers on the disk for a time. Setting `audit_before_write` to false in src/routes.stet would drop the lines, but also the only record of who edited a race.
-- **Should the quiz ask anything if it can't separate anyone?** Today, no. With one candidate left, or several who stand the same on all that's unasked, a voter whose answers have earned nobody a point is told "No match", though she might agree with them on everything else. The alternative is to ask until someone has a point.
 
 These are how we read the spec:
 - **Is a skipped statement a "remaining answer"?** We say yes, since a voter can go back to it. The quiz never asks it again, and stops once the unasked statements can't change the leader. But if answering the skipped ones, and then the rest, could, the leader is called "ahead", and not "settled".
@@ -22,7 +21,7 @@ Who may do what:
 
 The rules:
 1. A match is called settled when the leader has a point, and no way of answering the remaining statements, single or double, lets anyone catch them. It's never called so otherwise.
-2. The quiz stops as soon as the statements that it hasn't asked can't change who leads, and no sooner.
+2. While nobody has a point, the quiz goes on as long as someone who is running has a position on an unasked statement, so "No match" is never said while one could earn a point. Once someone has a point, it stops as soon as the unasked statements can't change who leads, and no sooner.
 3. A candidate's silence never counts as agreement.
 4. However a voter answers the rest, each candidate ends between the worst and best scores that she was shown, and one who "can't catch up" never comes first, even in a tie.
 5. Only a candidate can change their positions. They go only if the whole race is deleted.
@@ -34,7 +33,8 @@ The rules:
 
 ## Other rules that a user would notice
 - A candidate earns 1 point for each statement on which they take the voter's side, or 2 if she counts it double. She may count any number double.
-- The next statement is the one that best splits the front-runners, who are the leaders and their nearest challengers. A pair on opposite sides counts 2, and a pair with one silent counts 1. Ties go to the statement that best splits everyone still in reach, and then to the oldest.
+- While the unasked statements could change who leads, the next is the one that best splits the front-runners, who are the leaders and their nearest challengers. A pair on opposite sides counts 2, and a pair with one silent counts 1. Ties go to the statement that best splits everyone still in reach, and then to the oldest.
+- If they couldn't, and nobody has a point, the next is the oldest on which someone who is running has a position. Its card says "Asked to see whether anyone matches you".
 - Candidates with equal points share a place, and are listed by name. Someone with no points is never called a match.
 - A candidate "can't catch up" if there's a leader with whom no remaining answers could bring them level. Someone without that label can reach today's leaders, though a third candidate might pass them all.
 - Only first place is ever settled. More answers could still reorder the rest.

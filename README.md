@@ -1,6 +1,6 @@
 # Voter Match
 
-A short voter quiz for local races. A moderator writes statements and names the candidates, who mark where they stand and say why. A voter is asked whichever statement best separates her closest candidates, until more answers couldn't change the leader. She ends with a ranking, and the agreements and disagreements that decided it.
+A short voter quiz for local races. A moderator writes statements and names the candidates, who mark where they stand and say why. A voter is asked whichever statement best separates her closest candidates, until someone has a point and more answers couldn't change the leader, or nothing is left that could earn one. She ends with a ranking, and the agreements and disagreements that decided it.
 
     ADMIN_EMAIL=you@example.com ADMIN_PASSWORD=… stet run --watch
 
@@ -11,13 +11,15 @@ NOTES.md has the rules. Start reading at src/matching/, which is the quiz as pur
 ## What's proved
 The quiz's rules, for any statements, positions and answers (src/matching/):
 - A leader is called settled just when they have a point, are alone in front, and would stay so however the voter answered what's unasked or skipped.
-- Once the quiz stops, what it didn't ask couldn't let anyone pass or join a leader. While it goes on, some answers really would let a rival catch one.
-- If it stops unsettled, "ahead" means a lone leader whom the skipped and unasked statements together could let a rival catch, "a tie" that several share the most points, and "no match" that nobody has a point.
+- Once the quiz stops, what it didn't ask couldn't let anyone pass or join a leader. While it goes on, either some answers really would let a rival catch one, or nobody has a point and someone has a position on an unasked statement.
+- If it stops unsettled, "ahead" means a lone leader whom the skipped and unasked statements together could let a rival catch, "a tie" that several share the most points, and "no match" that nobody has a point, or could earn one from what's unasked.
 - A candidate's best score is one that they really could get.
-- The front-runners are the leaders, and those with the most points of all who could still catch one. While the quiz goes on, two of them differ on the statement that's picked, and no unasked one separates them more, counting 2 for each pair on opposite sides and 1 for each with one silent. How a tie between statements is broken is only tested.
+- The front-runners are the leaders, and those with the most points of all who could still catch one. While the lead could change, two of them differ on the statement that's picked, and no unasked one separates them more, counting 2 for each pair on opposite sides and 1 for each with one silent. How a tie between statements is broken is only tested.
+- If the quiz goes on though the lead couldn't change, it picks the first unasked statement on which a candidate has a position. That the first is the oldest is only tested.
 
 What a voter is sent, for any saved rows (src/quiz.stet, src/head_to_head.stet, src/quiz_promises.stet, src/profiles.stet and src/answers.stet):
 - She gets a quiz just when she may see the race. Its verdict, scores and next statement are the ones above, for her saved answers, all of the race's statements, and the saved positions of all who are running.
+- She's never sent "No match" while someone who is running has a position on a statement that she hasn't been asked.
 - A candidate earns 1 point, or 2 if she counts it double, just where their saved position is her saved answer. Silence earns nothing, and is never sent as agreement.
 - The ranking has each candidate once, with the most points first. A place is one more than the number who have more points.
 - However she answers the rest, every later ranking has each candidate between the worst and best scores that she was sent, a settled leader alone in first place, and nobody there who "can't catch up". Anyone without that label could still draw level with today's leaders. This holds while the race and its positions stay as they are, and she keeps the answers that she has given.

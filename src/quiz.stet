@@ -3,7 +3,7 @@
 import server/backend { User }
 import ./access
 import ./candidates { Nominee }
-import ./matching/picking { Contest }
+import ./matching/picking { next_pick }
 import ./matching/score { Issue, Stance, best_score, score }
 import ./matching/verdict { Verdict, can_catch, is_first, judge, leads }
 import ./state { Platform, Sheet, State }
@@ -18,7 +18,8 @@ pub data Standing {
   is_out: Bool,  // No remaining answers could bring them level with a leader.
 }
 
-// `separates` has the names of the front-runners that the statement was picked for.
+// `separates` has the names of the front-runners that the statement was picked for. It's empty if
+// she's only asked to see whether anyone matches her.
 pub data Question { statement: ShownStatement, separates: List<Text> }
 
 pub data Quiz {
@@ -118,9 +119,9 @@ pub spec fn Quiz.follows_from(
     and @unasked == issues.count(issue => issue.response is :unasked)
     and (@question is not none) == (@verdict is :undecided)
     and if @question is some(question) {
-      Contest(issues, ids).next_issue(issues) is some(i)
-        and i < written.size
-        and question.statement == written[i]
+      next_pick(issues, ids) is some(pick)
+        and pick.index < written.size
+        and question.statement == written[pick.index]
     }
 }
 
@@ -143,10 +144,10 @@ fn Quiz.new(issues: [Issue], written: [ShownStatement], nominees: [Nominee], she
 }
 
 fn next_question(written: [ShownStatement], issues: [Issue], nominees: [Nominee]) -> Question? {
-  contest = Contest(issues, nominees.map(it => it.id))
+  pick = try next_pick(issues, nominees.map(it => it.id))
   Question {
-    statement: written[try contest.next_issue(issues)],
-    separates: nominees.filter(it => contest.front_runners.has(it.id)).map(it => it.name),
+    statement: written[pick.index],
+    separates: nominees.filter(it => pick.separates.has(it.id)).map(it => it.name),
   }
 }
 

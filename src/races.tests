@@ -102,7 +102,7 @@ test "a moderator sees who has yet to answer, and how each statement divides the
     tab = town.moderator.open_tab("/manage/{town.race}")
     expect tab.texts(css(".marked")) == ["6 of 6 marked", "6 of 6 marked", "4 of 6 marked"]
     expect tab.texts(css(".tally")) == [
-      "3 for, 0 against, 0 silent. It separates nobody, so it won't be asked.",
+      "3 for, 0 against, 0 silent. It separates nobody, so it's asked only while nobody has a point.",
       "1 for, 2 against, 0 silent",
       "2 for, 1 against, 0 silent",
       "2 for, 1 against, 0 silent",

@@ -11,8 +11,8 @@ pub view Welcome() {
         <li>
           <Icon name={icons.split}/>
           <p>
-            <strong>"Only what separates them."</strong>
-            "You're asked about the issues on which your closest candidates differ."
+            <strong>"What separates them comes first."</strong>
+            "You're asked about the issues on which your closest candidates differ, and about others only until someone matches you."
           </p>
         </li>
         <li>

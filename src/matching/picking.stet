@@ -1,6 +1,20 @@
 // Picks the statement to ask next.
 import ./score { Issue, Stance, score }
-import ./verdict { can_catch, is_first, leads }
+import ./verdict { can_catch, is_contested, is_first, leads }
+
+// `index` is the issue's position, and `separates` has the front-runners that it was picked for.
+// That's empty if it's only asked to see whether anyone matches her.
+pub data Pick { index: Int, separates: List<Text> }
+
+// Call this only while the verdict is undecided. promises.stet proves what it picks.
+pub fn next_pick(issues: [Issue], candidates: [Text]) -> Pick? {
+  if not is_contested(issues, candidates) {
+    return Pick { index: try issues.find_where(it => it.could_score(candidates)), separates: [] }
+  }
+
+  contest = Contest(issues, candidates)
+  Pick { index: try contest.next_issue(issues), separates: contest.front_runners }
+}
 
 // The candidates whom the quiz still has to tell apart. `in_reach` has the leaders and all who
 // could catch one, and `front_runners` has the leaders and just the nearest of those.

@@ -1,10 +1,7 @@
 import ./score { four_candidates, issues_of }
 import ./verdict { FewRows, judge, three }
 
-fn pick(rows: [Str]) -> Int? {
-  issues = issues_of(rows)
-  Contest(issues, four_candidates).next_issue(issues)
-}
+fn pick(rows: [Str]) -> Int? { next_pick(issues_of(rows), four_candidates)?.index }
 
 test "the first statement is the one that splits the field most evenly" {
   expect pick(["? ++++", "? +++-", "? ++--", "? +-+-"]) == 2
@@ -31,13 +28,25 @@ test "of two that separate the leaders, the one that also splits the rest is ask
   expect pick(["a ++--", "? +-++", "? +-+-"]) == 2
 }
 
-test "an undecided quiz always has a statement that parts a leader from someone in reach" (
+test "if nobody can be separated, the oldest that's unasked and has a position is asked" {
+  expect pick(["s +-+-", "d ++++", "? ....", "? ----", "? ++++"]) == 3
+  expect pick(["? ++++", "? +++."]) == 1
+}
+
+test "an undecided quiz parts a leader from someone in reach, or else looks for a first point" (
   rows: FewRows,
 ) {
   issues = rows.map(row => row.issue())
   if judge(issues, three) is not :undecided { return }
-  contest = Contest(issues, three)
-  stances = issues[contest.next_issue(issues) else panic("nothing to ask")].stances
+  picked = next_pick(issues, three) else panic("nothing to ask")
+  if picked.separates.is_empty() {
+    expect three.all(id => score(issues, id) == 0)
+    expect rows.all(row => row.response is not :unasked or row.ann == row.bo == row.cy)
+    expect rows.find_where(row => row.response is :unasked and row.ann is not none) == picked.index
+    return
+  }
+
+  (contest, stances) = (Contest(issues, three), issues[picked.index].stances)
   expect three.any(id => {
     leads(issues, three, id)
       and contest.in_reach.any(other => stances.get(other) != stances.get(id))

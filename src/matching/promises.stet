@@ -1,8 +1,8 @@
 // What the quiz promises a voter, proved for every race and every way that she could go on. None of
 // this runs.
-import ./picking { Contest, divides, is_challenger }
+import ./picking { Contest, divides, is_challenger, next_pick }
 import ./score { Answer, Issue, Remaining, best_score, possible_gain, score }
-import ./verdict { can_catch, judge, leads_alone }
+import ./verdict { can_catch, is_contested, judge, leads_alone }
 
 // `later` is the same quiz after the voter has done anything at all with the remaining statements.
 pub spec fn continues(now: [Issue], remaining: Remaining, later: [Issue]) -> Bool {
@@ -60,9 +60,9 @@ pub proof fn no_match_is_never_early(now: [Issue], later: [Issue], candidates: [
   claim score(later, id) == 0
 }
 
-// `judge` claims to go on, or to say just "ahead", only while someone `can_catch` a leader. This
-// shows that they really can: if the voter sides with them from here on, they gain ground, and end
-// level or in front.
+// Once someone has a point, `judge` claims to go on, or to say just "ahead", only while someone
+// `can_catch` a leader. This shows that they really can: if the voter sides with them from here on,
+// they gain ground, and end level or in front.
 pub proof fn can_really_catch(now: [Issue], remaining: Remaining, leader: Text, rival: Text) {
   require can_catch(now, remaining, rival, leader)
 
@@ -74,12 +74,16 @@ pub proof fn can_really_catch(now: [Issue], remaining: Remaining, leader: Text, 
   gain_is_reached(now, remaining, rival, leader)
 }
 
-// No question is wasted: while the quiz goes on, she's asked one on which two front-runners differ.
+// No question is wasted: while the lead could change, she's asked one on which two front-runners
+// differ.
 pub proof fn question_tells_front_runners_apart(now: [Issue], candidates: [Text]) {
-  require judge(now, candidates) is :undecided
+  require is_contested(now, candidates)
 
   spec contest = Contest(now, candidates)
-  claim contest.next_issue(now) is some(picked) and divides(now[picked], contest.front_runners)
+  claim next_pick(now, candidates) is some(pick)
+    and contest.next_issue(now) == pick.index
+    and pick.separates == contest.front_runners
+    and divides(now[pick.index], pick.separates)
 
   spec challengers = candidates.filter(id => is_challenger(now, candidates, id))
   prove any id in candidates { is_challenger(now, candidates, id) }
@@ -92,6 +96,16 @@ pub proof fn question_tells_front_runners_apart(now: [Issue], candidates: [Text]
       issue.response is :unasked and divides(issue, contest.front_runners)
     }
   }
+}
+
+// If the quiz goes on otherwise, she's asked the first unasked one on which anyone has a position.
+pub proof fn question_could_earn_the_first_point(now: [Issue], candidates: [Text]) {
+  require judge(now, candidates) is :undecided and not is_contested(now, candidates)
+
+  claim next_pick(now, candidates) is some(pick)
+    and pick.separates.is_empty()
+    and now[pick.index].could_score(candidates)
+    and every i in 0..pick.index { not now[i].could_score(candidates) }
 }
 
 // A lead that would survive even her siding with any one rival on all the rest is called settled.

@@ -2,12 +2,13 @@
 import ./score { Issue, Remaining, possible_gain, score }
 
 pub type Verdict =
-  | undecided  // The statements that haven't been asked could still change who leads.
+  // The statements that haven't been asked could still change who leads, or earn the first point.
+  | undecided
   | settled(leader: Text)
   // The leader can be caught only if the voter goes back to what she skipped.
   | ahead(leader: Text)
   | tied
-  | no_match  // Nobody has a point.
+  | no_match  // Nobody has a point, and nothing that's unasked could earn one.
 
 // Nobody has more points.
 pub spec fn is_first(issues: [Issue], candidates: [Text], id: Str) -> Bool {
@@ -36,11 +37,22 @@ fn is_safe(issues: [Issue], candidates: [Text], remaining: Remaining, leader: St
   not candidates.any(rival => can_catch(issues, remaining, rival, leader))
 }
 
-pub fn judge(issues: [Issue], candidates: [Text]) -> Verdict {
-  claim (result is :undecided) == any first in candidates {
+// Whether the statements that haven't been asked could change who leads.
+pub fn is_contested(issues: [Issue], candidates: [Text]) -> Bool {
+  claim result == any first in candidates {
     (every other in candidates { score(issues, other) <= score(issues, first) })
       and any rival in candidates { can_catch(issues, :unasked, rival, first) }
   }
+
+  candidates.any(
+    id => leads(issues, candidates, id) and not is_safe(issues, candidates, :unasked, id)
+  )
+}
+
+pub fn judge(issues: [Issue], candidates: [Text]) -> Verdict {
+  spec awaits_first_point = (every id in candidates { score(issues, id) == 0 })
+    and any issue in issues { issue.could_score(candidates) }
+  claim (result is :undecided) == (is_contested(issues, candidates) or awaits_first_point)
 
   claim match result {
     :undecided => any issue in issues { issue.response is :unasked }
@@ -56,15 +68,15 @@ pub fn judge(issues: [Issue], candidates: [Text]) -> Verdict {
     :no_match => every id in candidates { score(issues, id) == 0 }
   }
 
-  is_contested = candidates.any(
-    id => leads(issues, candidates, id) and not is_safe(issues, candidates, :unasked, id)
-  )
-  if is_contested { return :undecided }
+  if is_contested(issues, candidates) { return :undecided }
 
   proof someone_is_first(issues, candidates)
   leader = candidates.first_where(id => leads(issues, candidates, id)) else return :no_match
   top = score(issues, leader)
-  if top == 0 { return :no_match }
+  if top == 0 {
+    return if issues.any(issue => issue.could_score(candidates)) { :undecided } else { :no_match }
+  }
+
   if candidates.any(id => id != leader and score(issues, id) == top) { return :tied }
   if is_safe(issues, candidates, :unanswered, leader) { :settled(leader) } else { :ahead(leader) }
 }

@@ -35,6 +35,12 @@ test "nobody is a match without a point" {
   expect judge([], two) is :no_match and judge(issues_of(["? +-"]), []) is :no_match
 }
 
+test "while nobody has a point, only a running candidate's unasked position keeps the quiz going" {
+  expect judge(issues_of(["d ++", "s +-", "? --"]), two) is :undecided
+  expect judge(issues_of(["? +"]), ["ann"]) is :undecided
+  expect judge(issues_of([each("s ++", "? ..+")]), two) is :no_match
+}
+
 // ## Against a model that tries every way of going on
 
 pub data Row { response: Response, ann: Stance?, bo: Stance?, cy: Stance? }

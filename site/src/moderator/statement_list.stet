@@ -78,7 +78,7 @@ view Split(statement_id: Text, profiles: List<Profile>) {
   <small class="tally">
     "{agreeing} for, {disagreeing} against, {profiles.size - stands.size} silent"
     if profiles.size >= 2 and max(agreeing, disagreeing) == profiles.size {
-      ". It separates nobody, so it won't be asked."
+      ". It separates nobody, so it's asked only while nobody has a point."
     }
   </small>
 }

@@ -76,7 +76,11 @@ pub view QuestionCard(race_id: Text, question: Question, number: Int, on.gone) {
     </div>
     <div class="notes">
       <p class="why">
-        <Icon name={icons.split}/>" Picked to tell {names_of(@shown.separates)} apart."
+        if @shown.separates.is_empty() {
+          <Icon name={icons.search}/>" Asked to see whether anyone matches you"
+        } else {
+          <Icon name={icons.split}/>" Picked to tell {names_of(@shown.separates)} apart."
+        }
       </p>
       <p class="keys wide-only">
         for command in commands key command.label {

@@ -1,12 +1,15 @@
+import tasks
 import test_tabs { css }
-import server/scenarios { Checkpoint, anonymous, checkpoint, wait }
+import server/scenarios { Checkpoint, anonymous, checkpoint, kill, start, wait }
 import ./account { joined, mailed_code, signed_in }
 import ./ballot
 import ./main { play }
 import ./people { id_of, invited }
+import ./positions { marks_of }
 import ./races { mayor }
 import ./reset
 import ./roles { Role }
+import ./town { Town }
 
 with scenarios
 
@@ -149,5 +152,117 @@ test "a voter can't enter a race, or take anyone out" {
       and e.kind is :forbidden
     expect vera.send(Server.candidates.remove(race, id_of(admin, "ann"))) fails e
       and e.kind is :forbidden
+  })
+}
+
+// ## Once a race has opened
+
+const admin_is_needed =
+  "This race has opened, so an admin is needed to add a candidate or put one back."
+
+fn names_in(town: Town) -> List<Text> {
+  town.moderator.send(Server.candidates.list(town.race)).map(it => it.name)
+}
+
+test "only an admin puts a name on the ballot, even after closing or a restart" {
+  play(() => {
+    town = Town.small("+++", "---")
+    town.take_out("ann")
+    if each(false, true) { town.set_open(false) }
+    if each(false, true) {
+      kill()
+      start([])
+    }
+
+    (everyone, since) = (town.moderator.send(Server.people.list()), checkpoint())
+    for (name, address) in [("Ann", "mo"), ("Ann B.", "new"), ("Ann", "ann")] {
+      naming = Server.candidates.add(town.race, name, "{address}@example.com")
+      expect town.moderator.send(naming) fails e
+        and e.kind is :forbidden
+        and e.message == admin_is_needed
+    }
+
+    wait(1m)
+    expect since.outgoing_calls("MAIL").is_empty() and names_in(town) == ["Bo"]
+    expect town.moderator.send(Server.people.list()) == everyone
+
+    signed_in("admin").send(Server.candidates.add(town.race, "Ann", "ann@example.com"))
+    expect names_in(town) == ["Ann", "Bo"] and marks_of(town.ann, town.race) == "+++"
+  })
+}
+
+test "a moderator is told that an admin is needed, and warned before taking anyone out"
+    with test_tabs {
+  play(() => {
+    town = Town.small("+++", "---")
+    (mo, admin) = (town.moderator.open_tab("/manage/{town.race}"), signed_in("admin"))
+    expect mo.is_visible(admin_is_needed) and not mo.is_visible("Add candidate")
+    mo.click("Remove Ann")
+    expect mo.has_text(css("dialog"), "only an admin can put them back")
+    mo.click("Remove")
+    expect mo.texts(css(".entrant")) == ["Bo"]
+
+    office = admin.open_tab("/manage/{town.race}")
+    expect office.is_visible("Add candidate") and not office.is_visible(admin_is_needed)
+    office.click("Remove Bo")
+    expect not office.has_text(css("dialog"), "admin")
+  })
+}
+
+test "a moderator is warned too before deleting a candidate's invitation" with test_tabs {
+  play(() => {
+    town = Town.small("+++", "---", is_open: false)
+    town.moderator.send(Server.candidates.add(town.race, "Di", "di@example.com"))
+    has_opened = each(false, true)
+    town.set_open(has_opened)
+    tab = town.moderator.open_tab("/people")
+    tab.click("Change di@example.com")
+    tab.click("Delete invitation")
+    if has_opened {
+      expect tab.has_text(css("dialog"), "only an admin can put them back")
+      expect names_in(town) == ["Ann", "Bo", "Di"]
+      tab.click("Delete")
+    }
+
+    expect names_in(town) == ["Ann", "Bo"]
+  })
+}
+
+test "until a race first opens, a moderator takes candidates out and puts them back"
+    with test_tabs {
+  play(() => {
+    town = Town.small("+++", "---", is_open: false)
+    town.set_open(false)
+    tab = town.moderator.open_tab("/manage/{town.race}")
+    tab.click("Remove Ann")
+    expect not tab.has_text(css("dialog"), "admin")
+    tab.click("Remove")
+    tab.type("Name on the ballot", "Ann B.")
+    tab.type("Email", "ann@example.com")
+    tab.click("Add candidate")
+    expect tab.texts(css(".entrant")) == ["Ann B.", "Bo"]
+    tab.click("Open to voters")
+    expect tab.is_visible(admin_is_needed)
+  })
+}
+
+test "of the names that a moderator sends as a race opens, none is added after it has" {
+  play(() => {
+    (town, admin) = (Town.small("+++", "---", is_open: false), signed_in("admin"))
+    seen = tasks.map_index(4, i => {
+      if i == 3 {
+        admin.send(Server.races.set_open(town.race, true))
+        return names_in(town)
+      }
+
+      for n in 5 * i..5 * i + 5 {
+        naming = Server.candidates.add(town.race, "No. {n}", "c{n}@example.com")
+        _ = town.moderator.post_call(naming)
+      }
+
+      List<Text>()
+    })
+
+    expect names_in(town) == seen[3]
   })
 }

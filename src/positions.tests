@@ -9,7 +9,7 @@ import ./town { Town, topics, wording_on }
 
 with scenarios
 
-fn marks_of(candidate: TestClient, race: Str) -> Text {
+pub fn marks_of(candidate: TestClient, race: Str) -> Text {
   own = candidate.send(Server.positions.mine(race)).positions
   own
     .map(it => match it.stance {

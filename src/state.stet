@@ -26,7 +26,15 @@ pub type StatementText = Text
 pub type Paragraph = Text where it.char_count() <= 500, "Keep this to 500 characters."
 
 // One contest on the ballot. Voters see it only while it's open.
-pub data Race { title: Title, summary: Paragraph, is_open: Bool = false }
+pub data Race {
+  title: Title,
+  summary: Paragraph,
+  is_open: Bool = false,
+  // Ask `has_opened`, since this is false until the race has first been closed.
+  was_open: Bool = false,
+}
+
+pub fn Race.has_opened(self) -> Bool { @is_open or @was_open }
 
 pub data Statement { topic: Topic, text: StatementText, background: Paragraph }
 
@@ -121,6 +129,7 @@ pub State is saved_state.Stored {
   fn rules(before: State, after: State, edit tx: saved_state.Tx) {
     State { names, races, statements, retired, candidates, platforms, sheets } = after
     is_moderator = tx.role >= Role.moderator.rank()
+    is_admin = tx.role >= Role.admin.rank()
 
     only_own_name = names.all_changes(before.names, (user_id, _, _) => user_id == tx.user_id)
     tx.guard_rule("only a moderator can set someone else's name", only_own_name or is_moderator)
@@ -132,6 +141,21 @@ pub State is saved_state.Stored {
     kept_ballot =
       tx.keeps_rule("only a moderator can change the ballot", is_moderator or same_ballot)
     proved require kept_ballot
+
+    stays_opened = races.all_changes(before.races, (_, was, now) => {
+      was?.has_opened() != true or now?.has_opened() != false
+    })
+
+    kept_opened = tx.keeps_rule("a race never forgets that it has opened", stays_opened)
+    proved require kept_opened
+
+    no_late_names = candidates.all_changes(before.candidates, (key, _, now) => {
+      now is none or races.get(key.0)?.has_opened() == false
+    })
+
+    kept_names =
+      tx.keeps_rule("only an admin names a candidate in an opened race", is_admin or no_late_names)
+    proved require kept_names
 
     same_words = statements.all_changes(before.statements, (_, was, now) => {
       was is none or now is none or was?.text == now?.text

@@ -8,6 +8,9 @@ const parks = Statement { topic: "Parks", text: "Build a park.", background: "" 
 fn sample_state() -> State {
   var db = State {}
   db.races.insert("mayor", mayor)
+  db.races.insert("open", Race { ..mayor, is_open: true })
+  db.races.insert("closed", Race { ..mayor, was_open: true })
+  for id in ["open", "closed"] { db.candidates.insert((id, "ann"), Candidate { name: "Ann" }) }
   db.statements.insert(("mayor", "parks"), parks)
   db.retired.insert(("mayor", "roads"), ())
   db.candidates.insert(("mayor", "ann"), Candidate { name: "Ann" })
@@ -42,6 +45,20 @@ test "only a moderator can change the ballot" {
   expect is_allowed("mo", role, db => db.candidates.put(("mayor", "mo"), Candidate { name: "Mo" }))
     == may
   expect is_allowed("mo", role, db => db.candidates.remove(("mayor", "ann"))) == may
+}
+
+test "a race never forgets that it has opened" {
+  id = each("open", "closed")
+  expect not is_allowed("mo", :admin, db => db.races.put(id, mayor))
+  expect is_allowed("mo", :moderator, db => db.races.put(id, Race { ..mayor, was_open: true }))
+  expect is_allowed("mo", :moderator, db => db.races.remove(id))
+}
+
+test "only an admin adds or renames a candidate in a race that has opened" {
+  (id, (role, may)) = (each("open", "closed"), each((Role.moderator, false), (Role.admin, true)))
+  key: InRace = (id, each("ann", "mo"))
+  expect is_allowed("mo", role, db => db.candidates.put(key, Candidate { name: "Bo" })) == may
+  expect is_allowed("mo", role, db => db.candidates.remove((id, "ann")))
 }
 
 test "a statement's words never change" {

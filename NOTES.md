@@ -2,7 +2,6 @@
 
 ## Open questions
 Each of these is a harm that today's rules permit. Decide them before a real election.
-- **Is a moderator trusted with candidates' names?** Today, yes. One can take Ann out, add "Ann" under their own address and mark "her" positions, or put two candidates back under each other's names, and voters aren't told. A moderator may also run in a race. The alternative is to fix the names once a race has opened, unless a second person agrees.
 - **May a moderator change a statement's topic or background under its positions?** Today, yes, so that a typo costs nobody their answers. But a new background can reverse what "Measure B should pass" means, and a match stays settled. The alternative is to treat any edit as a rewording.
 - **May a moderator disable a candidate's account?** Today, yes, and may name one who is disabled. They stay in every ranking and can't change their positions. The alternative is to leave that to admins.
 - **Are answers secret from whoever runs the server?** Today, no. Its log has a line with the voter's id and the time for each answer, though not what it was, and erasing leaves those lines, and her old answers on the disk for a time. Setting `audit_before_write` to false in src/routes.stet would drop the lines, but also the only record of who edited a race.
@@ -17,7 +16,7 @@ These are how we read the spec:
 Who may do what:
 - A **voter** is anyone who is signed in. She sees the open races, with their candidates and positions, and her own answers.
 - A **candidate** is someone whom a moderator has put in a race. They also see that race before it opens, and mark their own positions in it.
-- A **moderator** sets up races, writes statements, names candidates and invites people. An **admin** is a moderator who also gives out roles.
+- A **moderator** sets up races, writes statements, names candidates and invites people. An **admin** is a moderator who also gives out roles, and makes the changes that the rules below keep from other moderators.
 
 The rules:
 1. A match is called settled when the leader has a point, and no way of answering the remaining statements, single or double, lets anyone catch them. It's never called so otherwise.
@@ -30,6 +29,7 @@ The rules:
 8. Only a moderator changes a race, its statements or who is running in it.
 9. Nobody is held to words that they didn't see: a statement's own words never change under a position or an answer, and its id is never used again. Its topic and background can.
 10. "What decided it" adds up to the points in the ranking.
+11. Once a race has opened, even if it's closed again, nobody but an admin can put a name on its ballot. A moderator's try saves and mails nothing.
 
 ## Other rules that a user would notice
 - A candidate earns 1 point for each statement on which they take the voter's side, or 2 if she counts it double. She may count any number double.
@@ -46,3 +46,5 @@ The rules:
 - A candidate's reason is deleted when they change the position that it was for. They're asked first, and the change is refused if there's a newer reason than the one that they were asked about.
 - A candidate is named by email address, and is invited if it has no account. If they have yet to accept an invitation, they're mailed a new link and the old one stops working, unless they're disabled or were invited at the moderator's own rank or above. Deleting that invitation takes them out of their races.
 - A candidate who is taken out of a race and put back finds their positions as they left them.
+- Once a race has opened, a moderator is told that an admin is needed, in place of the form that adds a candidate. They can still take one out, or delete one's invitation, and are first warned that only an admin can put them back.
+- A race that was saved before rule 11 counts as having opened if it was open at the upgrade, and otherwise from when it next opens.

@@ -40,6 +40,17 @@ pub fn moderated_race(db: State, _moderator: Staff, race_id: Str) -> Race {
   db.races.get(race_id) else fail calls.not_found("That race has been deleted.")
 }
 
+// Whether someone of this rank has to leave it to an admin to name a candidate in the race.
+pub fn needs_admin(rank: Int, saved: Race) -> Bool {
+  saved.has_opened() and rank < Role.admin.rank()
+}
+
+// The ids of the candidates whom this moderator could take out of a race, but not put back.
+pub fn guarded_candidates(db: State, moderator: Staff) -> Set<Text> {
+  guarded = db.races.all().to_list().filter(((_, saved)) => needs_admin(moderator.role, saved))
+  Set.of(guarded.flat_map(((id, _)) => db.candidates.all().under(id).keys().map(key => key.1)))
+}
+
 pub fn outranks(moderator: Staff, rank: Int) -> Bool { moderator.role > rank }
 
 // Call this only once the user has been let into the race.

@@ -56,7 +56,12 @@ data Nomination { race_id: Text, name: UserName, email: Text, can_invite: Bool }
 
 Nomination is backend.Change {
   fn save(self, moderator: Staff, edit db: State, edit tx: Tx) {
-    _ = access.moderated_race(db, moderator, @race_id)
+    if access.needs_admin(tx.role, access.moderated_race(db, moderator, @race_id)) {
+      fail calls.forbidden(
+        "This race has opened, so an admin is needed to add a candidate or put one back."
+      )
+    }
+
     check_has_room(db, @race_id, @name)
     user_id = match tx.members.by_name(@email) {
       some(member) => @remind(member, moderator, edit tx)

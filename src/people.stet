@@ -8,6 +8,7 @@ import fields
 import server/backend { After, Staff, Tx }
 import server/members
 import server/password_reset
+import ./access
 import ./account
 import ./account { UserName }
 import ./account_mail
@@ -35,11 +36,13 @@ pub data Person {
   is_invited: Bool,
   is_disabled: Bool,
   may_change: Bool,
+  is_guarded: Bool,  // They're in a race that it would take an admin to put them back in.
 }
 
 pub Person is fields.Fields
 
 export query list(staff: Staff) -> List<Person> {
+  guarded = access.guarded_candidates(database.state(), staff)
   database.members().list().items.map(member => Person {
     id: member.id,
     name: account.name_of(database.state(), member.id),
@@ -49,6 +52,7 @@ export query list(staff: Staff) -> List<Person> {
     is_disabled: member.disabled,
     may_change: member.role < staff.role
       or (member.role == staff.role and staff.role >= Role.admin.rank() and member.id != staff.id),
+    is_guarded: guarded.has(member.id),
   })
 }
 

@@ -1,6 +1,7 @@
 import tasks
 import test_tabs { css }
 import server/scenarios { TestClient, wait }
+import ./account { signed_in }
 import ./candidates
 import ./main { play }
 import ./people { id_of }
@@ -72,7 +73,7 @@ test "a candidate who is taken out can't edit, and finds their positions if they
     town.moderator.send(Server.candidates.remove(town.race, id_of(town.moderator, "cy")))
     expect town.cy.send(Server.positions.mark(town.race, town.statement("Parks"), none)) fails e
       and e.kind is :forbidden
-    town.moderator.send(Server.candidates.add(town.race, "Cy", "cy@example.com"))
+    signed_in("admin").send(Server.candidates.add(town.race, "Cy", "cy@example.com"))
     expect marks_of(town.cy, town.race) == "+-+-.."
   })
 }

@@ -6,19 +6,24 @@ import ./state { Paragraph, Race, State, Title }
 import ./statements
 
 pub data RaceDetails { title: Title, summary: Paragraph }
-pub data ManagedRace { key id: Text, details: RaceDetails, is_open: Bool }
+pub data ManagedRace { key id: Text, details: RaceDetails, is_open: Bool, needs_admin: Bool }
 
-fn shown(id: Str, race: Race) -> ManagedRace {
+fn shown(moderator: Staff, id: Str, race: Race) -> ManagedRace {
   details = RaceDetails { title: race.title, summary: race.summary }
-  ManagedRace { id, details, is_open: race.is_open }
+  ManagedRace {
+    id,
+    details,
+    is_open: race.is_open,
+    needs_admin: access.needs_admin(moderator.role, race),
+  }
 }
 
-export query list(_: Staff, db: State) -> List<ManagedRace> {
-  db.races.all().map(row => shown(row.key(), row.value()))
+export query list(moderator: Staff, db: State) -> List<ManagedRace> {
+  db.races.all().map(row => shown(moderator, row.key(), row.value()))
 }
 
 export query one(moderator: Staff, db: State, race_id: Text) -> ManagedRace {
-  shown(race_id, access.moderated_race(db, moderator, race_id))
+  shown(moderator, race_id, access.moderated_race(db, moderator, race_id))
 }
 
 export mutation add(_: Staff, edit db: State, edit tx: Tx, details: RaceDetails) -> Text {
@@ -34,7 +39,7 @@ export mutation update(
   change: Edit<RaceDetails>,
 ) -> RaceDetails {
   race = access.moderated_race(db, moderator, race_id)
-  details = change.over(shown(race_id, race).details)
+  details = change.over(shown(moderator, race_id, race).details)
   db.races.put(race_id, Race { ..race, title: details.title, summary: details.summary })
   details
 }
@@ -46,13 +51,13 @@ export mutation set_open(moderator: Staff, edit db: State, race_id: Text, is_ope
     fail calls.invalid("A race needs a statement and two candidates before it opens.")
   }
 
-  db.races.put(race_id, Race { ..race, is_open })
+  db.races.put(race_id, Race { ..race, is_open, was_open: race.has_opened() })
 }
 
 export mutation delete(moderator: Staff, edit db: State, seen: Seen<ManagedRace>) {
   id = seen.value.id
   race = access.moderated_race(db, moderator, id)
-  seen.check_unchanged(shown(id, race))
+  seen.check_unchanged(shown(moderator, id, race))
   if race.is_open { fail calls.invalid("Close the race before you delete it.") }
   remove_with_its_rows(edit db, id)
 }

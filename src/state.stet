@@ -30,7 +30,7 @@ pub data Race {
   title: Title,
   summary: Paragraph,
   is_open: Bool = false,
-  // Ask `has_opened`, since this is false until the race has first been closed.
+  // Ask `has_opened`, since this may be false while the race is open.
   was_open: Bool = false,
 }
 

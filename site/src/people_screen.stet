@@ -2,6 +2,7 @@
 // page.
 import icons { Icon }
 import extra/data_table
+import widgets/dialog
 import widgets/menus
 import /src/account
 import /src/people { Person }
@@ -38,6 +39,17 @@ view PeopleScreen() at "/people" in Shell {
 }
 
 view PersonMenu(person: Person, is_admin: Bool) {
+  action withdraw() {
+    skip if running
+
+    question = "Delete {person.name}'s invitation?"
+    detail = "They'll be taken out of a race that has opened, and only an admin can put them back."
+    if not person.is_guarded
+        or await dialog.confirm(question, detail: detail, accept: "Delete", is_destructive: true) {
+      await Server.people.withdraw(person.id)
+    }
+  }
+
   <menus.Menu class="icon ghost" aria-label="Change {person.email}">
     view label() { <Icon name={icons.ellipsis}/> }
     for role in Role.all.filter(it => is_admin and it != person.role) key role {
@@ -49,9 +61,7 @@ view PersonMenu(person: Person, is_admin: Bool) {
       if person.is_disabled { "Enable" } else { "Disable" }
     </menus.MenuItem>
     if person.is_invited {
-      <menus.MenuItem on.click={Server.people.withdraw(person.id)}>
-        "Delete invitation"
-      </menus.MenuItem>
+      <menus.MenuItem on.click={withdraw()}>"Delete invitation"</menus.MenuItem>
     }
   </menus.Menu>
 }

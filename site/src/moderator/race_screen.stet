@@ -22,7 +22,7 @@ view RaceScreen(race_id: Text) at "/manage/{race_id}" in Shell {
   <RaceHeader race={@race}/>
   <div class="with-aside">
     <StatementList race_id={race_id} written={@written} profiles={@comparison.profiles}/>
-    <CandidateList race_id={race_id} running={@running} comparison={@comparison}/>
+    <CandidateList race={@race} running={@running} comparison={@comparison}/>
   </div>
 }
 

@@ -2,7 +2,9 @@ import test_tabs { css }
 import server/scenarios { TestClient }
 import ./account { joined, signed_in }
 import ./main { play }
+import ./quiz
 import ./races { mayor }
+import ./town { Town, agree, topics, wording_on }
 
 with scenarios
 
@@ -74,5 +76,60 @@ test "a race has at most 100 statements" {
 
     expect admin.send(Server.statements.add(race, parks)) fails e
       and e.message == "A race can have at most 100 statements."
+  })
+}
+
+// ## Once a race has opened
+
+const admin_is_needed =
+  "This race has opened, so an admin is needed to change just a statement's topic or background."
+
+fn veras_result(town: Town) -> List<Text> {
+  shown = town.vera.send(Server.quiz.current(town.race))
+  expect shown.verdict == :settled(shown.standings[0].id)
+  shown.standings.map(it => "{it.name} {it.points}")
+}
+
+test "only an admin changes a topic or a background under its positions" {
+  play(() => {
+    town = Town.small("+++", "---")
+    for topic in topics[..3] { town.vera_says(topic, agree) }
+    (id, mo, admin) = (town.statement("Parks"), copy town.moderator, signed_in("admin"))
+    first = wording_on("Parks")
+    changed = each(
+      Wording { ..first, background: "This means car parks." },
+      Wording { ..first, topic: "Parking" },
+    )
+
+    changing = Server.statements.update(town.race, id, Edit.of(first, changed))
+    for is_open in [false, true] {
+      town.set_open(is_open)
+      expect mo.send(changing) fails e and e.kind is :forbidden and e.message == admin_is_needed
+      expect mo.send(Server.statements.list(town.race))[0].wording == first
+    }
+
+    expect mo.send(Server.statements.update(town.race, id, Edit.of(first, first))) == first
+    expect admin.send(changing) == changed
+    expect veras_result(town) == ["Ann 3", "Bo 0"]
+
+    reworded = Wording { ..changed, text: "More car parks.", background: "There are two." }
+    _ = mo.send(Server.statements.update(town.race, id, Edit.of(changed, reworded)))
+    expect veras_result(town) == ["Ann 2", "Bo 0"]
+  })
+}
+
+test "the editor says beforehand if a new background would need an admin" with test_tabs {
+  play(() => {
+    (name, is_open, is_refused) =
+      each(("mo", true, true), ("mo", false, false), ("admin", true, false))
+    town = Town.small("+++", "---", is_open: is_open)
+    tab = signed_in(name).open_tab("/manage/{town.race}")
+    tab.click("Edit More Parks.")
+    expect tab.has_text(css("dialog"), "an admin is needed") == is_refused
+    tab.type("Background (optional)", "This means car parks.")
+    tab.click("Save")
+    expect tab.is_visible(admin_is_needed) == is_refused
+    saved = town.moderator.send(Server.statements.list(town.race))[0].wording.background
+    expect saved == if is_refused { "" } else { "This means car parks." }
   })
 }

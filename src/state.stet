@@ -164,7 +164,16 @@ pub State is saved_state.Stored {
     kept_words = tx.keeps_rule("a statement's words never change", same_words)
     proved require kept_words
 
-    // The rule above sees one change at a time. This stops an id from coming back in a later one.
+    // This compares whole rows, so it covers any field that a statement is given later.
+    no_late_edits = statements.all_changes(before.statements, (key, was, now) => {
+      was is none or now is none or was == now or races.get(key.0)?.has_opened() == false
+    })
+
+    kept_meaning =
+      tx.keeps_rule("only an admin edits a statement in an opened race", is_admin or no_late_edits)
+    proved require kept_meaning
+
+    // The rules above see one change at a time. This stops an id from coming back in a later one.
     ids_are_used_once = retired.all_old_rows(before.retired, _ => false)
       and statements.all_changes(before.statements, (key, was, now) => {
         (now is not none or retired.has(key)) and (was is not none or not before.retired.has(key))

@@ -10,7 +10,11 @@ fn sample_state() -> State {
   db.races.insert("mayor", mayor)
   db.races.insert("open", Race { ..mayor, is_open: true })
   db.races.insert("closed", Race { ..mayor, was_open: true })
-  for id in ["open", "closed"] { db.candidates.insert((id, "ann"), Candidate { name: "Ann" }) }
+  for id in ["open", "closed"] {
+    db.statements.insert((id, "parks"), parks)
+    db.candidates.insert((id, "ann"), Candidate { name: "Ann" })
+  }
+
   db.statements.insert(("mayor", "parks"), parks)
   db.retired.insert(("mayor", "roads"), ())
   db.candidates.insert(("mayor", "ann"), Candidate { name: "Ann" })
@@ -72,6 +76,16 @@ test "a statement's words never change" {
     ..parks,
     text: "Close a park.",
   }))
+}
+
+test "only an admin edits a statement in a race that has opened" {
+  (id, (role, may)) = (each("open", "closed"), each((Role.moderator, false), (Role.admin, true)))
+  edited =
+    each(Statement { ..parks, topic: "Cars" }, Statement { ..parks, background: "For cars." })
+  expect is_allowed("mo", role, db => db.statements.put((id, "parks"), edited)) == may
+  expect is_allowed("mo", role, db => db.statements.put(("mayor", "parks"), edited))
+  expect is_allowed("mo", role, db => db.statements.put((id, "more"), edited))
+  expect is_allowed("mo", role, db => statements.retire(edit db, (id, "parks")))
 }
 
 test "a statement's id can't be freed, or saved again once it has gone" {

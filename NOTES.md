@@ -2,7 +2,6 @@
 
 ## Open questions
 Each of these is a harm that today's rules permit. Decide them before a real election.
-- **May a moderator change a statement's topic or background under its positions?** Today, yes, so that a typo costs nobody their answers. But a new background can reverse what "Measure B should pass" means, and a match stays settled. The alternative is to treat any edit as a rewording.
 - **May a moderator disable a candidate's account?** Today, yes, and may name one who is disabled. They stay in every ranking and can't change their positions. The alternative is to leave that to admins.
 - **Are answers secret from whoever runs the server?** Today, no. Its log has a line with the voter's id and the time for each answer, though not what it was, and erasing leaves those lines, and her old answers on the disk for a time. Setting `audit_before_write` to false in src/routes.stet would drop the lines, but also the only record of who edited a race.
 
@@ -27,7 +26,7 @@ The rules:
 6. Nobody else sees a voter's answers or her result, or whether she has any: no candidate, no moderator and no admin.
 7. Only a voter can change her answers. They go only if she erases them, or the whole race is deleted.
 8. Only a moderator changes a race, its statements or who is running in it.
-9. Nobody is held to words that they didn't see: a statement's own words never change under a position or an answer, and its id is never used again. Its topic and background can.
+9. Nobody is held to words that they didn't see: a statement's own words never change under a position or an answer, and its id is never used again. Its topic and background can, but once its race has opened, only an admin can change them.
 10. "What decided it" adds up to the points in the ranking.
 11. Once a race has opened, even if it's closed again, nobody but an admin can put a name on its ballot. A moderator's try saves and mails nothing.
 
@@ -40,7 +39,7 @@ The rules:
 - Only first place is ever settled. More answers could still reorder the rest.
 - The statement on a voter's screen isn't swapped for another while she reads it, whatever anyone else does. It changes when she responds, on any device, and gives way to the result if an edit ends the quiz.
 - A voter can change any answer, answer statements that she wasn't asked, or erase all her answers in a race.
-- Rewording a statement replaces it with a new one, so its positions and answers no longer count, even if the old words come back. Changing only its topic or background keeps them.
+- Rewording a statement replaces it with a new one, so its positions and answers no longer count, even if the old words come back. Changing only its topic or background keeps them, and the editor says beforehand if that needs an admin. A moderator can always add, remove and reword statements, with any topic and background.
 - A race opens only with a statement and two candidates. While it's closed, voters can't see it, and their answers are kept.
 - A race has at most 100 statements and 30 candidates, and no two with the same words or name. It has to be closed before it's deleted. It stays open if its statements or candidates are removed.
 - A candidate's reason is deleted when they change the position that it was for. They're asked first, and the change is refused if there's a newer reason than the one that they were asked about.

@@ -30,7 +30,7 @@ What a voter is sent, for any saved rows (src/quiz.stet, src/head_to_head.stet, 
 What's saved (src/state.stet for every mutation, and src/answers.stet and src/positions.stet):
 - Only a candidate changes their positions, and only a voter her answers, except that both are deleted with their race.
 - Only a moderator or an admin changes a race, its statements or who is running.
-- Only an admin adds or renames a candidate in a race that's open or has been, and no change makes a race forget that it has opened.
+- In a race that's open or has been, only an admin adds or renames a candidate, or changes the topic or background of a statement that keeps its positions. No change makes a race forget that it has opened.
 - An answer or a position is accepted just when its statement exists and the person may give it, except that a position is refused if it would delete a reason that the candidate hasn't agreed to lose. It's saved as it was given, and leaves those on the race's other statements alone, with their reasons. That the page asks for that agreement is only tested.
 - A statement's id never has other words, even after it has been removed. That a new statement's id is unused is checked on every call.
 

@@ -41,7 +41,7 @@ test "new words silence every candidate on a statement, and a new background doe
     town = Town()
     (id, first) = (town.statement("Trees"), wording_on("Trees"))
     explained = Wording { ..first, background: "There are 900." }
-    _ = town.moderator.send(Server.statements.update(town.race, id, Edit.of(first, explained)))
+    _ = signed_in("admin").send(Server.statements.update(town.race, id, Edit.of(first, explained)))
     expect marks_of(town.ann, town.race) == "++++-+"
 
     reversed = Edit.of(explained, Wording { ..explained, text: "Fewer trees." })

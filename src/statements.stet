@@ -68,10 +68,16 @@ export mutation update(
   statement_id: Text,
   change: Edit<Wording>,
 ) -> Wording {
-  _ = access.moderated_race(db, moderator, race_id)
+  race = access.moderated_race(db, moderator, race_id)
   saved = access.statement(db, race_id, statement_id)
   wording = change.over(Wording(saved))
   if wording.text == saved.text {
+    if wording != Wording(saved) and access.needs_admin(tx.role, race) {
+      fail calls.forbidden(
+        "This race has opened, so an admin is needed to change just a statement's topic or background."
+      )
+    }
+
     db.statements.put((race_id, statement_id), wording.to_save())
   } else {
     check_is_new(db, race_id, wording.text, replacing: statement_id)

@@ -21,7 +21,7 @@ view RaceScreen(race_id: Text) at "/manage/{race_id}" in Shell {
   <title>"Manage {@race.details.title}"</title>
   <RaceHeader race={@race}/>
   <div class="with-aside">
-    <StatementList race_id={race_id} written={@written} profiles={@comparison.profiles}/>
+    <StatementList race={@race} written={@written} profiles={@comparison.profiles}/>
     <CandidateList race={@race} running={@running} comparison={@comparison}/>
   </div>
 }

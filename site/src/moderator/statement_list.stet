@@ -4,11 +4,12 @@ import editing { Draft }
 import icons { Icon }
 import widgets/dialog
 import /src/profiles { Profile }
+import /src/races { ManagedRace }
 import /src/statements { ShownStatement, Wording }
 import ../layout { Field, LongField }
 import ../stances { StatementLine }
 
-pub view StatementList(race_id: Text, written: List<ShownStatement>, profiles: List<Profile>) {
+pub view StatementList(race: ManagedRace, written: List<ShownStatement>, profiles: List<Profile>) {
   var is_adding = false
 
   <section tabindex="-1">
@@ -23,16 +24,16 @@ pub view StatementList(race_id: Text, written: List<ShownStatement>, profiles: L
     }
     <ul class="list">
       for statement in written {
-        <StatementRow race_id={race_id} statement={statement} profiles={profiles}/>
+        <StatementRow race={race} statement={statement} profiles={profiles}/>
       }
     </ul>
     if @is_adding {
-      <NewStatement race_id={race_id} on.close={@is_adding = false}/>
+      <NewStatement race_id={race.id} on.close={@is_adding = false}/>
     }
   </section>
 }
 
-view StatementRow(race_id: Text, statement: ShownStatement, profiles: List<Profile>) {
+view StatementRow(race: ManagedRace, statement: ShownStatement, profiles: List<Profile>) {
   live text = statement.wording.text
   live decision = calls.deciding_on(statement)
   var is_editing = false
@@ -47,7 +48,7 @@ view StatementRow(race_id: Text, statement: ShownStatement, profiles: List<Profi
       accept: "Remove",
       is_destructive: true,
     ) {
-      await Server.statements.remove(race_id, @decision.seen)
+      await Server.statements.remove(race.id, @decision.seen)
     }
   }
 
@@ -63,7 +64,7 @@ view StatementRow(race_id: Text, statement: ShownStatement, profiles: List<Profi
       <Icon name={icons.trash}/>
     </button>
     if @is_editing {
-      <StatementEditor race_id={race_id} statement={statement} on.close={@is_editing = false}/>
+      <StatementEditor race={race} statement={statement} on.close={@is_editing = false}/>
     }
   </li>
 }
@@ -105,7 +106,7 @@ view NewStatement(race_id: Text, on.close) {
   </dialog.Dialog>
 }
 
-view StatementEditor(race_id: Text, statement: ShownStatement, on.close) {
+view StatementEditor(race: ManagedRace, statement: ShownStatement, on.close) {
   var draft = Draft.of(statement.wording)
 
   <dialog.Dialog aria-label="Edit the statement" on.close={on.close()}>
@@ -113,7 +114,7 @@ view StatementEditor(race_id: Text, statement: ShownStatement, on.close) {
       edits={edit @draft}
       key={statement.id}
       on.submit={
-        await Server.statements.update(race_id, statement.id, form)
+        await Server.statements.update(race.id, statement.id, form)
         on.close()
       }
     >
@@ -122,6 +123,10 @@ view StatementEditor(race_id: Text, statement: ShownStatement, on.close) {
       if @draft.text.value() != statement.wording.text {
         <p class="alert warning">
           "New words make this a new statement. Candidates and voters will have to answer it again."
+        </p>
+      } else if race.needs_admin {
+        <p class="alert">
+          "You can reword this statement. To keep its words and change its topic or background, an admin is needed, since the race has opened."
         </p>
       }
       <footer>

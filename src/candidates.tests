@@ -88,6 +88,45 @@ test "whatever an address has been through, whoever is named by it can get in" (
   })
 }
 
+// What a moderator can try on Ann's account, in either of two races, and her accepting.
+type Move =
+  | naming(in_first: Bool)
+  | removal(in_first: Bool)
+  | disabling
+  | enabling
+  | invitation
+  | withdrawal
+  | acceptance
+
+test "whatever a moderator does, whoever is running keeps their account" (moves: [Move; 12]) {
+  set_time_limit(5m)
+  play(() => {
+    ((mo, _), since) = (invited("mo", :moderator), checkpoint())
+    (first, second) = (mo.send(Server.races.add(mayor)), mo.send(Server.races.add(mayor)))
+    play_out(:invitation, since)
+    for move in moves {
+      ann_id: Text = mo.send(Server.people.list()).first_where(it => it.name == "Ann")?.id else ""
+      race = if move is :naming(true) | :removal(true) { first } else { second }
+      match move {
+        :naming(_) => _ = mo.post_call(Server.candidates.add(race, "Ann", "ann@example.com"))
+        :removal(_) => mo.send(Server.candidates.remove(race, ann_id))
+        :disabling | :enabling =>
+          _ = mo.post_call(Server.people.set_disabled(ann_id, move is :disabling))
+        :invitation => play_out(:invitation, since)
+        :withdrawal => play_out(:withdrawal, since)
+        :acceptance => play_out(:acceptance, since)
+      }
+
+      everyone = mo.send(Server.people.list())
+      for nominee in mo.send(Server.ballot.list()).flat_map(it => it.nominees) {
+        account = everyone.first_where(it => it.id == nominee.id) else panic("no account")
+        expect not account.is_disabled
+        expect account.is_invited or signed_in("ann").send(Server.account.my_name()) == "Ann"
+      }
+    }
+  })
+}
+
 test "naming someone doesn't renew an invitation that the moderator couldn't have sent" {
   play(() => {
     (admin, (mo, _)) = (signed_in("admin"), invited("mo", :moderator))

@@ -10,6 +10,7 @@ import server/compression
 import server/config
 import server/earlier_pages
 import server/http
+import server/members
 import server/private_rows
 import server/saved_state
 import ./people
@@ -23,6 +24,9 @@ import ./quiz_promises
 
 // Only state.open_sheet can look at a voter's saved answers.
 claim never uses private_rows.read_as except [state.open_sheet]
+
+// Only people.set_disabled can disable an account, and it claims whose it may.
+claim never uses members.disable except [people.set_disabled]
 
 fn main() {
   system.private_file_modes()  // so that this machine's other users can't read what it saves

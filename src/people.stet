@@ -95,6 +95,13 @@ export mutation set_disabled(
   id: Text,
   is_disabled: Bool,
 ) {
+  // Nobody but an admin shuts out someone who is on a ballot.
+  claim before members.disable(_, shut_out) {
+    old tx.role >= Role.admin.rank() or every race_id: Text {
+      (old _db).candidates.row((race_id, shut_out)) is none
+    }
+  }
+
   if is_disabled {
     members.disable(edit tx, id, members.as_staff(staff), database)
   } else {

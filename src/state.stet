@@ -157,6 +157,13 @@ pub State is saved_state.Stored {
       tx.keeps_rule("only an admin names a candidate in an opened race", is_admin or no_late_names)
     proved require kept_names
 
+    // A proof can't see into the accounts, so this one is only checked.
+    can_sign_in = candidates.all_changes(before.candidates, (key, _, now) => {
+      now is none or tx.members.get(key.1)?.disabled != true
+    })
+
+    tx.guard_rule("a disabled account is never named as a candidate", can_sign_in)
+
     same_words = statements.all_changes(before.statements, (_, was, now) => {
       was is none or now is none or was?.text == now?.text
     })

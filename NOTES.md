@@ -2,7 +2,6 @@
 
 ## Open questions
 Each of these is a harm that today's rules permit. Decide them before a real election.
-- **May a moderator disable a candidate's account?** Today, yes, and may name one who is disabled. They stay in every ranking and can't change their positions. The alternative is to leave that to admins.
 - **Are answers secret from whoever runs the server?** Today, no. Its log has a line with the voter's id and the time for each answer, though not what it was, and erasing leaves those lines, and her old answers on the disk for a time. Setting `audit_before_write` to false in src/routes.stet would drop the lines, but also the only record of who edited a race.
 
 These are how we read the spec:
@@ -29,6 +28,7 @@ The rules:
 9. Nobody is held to words that they didn't see: a statement's own words never change under a position or an answer, and its id is never used again. Its topic and background can, but once its race has opened, only an admin can change them.
 10. "What decided it" adds up to the points in the ranking.
 11. Once a race has opened, even if it's closed again, nobody but an admin can put a name on its ballot. A moderator's try saves and mails nothing.
+12. A moderator can't lock a running candidate out of their account. Only an admin may disable someone who is running in any race, open or closed, and nobody may name a disabled account as a candidate.
 
 ## Other rules that a user would notice
 - A candidate earns 1 point for each statement on which they take the voter's side, or 2 if she counts it double. She may count any number double.
@@ -43,7 +43,8 @@ The rules:
 - A race opens only with a statement and two candidates. While it's closed, voters can't see it, and their answers are kept.
 - A race has at most 100 statements and 30 candidates, and no two with the same words or name. It has to be closed before it's deleted. It stays open if its statements or candidates are removed.
 - A candidate's reason is deleted when they change the position that it was for. They're asked first, and the change is refused if there's a newer reason than the one that they were asked about.
-- A candidate is named by email address, and is invited if it has no account. If they have yet to accept an invitation, they're mailed a new link and the old one stops working, unless they're disabled or were invited at the moderator's own rank or above. Deleting that invitation takes them out of their races.
+- A candidate is named by email address, and is invited if it has no account. If they have yet to accept an invitation, they're mailed a new link and the old one stops working, unless they were invited at the moderator's own rank or above. Deleting that invitation takes them out of their races.
 - A candidate who is taken out of a race and put back finds their positions as they left them.
 - Once a race has opened, a moderator is told that an admin is needed, in place of the form that adds a candidate. They can still take one out, or delete one's invitation, and are first warned that only an admin can put them back.
 - A race that was saved before rule 11 counts as having opened if it was open at the upgrade, and otherwise from when it next opens.
+- A moderator isn't offered "Disable" for someone who is running, but can enable them. A candidate whom an admin disables stays in their races.

@@ -31,6 +31,7 @@ What's saved (src/state.stet for every mutation, and src/answers.stet and src/po
 - Only a candidate changes their positions, and only a voter her answers, except that both are deleted with their race.
 - Only a moderator or an admin changes a race, its statements or who is running.
 - In a race that's open or has been, only an admin adds or renames a candidate, or changes the topic or background of a statement that keeps its positions. No change makes a race forget that it has opened.
+- Only an admin disables someone who is running in a race (src/people.stet), and no other mutation disables anyone.
 - An answer or a position is accepted just when its statement exists and the person may give it, except that a position is refused if it would delete a reason that the candidate hasn't agreed to lose. It's saved as it was given, and leaves those on the race's other statements alone, with their reasons. That the page asks for that agreement is only tested.
 - A statement's id never has other words, even after it has been removed. That a new statement's id is unused is checked on every call.
 
@@ -46,13 +47,13 @@ The proofs stop at the server's functions. They trust Stet's store and sign-in, 
 - That open pages give nothing away. Candidates', a moderator's and an admin's pages are pushed the same messages, to within two seconds, whether or not she's answering, and a page that polls is told the same things.
 - All that the page shows, including its sums in "What decided it". Also the order of statements and of candidates who share a place, the candidates' reasons, and which answer Undo takes back.
 - Which races the ballot lists, accounts, screens that are out of date, people acting at once, lost replies and crashes.
-- That the statement on a voter's screen stays put and moves on when it should, and that whoever is named as a candidate can get in. Both are tried on drawn histories.
+- That the statement on a voter's screen stays put and moves on when it should, that whoever is named as a candidate can get in, and that they keep their account whatever a moderator does. All three are tried on drawn histories.
 - That a query which is missing from src/privacy.stet gives nothing away. The scenes that are played twice find each one by themselves.
 - The largest race, of 100 statements and 30 candidates, with one voter.
 
 Load was measured by hand, on eight cores. With 1,000 voters' pages open and 100 answers a second, a race of 25 statements and 6 candidates took a third of a core, and the largest took two. No answer took over 20 ms. Nothing limits one account's share, and one that followed the largest quiz 3,200 times over kept six cores busy, and slowed answers to 90 ms.
 
-That only a moderator sets someone else's name is checked at each change, and isn't proved. Nothing checks how long a reply takes, so someone who timed the server might tell that it's busy with a save.
+Two rules are checked at each change, and aren't proved: that only a moderator sets someone else's name, and that a disabled account is never named as a candidate. Nothing checks how long a reply takes, so someone who timed the server might tell that it's busy with a save.
 
 Answers are hidden from the app's users, but not from whoever can read the server's disk or its backups, where erased ones may linger. Its log says who answered and when, so guard that as you would the data. Moderators see each account's name and email address, and are trusted to name a candidate by that person's own address.
 

@@ -52,6 +52,12 @@ pub fn guarded_candidates(db: State, moderator: Staff) -> Set<Text> {
   Set.of(guarded.flat_map(((id, _)) => db.candidates.all().under(id).keys().map(key => key.1)))
 }
 
+// The ids of those whom someone of this rank may not disable, since they're running in a race.
+pub fn protected_accounts(db: State, rank: Int) -> Set<Text> {
+  if rank >= Role.admin.rank() { return Set<Text>() }
+  Set.of(db.candidates.all().keys().map(key => key.1))
+}
+
 pub fn outranks(moderator: Staff, rank: Int) -> Bool { moderator.role > rank }
 
 // Call this only once the user has been let into the race.

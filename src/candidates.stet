@@ -64,6 +64,10 @@ Nomination is backend.Change {
 
     check_has_room(db, @race_id, @name)
     user_id = match tx.members.by_name(@email) {
+      some(member) if member.disabled => fail calls.invalid(
+        "That account is disabled. Enable it before you name them as a candidate.",
+        field: "email",
+      )
       some(member) => @remind(member, moderator, edit tx)
       none => @invite(moderator, edit db, edit tx)
     }
@@ -78,8 +82,7 @@ Nomination is backend.Change {
 
 // Mails an invitee a new link, since their last may have expired. Returns the account's id.
 fn Nomination.remind(self, member: members.Member, moderator: Staff, edit tx: Tx) -> Text {
-  is_waiting = member.invited and not member.disabled
-  if is_waiting and @can_invite and access.outranks(moderator, member.role) {
+  if member.invited and @can_invite and access.outranks(moderator, member.role) {
     _ = password_reset.invite(edit tx, @email, members.as_staff(moderator), database)
   }
 

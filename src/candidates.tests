@@ -138,10 +138,16 @@ test "naming someone doesn't renew an invitation that the moderator couldn't hav
     }
 
     (race, since) = (mo.send(Server.races.add(mayor)), checkpoint())
-    mo.send(Server.candidates.add(race, "Ann", "ann@example.com"))
+    naming = Server.candidates.add(race, "Ann", "ann@example.com")
+    if is_disabled {
+      expect mo.send(naming) fails e and e.message.starts_with("That account is disabled.")
+    } else {
+      mo.send(naming)
+    }
+
     wait(1m)
     expect since.outgoing_calls("MAIL ann@example.com").is_empty()
-    expect mo.send(Server.candidates.list(race)).size == 1
+    expect mo.send(Server.candidates.list(race)).size == if is_disabled { 0 } else { 1 }
   })
 }
 

@@ -1,9 +1,10 @@
 // What moderators and admins do to other people's accounts. Each can change those of a lower rank,
 // and admins can also demote or disable each other. Nobody can change their own, so an admin is
-// always left.
+// always left. Only an admin can disable a candidate.
 //
 // Nothing here sets a password or an address, since whoever can do that can sign in as anyone, and
 // read what's private to them. People choose their own passwords, by a link that's mailed to them.
+import calls
 import fields
 import server/backend { After, Staff, Tx }
 import server/members
@@ -36,12 +37,14 @@ pub data Person {
   is_invited: Bool,
   is_disabled: Bool,
   may_change: Bool,
-  is_guarded: Bool,  // They're in a race that it would take an admin to put them back in.
+  is_protected: Bool,  // They're running, so it would take an admin to disable them.
+  is_guarded: Bool,    // They're in a race that it would take an admin to put them back in.
 }
 
 pub Person is fields.Fields
 
 export query list(staff: Staff) -> List<Person> {
+  protected = access.protected_accounts(database.state(), staff.role)
   guarded = access.guarded_candidates(database.state(), staff)
   database.members().list().items.map(member => Person {
     id: member.id,
@@ -52,6 +55,7 @@ export query list(staff: Staff) -> List<Person> {
     is_disabled: member.disabled,
     may_change: member.role < staff.role
       or (member.role == staff.role and staff.role >= Role.admin.rank() and member.id != staff.id),
+    is_protected: protected.has(member.id),
     is_guarded: guarded.has(member.id),
   })
 }
@@ -90,19 +94,22 @@ export mutation set_role(staff: Staff, edit _db: State, edit tx: Tx, id: Text, r
 // For someone who has left. They're signed out and can't sign in, and their rows stay.
 export mutation set_disabled(
   staff: Staff,
-  edit _db: State,
+  edit db: State,
   edit tx: Tx,
   id: Text,
   is_disabled: Bool,
 ) {
   // Nobody but an admin shuts out someone who is on a ballot.
   claim before members.disable(_, shut_out) {
-    old tx.role >= Role.admin.rank() or every race_id: Text {
-      (old _db).candidates.row((race_id, shut_out)) is none
-    }
+    old tx.role >= Role.admin.rank()
+      or every race_id: Text { (old db).candidates.row((race_id, shut_out)) is none }
   }
 
   if is_disabled {
+    if access.protected_accounts(db, tx.role).has(id) {
+      fail calls.forbidden("They're running in a race, so only an admin can disable them.")
+    }
+
     members.disable(edit tx, id, members.as_staff(staff), database)
   } else {
     members.enable(edit tx, id, members.as_staff(staff), database)

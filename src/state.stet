@@ -157,7 +157,7 @@ pub State is saved_state.Stored {
       tx.keeps_rule("only an admin names a candidate in an opened race", is_admin or no_late_names)
     proved require kept_names
 
-    // A proof can't see into the accounts, so this one is only checked.
+    // This one is only checked, since the prover doesn't follow the accounts through a nomination.
     can_sign_in = candidates.all_changes(before.candidates, (key, _, now) => {
       now is none or tx.members.get(key.1)?.disabled != true
     })

@@ -65,6 +65,20 @@ test "only an admin adds or renames a candidate in a race that has opened" {
   expect is_allowed("mo", role, db => db.candidates.remove((id, "ann")))
 }
 
+test "a disabled account is never named as a candidate" {
+  before = sample_state()
+  var after = copy before, tx = saved_state.fake_tx("mo", Moment.epoch(), Role.admin.rank())
+  cy = members.add_account(edit tx, "cy@example.com", members.no_password(), database)
+  is_disabled = each(false, true)
+  if is_disabled {
+    members.disable(edit tx, cy.id, members.allowed_by_app(), database)
+  }
+
+  after.candidates.put(("mayor", cy.id), Candidate { name: "Cy" })
+  saved_state.run_rules(before, after, edit tx)
+  expect (tx.broken_rule is not none) == is_disabled
+}
+
 test "a statement's words never change" {
   key = ("mayor", "parks")
   expect is_allowed("mo", :admin, db => db.statements.put(key, Statement {

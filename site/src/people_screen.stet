@@ -30,12 +30,17 @@ view PeopleScreen() at "/people" in Shell {
           if person.is_invited { <span class="badge">"Invited"</span> }
           if person.is_disabled { <span class="badge danger">"Disabled"</span> }
         </div>
-        "actions" => if person.may_change { <PersonMenu person={person} is_admin={@is_admin}/> }
+        "actions" => if has_menu(person) { <PersonMenu person={person} is_admin={@is_admin}/> }
         else => "{@table.cell_text(person, field)}"
       }
     }
   </data_table.DataTable>
   <InviteForm is_admin={@is_admin}/>
+}
+
+// A moderator can do nothing to a candidate but enable them, or delete their invitation.
+fn has_menu(person: Person) -> Bool {
+  person.may_change and (not person.is_protected or person.is_disabled or person.is_invited)
 }
 
 view PersonMenu(person: Person, is_admin: Bool) {
@@ -57,9 +62,11 @@ view PersonMenu(person: Person, is_admin: Bool) {
         "Make {role.name}"
       </menus.MenuItem>
     }
-    <menus.MenuItem on.click={Server.people.set_disabled(person.id, not person.is_disabled)}>
-      if person.is_disabled { "Enable" } else { "Disable" }
-    </menus.MenuItem>
+    if person.is_disabled or not person.is_protected {
+      <menus.MenuItem on.click={Server.people.set_disabled(person.id, not person.is_disabled)}>
+        if person.is_disabled { "Enable" } else { "Disable" }
+      </menus.MenuItem>
+    }
     if person.is_invited {
       <menus.MenuItem on.click={withdraw()}>"Delete invitation"</menus.MenuItem>
     }

@@ -46,14 +46,14 @@ pub fn needs_admin(rank: Int, saved: Race) -> Bool {
   saved.has_opened() and rank < Role.admin.rank()
 }
 
-// The ids of the candidates whom this moderator could take out of a race, but not put back.
-pub fn guarded_candidates(db: State, moderator: Staff) -> Set<Text> {
-  guarded = db.races.all().to_list().filter(((_, saved)) => needs_admin(moderator.role, saved))
+// The ids of the candidates whom someone of this rank could take out of a race, but not put back.
+pub fn only_admin_may_put_back(db: State, rank: Int) -> Set<Text> {
+  guarded = db.races.all().to_list().filter(((_, saved)) => needs_admin(rank, saved))
   Set.of(guarded.flat_map(((id, _)) => db.candidates.all().under(id).keys().map(key => key.1)))
 }
 
 // The ids of those whom someone of this rank may not disable, since they're running in a race.
-pub fn protected_accounts(db: State, rank: Int) -> Set<Text> {
+pub fn only_admin_may_disable(db: State, rank: Int) -> Set<Text> {
   if rank >= Role.admin.rank() { return Set<Text>() }
   Set.of(db.candidates.all().keys().map(key => key.1))
 }

@@ -37,15 +37,15 @@ pub data Person {
   is_invited: Bool,
   is_disabled: Bool,
   may_change: Bool,
-  is_protected: Bool,  // They're running, so it would take an admin to disable them.
-  is_guarded: Bool,    // They're in a race that it would take an admin to put them back in.
+  needs_admin_to_disable: Bool,   // They're running, and the user isn't an admin.
+  needs_admin_to_put_back: Bool,  // The same, in a race that has opened.
 }
 
 pub Person is fields.Fields
 
 export query list(staff: Staff) -> List<Person> {
-  protected = access.protected_accounts(database.state(), staff.role)
-  guarded = access.guarded_candidates(database.state(), staff)
+  running = access.only_admin_may_disable(database.state(), staff.role)
+  in_opened_races = access.only_admin_may_put_back(database.state(), staff.role)
   database.members().list().items.map(member => Person {
     id: member.id,
     name: account.name_of(database.state(), member.id),
@@ -55,8 +55,8 @@ export query list(staff: Staff) -> List<Person> {
     is_disabled: member.disabled,
     may_change: member.role < staff.role
       or (member.role == staff.role and staff.role >= Role.admin.rank() and member.id != staff.id),
-    is_protected: protected.has(member.id),
-    is_guarded: guarded.has(member.id),
+    needs_admin_to_disable: running.has(member.id),
+    needs_admin_to_put_back: in_opened_races.has(member.id),
   })
 }
 
@@ -106,7 +106,7 @@ export mutation set_disabled(
   }
 
   if is_disabled {
-    if access.protected_accounts(db, tx.role).has(id) {
+    if access.only_admin_may_disable(db, tx.role).has(id) {
       fail calls.forbidden("They're running in a race, so only an admin can disable them.")
     }
 

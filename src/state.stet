@@ -34,7 +34,12 @@ pub data Race {
   was_open: Bool = false,
 }
 
-pub fn Race.has_opened(self) -> Bool { @is_open or @was_open }
+// `State.rules` says that once this is true of a race, it stays so.
+pub fn Race.has_opened(self) -> Bool {
+  claim if @is_open { result }
+
+  @is_open or @was_open
+}
 
 pub data Statement { topic: Topic, text: StatementText, background: Paragraph }
 

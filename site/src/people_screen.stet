@@ -40,7 +40,7 @@ view PeopleScreen() at "/people" in Shell {
 
 // A moderator can do nothing to a candidate but enable them, or delete their invitation.
 fn has_menu(person: Person) -> Bool {
-  person.may_change and (not person.is_protected or person.is_disabled or person.is_invited)
+  person.may_change and (not person.needs_admin_to_disable or person.is_disabled or person.is_invited)
 }
 
 view PersonMenu(person: Person, is_admin: Bool) {
@@ -49,7 +49,7 @@ view PersonMenu(person: Person, is_admin: Bool) {
 
     question = "Delete {person.name}'s invitation?"
     detail = "They'll be taken out of a race that has opened, and only an admin can put them back."
-    if not person.is_guarded
+    if not person.needs_admin_to_put_back
         or await dialog.confirm(question, detail: detail, accept: "Delete", is_destructive: true) {
       await Server.people.withdraw(person.id)
     }
@@ -62,7 +62,7 @@ view PersonMenu(person: Person, is_admin: Bool) {
         "Make {role.name}"
       </menus.MenuItem>
     }
-    if person.is_disabled or not person.is_protected {
+    if person.is_disabled or not person.needs_admin_to_disable {
       <menus.MenuItem on.click={Server.people.set_disabled(person.id, not person.is_disabled)}>
         if person.is_disabled { "Enable" } else { "Disable" }
       </menus.MenuItem>

@@ -1,14 +1,7 @@
 # Notes
 
 ## Open questions
-Each of these is a harm that today's rules permit. Decide them before a real election.
-- **Are answers secret from whoever runs the server?** Today, no. Its log has a line with the voter's id and the time for each answer, though not what it was, and erasing leaves those lines, and her old answers on the disk for a time. Setting `audit_before_write` to false in src/routes.stet would drop the lines, but also the only record of who edited a race.
-
-These are how we read the spec:
-- **Is a skipped statement a "remaining answer"?** We say yes, since a voter can go back to it. The quiz never asks it again, and stops once the unasked statements can't change the leader. But if answering the skipped ones, and then the rest, could, the leader is called "ahead", and not "settled".
-- **Can a candidate's later edit unsettle a match?** We say yes. "Remaining answers" are the voter's. A result is worked out afresh from today's statements, candidates and positions, so a quiz can reopen.
-- **Is silence better than disagreement?** We say no: both earn nothing. Otherwise a candidate could win by saying nothing.
-- **Does a possible tie overturn a lead?** We say yes. A match isn't settled while anyone could still draw level.
+- **Should a race's title and summary need an admin too, once it has opened?** Today, no. We read "what's shown with a statement" as its topic and background. But the title is above every statement, so a moderator could still slant them all with it.
 
 ## Rules that must always hold
 Who may do what:
@@ -17,9 +10,9 @@ Who may do what:
 - A **moderator** sets up races, writes statements, names candidates and invites people. An **admin** is a moderator who also gives out roles, and makes the changes that the rules below keep from other moderators.
 
 The rules:
-1. A match is called settled when the leader has a point, and no way of answering the remaining statements, single or double, lets anyone catch them. It's never called so otherwise.
+1. A match is called settled when the leader has a point, and no way of answering the remaining statements, single or double, lets anyone pass them or draw level. A skipped statement remains. It's never called so otherwise.
 2. While nobody has a point, the quiz goes on as long as someone who is running has a position on an unasked statement, so "No match" is never said while one could earn a point. Once someone has a point, it stops as soon as the unasked statements can't change who leads, and no sooner.
-3. A candidate's silence never counts as agreement.
+3. A candidate's silence never counts as agreement. It earns nothing, as disagreement does.
 4. However a voter answers the rest, each candidate ends between the worst and best scores that she was shown, and one who "can't catch up" never comes first, even in a tie.
 5. Only a candidate can change their positions. They go only if the whole race is deleted.
 6. Nobody else sees a voter's answers or her result, or whether she has any: no candidate, no moderator and no admin.
@@ -33,9 +26,11 @@ The rules:
 ## Other rules that a user would notice
 - A candidate earns 1 point for each statement on which they take the voter's side, or 2 if she counts it double. She may count any number double.
 - While the unasked statements could change who leads, the next is the one that best splits the front-runners, who are the leaders and their nearest challengers. A pair on opposite sides counts 2, and a pair with one silent counts 1. Ties go to the statement that best splits everyone still in reach, and then to the oldest.
-- If they couldn't, and nobody has a point, the next is the oldest on which someone who is running has a position. Its card says "Asked to see whether anyone matches you".
+- If they couldn't change it, and nobody has a point, the next is the oldest on which someone who is running has a position. Its card says "Asked to see whether anyone matches you".
 - Candidates with equal points share a place, and are listed by name. Someone with no points is never called a match.
 - A candidate "can't catch up" if there's a leader with whom no remaining answers could bring them level. Someone without that label can reach today's leaders, though a third candidate might pass them all.
+- A skipped statement is never asked again, but the voter can go back to it. If the quiz has stopped, and answering those and the rest could let someone catch the leader, the leader is called "ahead", and not "settled".
+- A result is worked out afresh from today's statements, candidates and positions, so a candidate's edit can reopen a settled match.
 - Only first place is ever settled. More answers could still reorder the rest.
 - The statement on a voter's screen isn't swapped for another while she reads it, whatever anyone else does. It changes when she responds, on any device, and gives way to the result if an edit ends the quiz.
 - A voter can change any answer, answer statements that she wasn't asked, or erase all her answers in a race.

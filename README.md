@@ -49,13 +49,19 @@ The proofs stop at the server's functions. They trust Stet's store and sign-in, 
 - Which races the ballot lists, accounts, screens that are out of date, people acting at once, lost replies and crashes.
 - That the statement on a voter's screen stays put and moves on when it should, that whoever is named as a candidate can get in, and that they keep their account whatever a moderator does. All three are tried on drawn histories.
 - That a query which is missing from src/privacy.stet gives nothing away. The scenes that are played twice find each one by themselves.
+- That a moderator can still do all that doesn't need an admin, and that a refused nomination mails nothing.
+- That a race from a build that didn't record openings counts as having opened just if it's open (test/upgrade.py).
 - The largest race, of 100 statements and 30 candidates, with one voter.
 
-Load was measured by hand, on eight cores. With 1,000 voters' pages open and 100 answers a second, a race of 25 statements and 6 candidates took a third of a core, and the largest took two. No answer took over 20 ms. Nothing limits one account's share, and one that followed the largest quiz 3,200 times over kept six cores busy, and slowed answers to 90 ms.
+Load was measured by hand, on eight cores. With 1,000 voters' pages open and 100 answers a second, a race of 25 statements and 6 candidates took a third of a core, and the largest took two. No answer took over 20 ms.
 
 Two rules are checked at each change, and aren't proved: that only a moderator sets someone else's name, and that a disabled account is never named as a candidate. Nothing checks how long a reply takes, so someone who timed the server might tell that it's busy with a save.
 
-Answers are hidden from the app's users, but not from whoever can read the server's disk or its backups, where erased ones may linger. Its log says who answered and when, so guard that as you would the data. Moderators see each account's name and email address, and are trusted to name a candidate by that person's own address.
+## Limits
+- **Admins are trusted,** and so are moderators while a race has never opened. They can put any name on its ballot under any address, including their own, and change a statement's topic or background under its positions. Voters aren't told.
+- **Once a race has opened,** a moderator can still take candidates out, reword or remove statements, change its title and summary, and close or delete it. Someone who has been taken out of every race can be disabled like any voter. Moderators see each account's name and email address.
+- **Whoever runs the server is trusted.** Answers are hidden from the app's users, but not from whoever can read the server's disk or its backups, where erased ones may linger. Its log says who answered and when, even after they erase, so guard that as you would the data.
+- **Nothing limits one account's load.** One that followed the largest quiz 3,200 times over kept six cores busy, and slowed answers to 90 ms.
 
 ## Ready-made parts
 The page uses Stet's look, data_table, dialog, menus, tabs, toasts, shortcuts, avatar and icons. A race's own sections are links and not widgets/tabs, since each has an address. The ranking is a list of bars and not a data_table, since it has just one order. A candidate's address is typed and not picked in a combobox, since most have no account yet.

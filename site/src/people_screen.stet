@@ -40,7 +40,8 @@ view PeopleScreen() at "/people" in Shell {
 
 // A moderator can do nothing to a candidate but enable them, or delete their invitation.
 fn has_menu(person: Person) -> Bool {
-  person.may_change and (not person.needs_admin_to_disable or person.is_disabled or person.is_invited)
+  person.may_change
+    and (not person.needs_admin_to_disable or person.is_disabled or person.is_invited)
 }
 
 view PersonMenu(person: Person, is_admin: Bool) {

@@ -63,7 +63,7 @@ def running(data=None):
             [os.environ["PROGRAM"]], cwd=folder, env=os.environ | settings, stdout=output, stderr=output
         ) as server:
             try:
-                wait_for(log, "ready")
+                wait_for(log, r"(?m)^ready \d+$")
                 yield log
             finally:
                 server.terminate()

@@ -1,7 +1,7 @@
 # Notes
 
 ## Open questions
-- **Should a race's title and summary need an admin too, once it has opened?** Today, no. We read "what's shown with a statement" as its topic and background. But the title is above every statement, so a moderator could still slant them all with it.
+None.
 
 ## Rules that must always hold
 Who may do what:
@@ -9,11 +9,13 @@ Who may do what:
 - A **candidate** is someone whom a moderator has put in a race. They also see that race before it opens, and mark their own positions in it.
 - A **moderator** sets up races, writes statements, names candidates and invites people. An **admin** is a moderator who also gives out roles, and makes the changes that the rules below keep from other moderators.
 
+A race has N seats. Its **leaders** are those in place N or better. A leader with a point is a **match** if at most N candidates, counting themselves, have as many points or more, and is otherwise **tied** for the seats left. If nobody is tied, the seats left are **empty**. A voter's **result** is who matches and who is tied, in no order.
+
 The rules:
-1. A match is called settled when the leader has a point, and no way of answering the remaining statements, single or double, lets anyone pass them or draw level. A skipped statement remains. It's never called so otherwise.
-2. While nobody has a point, the quiz goes on as long as someone who is running has a position on an unasked statement, so "No match" is never said while one could earn a point. Once someone has a point, it stops as soon as the unasked statements can't change who leads, and no sooner.
+1. A result is called settled when it has a match, nobody is tied, and no way of answering the remaining statements, single or double, could add, drop or tie a match. A skipped statement remains. It's never called so otherwise.
+2. A voter is asked a statement just while some answers to the unasked ones would change her result. So she's never told "No match", or that a seat is empty, while an unasked statement could fill one.
 3. A candidate's silence never counts as agreement. It earns nothing, as disagreement does.
-4. However a voter answers the rest, each candidate ends between the worst and best scores that she was shown, and one who "can't catch up" never comes first, even in a tie.
+4. However a voter answers the rest, each candidate ends between the worst and best scores that she was shown, one who is "Safe" ends as a match, and one who "can't catch up" ends neither a match nor tied.
 5. Only a candidate can change their positions. They go only if the whole race is deleted.
 6. Nobody else sees a voter's answers or her result, or whether she has any: no candidate, no moderator and no admin.
 7. Only a voter can change her answers. They go only if she erases them, or the whole race is deleted.
@@ -22,21 +24,29 @@ The rules:
 10. "What decided it" adds up to the points in the ranking.
 11. Once a race has opened, even if it's closed again, nobody but an admin can put a name on its ballot. A moderator's try saves and mails nothing.
 12. A moderator can't lock a running candidate out of their account. Only an admin may disable someone who is running in any race, open or closed, and nobody may name a disabled account as a candidate.
+13. A voter never gets more matches than seats, or a match who has no points. A name's spelling never wins a seat.
+14. Once a race has opened, even if it's closed again, only an admin can change its seats, title or summary. That keeps all positions and answers.
 
 ## Other rules that a user would notice
 - A candidate earns 1 point for each statement on which they take the voter's side, or 2 if she counts it double. She may count any number double.
-- While the unasked statements could change who leads, the next is the one that best splits the front-runners, who are the leaders and their nearest challengers. A pair on opposite sides counts 2, and a pair with one silent counts 1. Ties go to the statement that best splits everyone still in reach, and then to the oldest.
-- If they couldn't change it, and nobody has a point, the next is the oldest on which someone who is running has a position. Its card says "Asked to see whether anyone matches you".
-- Candidates with equal points share a place, and are listed by name. Someone with no points is never called a match.
-- A candidate "can't catch up" if there's a leader with whom no remaining answers could bring them level. Someone without that label can reach today's leaders, though a third candidate might pass them all.
-- A skipped statement is never asked again, but the voter can go back to it. If the quiz has stopped, and answering those and the rest could let someone catch the leader, the leader is called "ahead", and not "settled".
-- A result is worked out afresh from today's statements, candidates and positions, so a candidate's edit can reopen a settled match.
-- Only first place is ever settled. More answers could still reorder the rest.
+- To *catch* someone is to reach them from behind, or pass them from level. A *challenger* is anyone but a match whom the unasked statements could let catch a leader.
+- While there's a challenger, the next statement is the one that best splits the front-runners. Those are the challengers with the most points, the lowest-scoring leader whom one of them could catch, and everyone level with that leader. A pair on opposite sides counts 2, and a pair with one silent counts 1. Ties go to the statement that best splits all the leaders and challengers, and then to the oldest.
+- If the quiz goes on with no challenger, the next is the oldest on which someone without a point has a position. Its card says "Asked to see whether anyone matches you", or with several seats "anyone else", once someone has a point.
+- Candidates with equal points share a place, and are listed by name.
+- A candidate "can't catch up" if at least N leaders are ahead, and can't be caught by them. With several seats, one is "Safe" if they have a point, and fewer than N others are level or ahead or could catch them. Both labels take one rival at a time, and count skipped statements as remaining. So someone with neither label may yet be sure of a seat, or of none.
+- A skipped statement is never asked again, but the voter can go back to it.
+- A quiz that has stopped is "No match" if nobody has a point, "A tie" if anyone is tied, and otherwise "Settled" or "Not settled", by rule 1. With one seat, an unsettled match is called "ahead".
+- A result is worked out afresh from today's seats, statements, candidates and positions, so a candidate's edit or an admin's can reopen a settled match.
+- The order of her matches is never settled, and nor is that of the rest. With several seats, the outcome says so if she has several matches and anything is unanswered.
+- With several seats, the race and its card on the ballot say "Vote for up to N". The outcome and that card name her matches in ranking order, who is tied for how many seats, and how many seats are empty.
+- With several seats, "What decided it" compares any two candidates. It starts with rows N and N+1 of the ranking, or the last two if there are fewer, and choosing the one who is on the other side swaps them. With one seat, it compares the first row with any other.
 - The statement on a voter's screen isn't swapped for another while she reads it, whatever anyone else does. It changes when she responds, on any device, and gives way to the result if an edit ends the quiz.
 - A voter can change any answer, answer statements that she wasn't asked, or erase all her answers in a race.
 - Rewording a statement replaces it with a new one, so its positions and answers no longer count, even if the old words come back. Changing only its topic or background keeps them, and the editor says beforehand if that needs an admin. A moderator can always add, remove and reword statements, with any topic and background.
-- A race opens only with a statement and two candidates. While it's closed, voters can't see it, and their answers are kept.
-- A race has at most 100 statements and 30 candidates, and no two with the same words or name. It has to be closed before it's deleted. It stays open if its statements or candidates are removed.
+- A race has 1 to 10 seats, and 1 unless it's given more. One that was saved before there were seats has 1.
+- A race opens only with a statement, and more candidates than seats. While it's closed, voters can't see it, and their answers are kept.
+- The forms for a race's title, summary and seats say that an admin will be needed once it has opened. After that, a moderator is told so in place of the form.
+- A race has at most 100 statements and 30 candidates, and no two with the same words or name. It has to be closed before it's deleted. It stays open if its statements or candidates are removed, or it's given more seats.
 - A candidate's reason is deleted when they change the position that it was for. They're asked first, and the change is refused if there's a newer reason than the one that they were asked about.
 - A candidate is named by email address, and is invited if it has no account. If they have yet to accept an invitation, they're mailed a new link and the old one stops working, unless they were invited at the moderator's own rank or above. Deleting that invitation takes them out of their races.
 - A candidate who is taken out of a race and put back finds their positions as they left them.

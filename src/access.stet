@@ -40,8 +40,8 @@ pub fn moderated_race(db: State, _moderator: Staff, race_id: Str) -> Race {
   db.races.get(race_id) else fail calls.not_found("That race has been deleted.")
 }
 
-// Whether someone of this rank has to leave it to an admin to name a candidate in the race, or to
-// edit a statement that keeps its positions.
+// Whether someone of this rank has to leave it to an admin to edit the race's details, to name a
+// candidate in it, or to edit a statement that keeps its positions.
 pub fn needs_admin(rank: Int, saved: Race) -> Bool {
   saved.has_opened() and rank < Role.admin.rank()
 }

@@ -35,11 +35,19 @@ export mutation add(_: Staff, edit db: State, edit tx: Tx, details: RaceDetails)
 export mutation update(
   moderator: Staff,
   edit db: State,
+  edit tx: Tx,
   race_id: Text,
   change: Edit<RaceDetails>,
 ) -> RaceDetails {
   race = access.moderated_race(db, moderator, race_id)
-  details = change.over(shown(moderator, race_id, race).details)
+  saved = shown(moderator, race_id, race).details
+  details = change.over(saved)
+  if details != saved and access.needs_admin(tx.role, race) {
+    fail calls.forbidden(
+      "This race has opened, so an admin is needed to change its title or summary."
+    )
+  }
+
   db.races.put(race_id, Race { ..race, title: details.title, summary: details.summary })
   details
 }

@@ -1,5 +1,5 @@
 import test_tabs { css }
-import server/scenarios { anonymous, kill, start }
+import server/scenarios { anonymous, kill, start, wait }
 import ./account { joined, signed_in }
 import ./ballot
 import ./candidates
@@ -51,6 +51,40 @@ test "a moderator renames a race" with test_tabs {
     tab.type("Title", "Mayor of Alder Falls")
     tab.click("Save")
     expect tab.texts(css("h1")) == ["Mayor of Alder Falls"]
+  })
+}
+
+test "once a race has opened, only an admin changes its details, even if it's closed again" {
+  play(() => {
+    town = Town.small("+++", "---")
+    if each(false, true) { town.set_open(false) }
+    edited = each(RaceDetails { ..mayor, title: "King" }, RaceDetails { ..mayor, summary: "Hi." })
+    editing = Server.races.update(town.race, Edit.of(mayor, edited))
+    expect town.moderator.send(editing) fails e and e.kind is :forbidden
+    expect town.moderator.send(Server.races.update(town.race, Edit.of(mayor, mayor))) == mayor
+    expect signed_in("admin").send(editing) == edited
+    expect town.moderator.send(Server.races.one(town.race)).details == edited
+  })
+}
+
+const needs_admin = "This race has opened, so an admin is needed to change its title or summary."
+
+test "a moderator is told beforehand that a race's details need an admin" with test_tabs {
+  play(() => {
+    town = Town.small("+++", "---", is_open: false)
+    tab = town.moderator.open_tab("/manage/{town.race}")
+    tab.click("Edit details")
+    expect tab.is_visible("Once the race has opened, only an admin can change these.")
+    tab.type("Title", "King")
+    town.set_open(true)
+    wait(15s)
+    expect tab.is_visible(needs_admin) and not tab.is_visible("Save")
+
+    admins = signed_in("admin").open_tab("/manage/{town.race}")
+    admins.click("Edit details")
+    admins.type("Title", "Queen")
+    admins.click("Save")
+    expect admins.texts(css("h1")) == ["Queen"]
   })
 }
 

@@ -154,6 +154,17 @@ pub State is saved_state.Stored {
     kept_opened = tx.keeps_rule("a race never forgets that it has opened", stays_opened)
     proved require kept_opened
 
+    // This compares whole rows, so it covers any field that a race is given later.
+    only_opens_or_closes = races.all_changes(before.races, (_, was, now) => match (was, now) {
+      (some(saved), some(race)) if saved.has_opened() => race
+        == Race { ..saved, is_open: race.is_open, was_open: race.was_open }
+      else => true
+    })
+
+    kept_details =
+      tx.keeps_rule("only an admin edits a race that has opened", is_admin or only_opens_or_closes)
+    proved require kept_details
+
     no_late_names = candidates.all_changes(before.candidates, (key, _, now) => {
       now is none or races.get(key.0)?.has_opened() == false
     })

@@ -58,6 +58,15 @@ test "a race never forgets that it has opened" {
   expect is_allowed("mo", :moderator, db => db.races.remove(id))
 }
 
+test "only an admin edits a race that has opened" {
+  (id, (role, may)) = (each("open", "closed"), each((Role.moderator, false), (Role.admin, true)))
+  opened = Race { ..mayor, is_open: each(false, true), was_open: true }
+  edited = each(Race { ..opened, title: "King" }, Race { ..opened, summary: "Vote Ann." })
+  expect is_allowed("mo", role, db => db.races.put(id, edited)) == may
+  expect is_allowed("mo", role, db => db.races.put(id, opened))
+  expect is_allowed("mo", role, db => db.races.put("mayor", edited))
+}
+
 test "only an admin adds or renames a candidate in a race that has opened" {
   (id, (role, may)) = (each("open", "closed"), each((Role.moderator, false), (Role.admin, true)))
   key: InRace = (id, each("ann", "mo"))

@@ -9,7 +9,7 @@ import /src/races { ManagedRace }
 import /src/statements
 import ../layout { Field, LongField, Shell }
 import ./candidate_list { CandidateList }
-import ./races_screen { OpenBadge }
+import ./races_screen { DetailsNote, OpenBadge }
 import ./statement_list { StatementList }
 
 view RaceScreen(race_id: Text) at "/manage/{race_id}" in Shell {
@@ -64,29 +64,44 @@ view RaceHeader(race: ManagedRace) {
     </div>
   </header>
   if @is_editing {
-    <DetailsEditor race={race} on.close={@is_editing = false}/>
+    <dialog.Dialog aria-label="Edit the race" on.close={@is_editing = false}>
+      if race.needs_admin {
+        <AdminIsNeeded on.close={@is_editing = false}/>
+      } else {
+        <DetailsEditor race={race} on.close={@is_editing = false}/>
+      }
+    </dialog.Dialog>
   }
+}
+
+view AdminIsNeeded(on.close) {
+  <div class="stack">
+    <h2>"Edit the race"</h2>
+    <p class="alert">
+      "This race has opened, so an admin is needed to change its title or summary."
+    </p>
+    <div class="row"><button class="end" on.click={on.close()}>"Close"</button></div>
+  </div>
 }
 
 view DetailsEditor(race: ManagedRace, on.close) {
   var draft = Draft.of(race.details)
 
-  <dialog.Dialog aria-label="Edit the race" on.close={on.close()}>
-    <form
-      edits={edit @draft}
-      key={race.id}
-      on.submit={
-        await Server.races.update(race.id, form)
-        on.close()
-      }
-    >
-      <h2>"Edit the race"</h2>
-      <Field label="Title" value={edit @draft.title} required/>
-      <LongField label="Summary (optional)" value={edit @draft.summary}/>
-      <footer>
-        <button type="button" on.click={on.close()}>"Cancel"</button>
-        <button class="primary">"Save"</button>
-      </footer>
-    </form>
-  </dialog.Dialog>
+  <form
+    edits={edit @draft}
+    key={race.id}
+    on.submit={
+      await Server.races.update(race.id, form)
+      on.close()
+    }
+  >
+    <h2>"Edit the race"</h2>
+    <Field label="Title" value={edit @draft.title} required/>
+    <LongField label="Summary (optional)" value={edit @draft.summary}/>
+    <DetailsNote/>
+    <footer>
+      <button type="button" on.click={on.close()}>"Cancel"</button>
+      <button class="primary">"Save"</button>
+    </footer>
+  </form>
 }

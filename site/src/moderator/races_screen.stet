@@ -45,10 +45,15 @@ view RacesScreen() at "/manage" in Shell {
           name="summary"
           placeholder="What the office does, and when the vote is"
         />
+        <DetailsNote/>
         <button class="primary">"Add race"</button>
       </form>
     </section>
   </div>
+}
+
+pub view DetailsNote() {
+  <small class="muted">"Once the race has opened, only an admin can change these."</small>
 }
 
 pub view OpenBadge(is_open: Bool) {

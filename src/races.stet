@@ -2,14 +2,15 @@
 import calls { Edit, Seen }
 import server/backend { Staff, Tx }
 import ./access
+import ./matching/seats { Seats }
 import ./state { Paragraph, Race, State, Title }
 import ./statements
 
-pub data RaceDetails { title: Title, summary: Paragraph }
+pub data RaceDetails { title: Title, summary: Paragraph, seats: Seats = 1 }
 pub data ManagedRace { key id: Text, details: RaceDetails, is_open: Bool, needs_admin: Bool }
 
 fn shown(moderator: Staff, id: Str, race: Race) -> ManagedRace {
-  details = RaceDetails { title: race.title, summary: race.summary }
+  details = RaceDetails { title: race.title, summary: race.summary, seats: race.seats }
   ManagedRace {
     id,
     details,
@@ -28,7 +29,8 @@ export query one(moderator: Staff, db: State, race_id: Text) -> ManagedRace {
 
 export mutation add(_: Staff, edit db: State, edit tx: Tx, details: RaceDetails) -> Text {
   id = tx.new_id()
-  db.races.insert(id, Race { title: details.title, summary: details.summary })
+  RaceDetails { title, summary, seats } = details
+  db.races.insert(id, Race { title, summary, seats })
   id
 }
 
@@ -39,27 +41,39 @@ export mutation update(
   race_id: Text,
   change: Edit<RaceDetails>,
 ) -> RaceDetails {
+  // Every position and answer is kept.
+  claim db.differs_only_in_races(old db)
+
   race = access.moderated_race(db, moderator, race_id)
   saved = shown(moderator, race_id, race).details
   details = change.over(saved)
   if details != saved and access.needs_admin(tx.role, race) {
     fail calls.forbidden(
-      "This race has opened, so an admin is needed to change its title or summary."
+      "This race has opened, so an admin is needed to change its seats, title or summary."
     )
   }
 
-  db.races.put(race_id, Race { ..race, title: details.title, summary: details.summary })
+  RaceDetails { title, summary, seats } = details
+  db.races.put(race_id, Race { ..race, title, summary, seats })
   details
 }
 
 export mutation set_open(moderator: Staff, edit db: State, race_id: Text, is_open: Bool) {
-  race = access.moderated_race(db, moderator, race_id)
-  is_ready = db.statements.count_under(race_id) >= 1 and db.candidates.count_under(race_id) >= 2
-  if is_open and not is_ready {
-    fail calls.invalid("A race needs a statement and two candidates before it opens.")
+  claim if succeeds and is_open {
+    db.races.row(race_id) is some(opened) and db.candidates.count_under(race_id) > opened.seats
   }
 
+  race = access.moderated_race(db, moderator, race_id)
+  is_ready =
+    db.statements.count_under(race_id) >= 1 and db.candidates.count_under(race_id) > race.seats
+  if is_open and not is_ready { fail calls.invalid(what_it_needs(race.seats)) }
+
   db.races.put(race_id, Race { ..race, is_open, was_open: race.has_opened() })
+}
+
+table what_it_needs(seats: Seats) -> Text {
+  1    => "A race needs a statement and two candidates before it opens."
+  else => "A race with {seats} seats needs a statement and {seats + 1} candidates before it opens."
 }
 
 export mutation delete(moderator: Staff, edit db: State, seen: Seen<ManagedRace>) {

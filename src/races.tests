@@ -58,7 +58,11 @@ test "once a race has opened, only an admin changes its details, even if it's cl
   play(() => {
     town = Town.small("+++", "---")
     if each(false, true) { town.set_open(false) }
-    edited = each(RaceDetails { ..mayor, title: "King" }, RaceDetails { ..mayor, summary: "Hi." })
+    edited = each(
+      RaceDetails { ..mayor, title: "King" },
+      RaceDetails { ..mayor, summary: "Hi." },
+      RaceDetails { ..mayor, seats: 2 },
+    )
     editing = Server.races.update(town.race, Edit.of(mayor, edited))
     expect town.moderator.send(editing) fails e and e.kind is :forbidden
     expect town.moderator.send(Server.races.update(town.race, Edit.of(mayor, mayor))) == mayor
@@ -67,7 +71,8 @@ test "once a race has opened, only an admin changes its details, even if it's cl
   })
 }
 
-const needs_admin = "This race has opened, so an admin is needed to change its title or summary."
+const needs_admin =
+  "This race has opened, so an admin is needed to change its seats, title or summary."
 
 test "a moderator is told beforehand that a race's details need an admin" with test_tabs {
   play(() => {
@@ -109,6 +114,77 @@ test "a race opens with one statement and two candidates, and no fewer" {
 
     is_refused = admin.send(Server.races.set_open(race, true)) fails _
     expect is_refused == (not has_statement or running == 1)
+  })
+}
+
+const refused_seats = [
+  ("0", "Enter a number from 1 to 10."),
+  ("11", "Enter a number from 1 to 10."),
+  ("2.5", "Enter a whole number."),
+]
+
+test "a new race has one seat, unless it's given from 2 to 10" with test_tabs {
+  play(() => {
+    admin = signed_in("admin")
+    tab = admin.open_tab("/manage")
+    expect tab.value("Seats") == "1"
+    tab.type("Title", "Council")
+    for (seats, refusal) in refused_seats {
+      tab.type("Seats", seats)
+      tab.click("Add race")
+      expect tab.is_visible(refusal) and admin.send(Server.races.list()).is_empty()
+    }
+
+    tab.type("Seats", "10")
+    tab.click("Add race")
+    expect tab.texts(css("main header .badge")) == ["10 seats", "Closed"]
+  })
+}
+
+test "the server refuses seats that the form would" {
+  play(() => {
+    admin = signed_in("admin")
+    for (seats, is_valid) in [("0", false), ("11", false), ("2.5", false), ("10", true)] {
+      body = `{"details": {"title": "Council", "summary": "", "seats": ` + seats + "}}"
+      expect admin.post("/_calls/races/add", body).status() == if is_valid { 200 } else { 400 }
+    }
+
+    expect admin.send(Server.races.list()).map(it => it.details.seats) == [10]
+  })
+}
+
+test "a moderator sets the seats, and opens the race only with more candidates" with test_tabs {
+  play(() => {
+    town = Town.council(["++++", "--+-", "---+"], seats: 1, is_open: false)
+    tab = town.moderator.open_tab("/manage/{town.race}")
+    tab.click("Edit details")
+    for (seats, refusal) in refused_seats {
+      tab.type("Seats", seats)
+      tab.click("Save")
+      expect tab.is_visible(refusal) and town.details().seats == 1
+    }
+
+    tab.type("Seats", "3")
+    tab.click("Save")
+    tab.click("Open to voters")
+    expect tab.is_visible("A race with 3 seats needs a statement and 4 candidates before it opens.")
+
+    tab.click("Edit details")
+    tab.type("Seats", "2")
+    tab.click("Save")
+    tab.click("Open to voters")
+    expect tab.texts(css("main header .badge")) == ["2 seats", "Open"]
+    tab.click("Close to voters")
+    tab.click("Edit details")
+    expect tab.is_visible(needs_admin)
+  })
+}
+
+test "a race stays open once it has no more candidates than seats" {
+  play(() => {
+    town = Town.council(["++++", "--+-", "---+"])
+    if each(false, true) { town.take_out("cy") } else { town.set_seats(10) }
+    expect town.vera.send(Server.ballot.race(town.race)).is_open
   })
 }
 

@@ -8,6 +8,7 @@ import server/private_rows { Private }
 import server/saved_state
 import server/store
 import ./matching/score { Response, Stance }
+import ./matching/seats { Seats }
 import ./roles { Role }
 
 // A form shows the message that follows each `where`.
@@ -32,6 +33,7 @@ pub data Race {
   is_open: Bool = false,
   // Ask `has_opened`, since this may be false while the race is open.
   was_open: Bool = false,
+  seats: Seats = 1,
 }
 
 // `State.rules` says that once this is true of a race, it stays so.
@@ -101,6 +103,10 @@ pub spec fn State.saved_points(
   :answered(answer) = @saved_response(user, race_id, statement_id) else return 0
   stance = @saved_stance(race_id, candidate_id, statement_id) else return 0
   if stance != answer.stance { 0 } else if answer.is_double { 2 } else { 1 }
+}
+
+pub spec fn State.differs_only_in_races(self, other: State) -> Bool {
+  identical(other, State { ..self, races: other.races })
 }
 
 // The statement has these words, or else has gone for good.

@@ -61,7 +61,11 @@ test "a race never forgets that it has opened" {
 test "only an admin edits a race that has opened" {
   (id, (role, may)) = (each("open", "closed"), each((Role.moderator, false), (Role.admin, true)))
   opened = Race { ..mayor, is_open: each(false, true), was_open: true }
-  edited = each(Race { ..opened, title: "King" }, Race { ..opened, summary: "Vote Ann." })
+  edited = each(
+    Race { ..opened, title: "King" },
+    Race { ..opened, summary: "Vote Ann." },
+    Race { ..opened, seats: 2 },
+  )
   expect is_allowed("mo", role, db => db.races.put(id, edited)) == may
   expect is_allowed("mo", role, db => db.races.put(id, opened))
   expect is_allowed("mo", role, db => db.races.put("mayor", edited))

@@ -1,13 +1,14 @@
 // A small open race for the scenes to share.
-import calls { Seen }
+import calls { Edit, Seen }
 import server/scenarios { TestClient }
-import ./account { joined }
+import ./account { joined, signed_in }
 import ./answers
 import ./candidates
 import ./matching/score { Answer, Response, Stance }
+import ./matching/seats { Seats }
 import ./people { id_of, invited }
 import ./positions
-import ./races { mayor }
+import ./races { RaceDetails, mayor }
 import ./statements { Wording }
 
 pub const topics: List<Text> = ["Parks", "Buses", "Homes", "Taxes", "Bikes", "Trees"]
@@ -47,9 +48,21 @@ pub fn Town.small(anns_marks: Str, bos_marks: Str, is_open: Bool = true) -> Town
   town
 }
 
-fn Town.preparing(subjects: [Text], running: [Str]) -> Town {
+// A race on Parks, Buses, Homes and Taxes. The marks are Ann's, Bo's, Cy's and perhaps Di's.
+pub fn Town.council(marks: [Str], seats: Seats = 2, is_open: Bool = true) -> Town {
+  di = joined("di")
+  town = Town.preparing(topics[..4], ["Ann", "Bo", "Cy", "Di"][..marks.size], seats: seats)
+  for i, candidate in [copy town.ann, copy town.bo, copy town.cy, di][..marks.size] {
+    town.mark(candidate, marks[i])
+  }
+
+  if is_open { town.set_open(true) }
+  town
+}
+
+fn Town.preparing(subjects: [Text], running: [Str], seats: Seats = 1) -> Town {
   (moderator, _) = invited("mo", :moderator)
-  race = moderator.send(Server.races.add(mayor))
+  race = moderator.send(Server.races.add(RaceDetails { ..mayor, seats }))
   town = Town {
     moderator,
     race,
@@ -71,6 +84,13 @@ fn Town.preparing(subjects: [Text], running: [Str]) -> Town {
 }
 
 pub fn Town.set_open(self, is_open: Bool) { @moderator.send(Server.races.set_open(@race, is_open)) }
+
+pub fn Town.details(self) -> RaceDetails { @moderator.send(Server.races.one(@race)).details }
+
+pub fn Town.set_seats(self, seats: Seats) {
+  change = Edit.of(@details(), RaceDetails { ..@details(), seats })
+  _ = signed_in("admin").send(Server.races.update(@race, change))
+}
 
 pub fn Town.take_out(self, name: Str) {
   @moderator.send(Server.candidates.remove(@race, id_of(@moderator, name)))

@@ -9,7 +9,7 @@ import /src/races { ManagedRace }
 import /src/statements
 import ../layout { Field, LongField, Shell }
 import ./candidate_list { CandidateList }
-import ./races_screen { DetailsNote, OpenBadge }
+import ./races_screen { DetailsNote, RaceBadges }
 import ./statement_list { StatementList }
 
 view RaceScreen(race_id: Text) at "/manage/{race_id}" in Shell {
@@ -47,7 +47,7 @@ view RaceHeader(race: ManagedRace) {
 
   <header>
     <hgroup>
-      <div class="row"><h1>{race.details.title}</h1><OpenBadge is_open={race.is_open}/></div>
+      <div class="row"><h1>{race.details.title}</h1><RaceBadges race={race}/></div>
       <p>{race.details.summary}</p>
     </hgroup>
     <div class="row">
@@ -78,7 +78,7 @@ view AdminIsNeeded(on.close) {
   <div class="stack">
     <h2>"Edit the race"</h2>
     <p class="alert">
-      "This race has opened, so an admin is needed to change its title or summary."
+      "This race has opened, so an admin is needed to change its seats, title or summary."
     </p>
     <div class="row"><button class="end" on.click={on.close()}>"Close"</button></div>
   </div>
@@ -97,6 +97,7 @@ view DetailsEditor(race: ManagedRace, on.close) {
   >
     <h2>"Edit the race"</h2>
     <Field label="Title" value={edit @draft.title} required/>
+    <Field label="Seats" value={edit @draft.seats} inputmode="numeric" required/>
     <LongField label="Summary (optional)" value={edit @draft.summary}/>
     <DetailsNote/>
     <footer>

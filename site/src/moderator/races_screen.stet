@@ -1,6 +1,6 @@
 // The moderator's list of races.
 import router
-import /src/races
+import /src/races { ManagedRace }
 import ../layout { Field, LongField, Shell }
 
 view RacesScreen() at "/manage" in Shell {
@@ -26,7 +26,7 @@ view RacesScreen() at "/manage" in Shell {
               <a href="/manage/{race.id}"><strong>{race.details.title}</strong></a>
               <small>{race.details.summary}</small>
             </div>
-            <OpenBadge is_open={race.is_open}/>
+            <RaceBadges race={race}/>
           </li>
         }
       </ul>
@@ -40,6 +40,7 @@ view RacesScreen() at "/manage" in Shell {
         }
       >
         <Field label="Title" name="title" placeholder="Mayor" required/>
+        <Field label="Seats" name="seats" value="1" inputmode="numeric" required/>
         <LongField
           label="Summary (optional)"
           name="summary"
@@ -56,8 +57,9 @@ pub view DetailsNote() {
   <small class="muted">"Once the race has opened, only an admin can change these."</small>
 }
 
-pub view OpenBadge(is_open: Bool) {
-  <span class="badge" class.success={is_open}>
-    if is_open { "Open" } else { "Closed" }
+pub view RaceBadges(race: ManagedRace) {
+  if race.details.seats > 1 { <span class="badge">"{race.details.seats} seats"</span> }
+  <span class="badge" class.success={race.is_open}>
+    if race.is_open { "Open" } else { "Closed" }
   </span>
 }

@@ -1,0 +1,2 @@
+
+3551111053 20051 53 2 4904

@@ -3,9 +3,11 @@
 import server/backend { User }
 import ./access
 import ./candidates { Nominee }
+import ./matching/labels
 import ./matching/picking { next_pick }
 import ./matching/score { Issue, Stance, best_score, score }
-import ./matching/verdict { Verdict, can_catch, is_first, judge, leads }
+import ./matching/seats { Lead, Lot, Seats, lot_of }
+import ./matching/verdict { Verdict, judge }
 import ./state { Platform, Sheet, State }
 import ./statements { ShownStatement }
 
@@ -15,7 +17,9 @@ pub data Standing {
   place: Int,
   points: Int,
   best: Int,
-  is_out: Bool,  // No remaining answers could bring them level with a leader.
+  lot: Lot,
+  is_safe: Bool,  // They'll end as a match. It's never said in a race with one seat.
+  is_out: Bool,   // They'll end neither a match nor tied.
 }
 
 // `separates` has the names of the front-runners that the statement was picked for. It's empty if
@@ -23,9 +27,10 @@ pub data Standing {
 pub data Question { statement: ShownStatement, separates: List<Text> }
 
 pub data Quiz {
+  seats: Seats,
   verdict: Verdict,
   question: Question?,        // There's one for as long as the verdict is undecided.
-  standings: List<Standing>,  // The leader is first.
+  standings: List<Standing>,  // Those with the most points are first.
   full_marks: Int,            // What someone who agreed with every answer would have.
   answered: Int,
   skipped: Int,
@@ -38,6 +43,7 @@ pub data Quiz {
 
 export query current(user: User, db: State, race_id: Text) -> Quiz {
   claim succeeds == access.is_let_in(db, user, race_id)
+  claim if succeeds { db.races.row(race_id)?.seats == result.seats }
   claim if succeeds {
     written = statements.in_race(db, race_id)
     any issues: List<Issue> {
@@ -46,12 +52,13 @@ export query current(user: User, db: State, race_id: Text) -> Quiz {
     }
   }
 
+  seats = access.race(db, user, race_id).seats
   sheet = access.own_sheet(db, user, race_id)
   written = statements.in_race(db, race_id)
   nominees = candidates.in_race(db, race_id)
   issues = issues_for(written, sheet, access.platforms(db, race_id, nominees.map(it => it.id)))
   prove are_as_saved(issues, written, db, user, race_id)
-  Quiz(issues, written, nominees, sheet)
+  Quiz(issues, written, nominees, seats, sheet)
 }
 
 // Each statement has the response that this voter saved for it, and the stance of each candidate
@@ -112,7 +119,7 @@ pub spec fn Quiz.follows_from(
 
   ids = nominees.map(it => it.id)
   @verdict == judge(issues, ids)
-    and is_ranking(@standings, issues, nominees)
+    and is_ranking(@standings, issues, nominees, @seats)
     and @full_marks == issues.sum(issue => issue.response.weight())
     and @answered == issues.count(issue => issue.response is :answered(_))
     and @skipped == issues.count(issue => issue.response is :skipped)
@@ -125,15 +132,22 @@ pub spec fn Quiz.follows_from(
     }
 }
 
-fn Quiz.new(issues: [Issue], written: [ShownStatement], nominees: [Nominee], sheet: Sheet) -> Quiz {
+fn Quiz.new(
+  issues: [Issue],
+  written: [ShownStatement],
+  nominees: [Nominee],
+  seats: Seats,
+  sheet: Sheet,
+) -> Quiz {
   require issues.size == written.size
-  claim result.follows_from(issues, written, nominees)
+  claim result.seats == seats and result.follows_from(issues, written, nominees)
 
   verdict = judge(issues, nominees.map(it => it.id))
   Quiz {
+    seats,
     verdict,
     question: if verdict is :undecided { next_question(written, issues, nominees) } else { none },
-    standings: rank(issues, nominees),
+    standings: rank(issues, nominees, seats),
     full_marks: issues.sum(issue => issue.response.weight()),
     answered: issues.count(issue => issue.response is :answered(_)),
     skipped: issues.count(issue => issue.response is :skipped),
@@ -153,43 +167,53 @@ fn next_question(written: [ShownStatement], issues: [Issue], nominees: [Nominee]
 
 // Each candidate is listed once, with their own figures, and nobody is below someone with fewer
 // points.
-pub spec fn is_ranking(standings: [Standing], issues: [Issue], nominees: [Nominee]) -> Bool {
+pub spec fn is_ranking(
+  standings: [Standing],
+  issues: [Issue],
+  nominees: [Nominee],
+  seats: Seats,
+) -> Bool {
   ids = nominees.map(it => it.id)
   is_permutation(standings.map(it => Nominee { id: it.id, name: it.name }), nominees)
-    and (every standing in standings { standing.is_true_of(issues, ids) })
+    and (every standing in standings { standing.is_true_of(issues, ids, seats) })
     and every i in 0..standings.size {
       every j in i..standings.size { standings[i].points >= standings[j].points }
     }
 }
 
-pub spec fn Standing.is_true_of(self, issues: [Issue], ids: [Text]) -> Bool {
+pub spec fn Standing.is_true_of(self, issues: [Issue], ids: [Text], seats: Seats) -> Bool {
   opaque
 
   @points == score(issues, @id)
     and @best == best_score(issues, @id)
     and @place == 1 + ids.count(other => score(issues, other) > @points)
-    and @is_out == any leader in ids {
-      is_first(issues, ids, leader)
-        and score(issues, leader) > @points
-        and not can_catch(issues, :unanswered, @id, leader)
-    }
+    and @lot == lot_of(issues, ids, seats, @id)
+    and @is_safe == (seats > 1 and labels.is_safe(issues, ids, seats, @id))
+    and @is_out == labels.is_out(issues, ids, seats, @id)
 }
 
-fn rank(issues: [Issue], nominees: [Nominee]) -> List<Standing> {
-  claim is_ranking(result, issues, nominees)
+fn rank(issues: [Issue], nominees: [Nominee], seats: Seats) -> List<Standing> {
+  claim is_ranking(result, issues, nominees, seats)
 
   ids = nominees.map(it => it.id)
   scores = ids.map(id => score(issues, id))
-  leaders = ids.filter(id => leads(issues, ids, id))
+  lead = Lead(issues, ids, seats)
+  safe: List<Text> = if seats > 1 { labels.safe(issues, ids, seats) } else { [] }
+  out = labels.out(issues, ids, seats)
   standings = nominees.map((Nominee { id, name }) => {
     points = score(issues, id)
-    place = 1 + scores.count(other => other > points)
-    is_out = place > 1 and not can_catch_all(issues, id, leaders)
-    prove (place > 1) == any other in ids { score(issues, other) > points }
-    prove every leader in leaders { ids.has(leader) and is_first(issues, ids, leader) }
-    prove every leader in ids { leaders.has(leader) == is_first(issues, ids, leader) }
-    standing = Standing { id, name, place, points, best: best_score(issues, id), is_out }
-    prove standing.is_true_of(issues, ids)
+    standing = Standing {
+      id,
+      name,
+      place: 1 + scores.count(other => other > points),
+      points,
+      best: best_score(issues, id),
+      lot: lead.lot(id),
+      is_safe: safe.has(id),
+      is_out: out.has(id),
+    }
+
+    prove standing.is_true_of(issues, ids, seats)
     standing
   })
 
@@ -198,11 +222,4 @@ fn rank(issues: [Issue], nominees: [Nominee]) -> List<Standing> {
   proof permutation_map(ranked, unsorted, it => Nominee { id: it.id, name: it.name })
   prove identical(unsorted.map(it => Nominee { id: it.id, name: it.name }), nominees)
   ranked
-}
-
-fn can_catch_all(issues: [Issue], id: Str, leaders: [Text]) -> Bool {
-  claim never panics
-  claim result == every leader in leaders { can_catch(issues, :unanswered, id, leader) }
-
-  leaders.all(leader => can_catch(issues, :unanswered, id, leader))
 }

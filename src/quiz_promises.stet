@@ -2,9 +2,10 @@
 import server/backend { User }
 import ./candidates { Nominee }
 import ./head_to_head
-import ./matching/promises { continues, gain_is_limited }
+import ./matching/promises { continues }
 import ./matching/score { Issue, score }
-import ./matching/verdict { can_catch, is_first }
+import ./matching/seats { Seats, is_leader, is_match }
+import ./matching/verdict { is_first }
 import ./quiz { Quiz, Standing, are_as_saved }
 import ./state { State }
 import ./statements { ShownStatement }
@@ -101,7 +102,8 @@ spec fn is_borne_out(earlier: Quiz, later: Quiz) -> Bool {
     every final in later.standings {
       if final.id == shown.id {
         shown.points <= final.points <= shown.best
-          and (not shown.is_out or final.place > 1)
+          and (not shown.is_safe or final.lot is :matched)
+          and (not shown.is_out or (final.place > later.seats and final.lot is :neither))
           and if earlier.verdict is :settled(leader) { (final.place == 1) == (final.id == leader) }
       }
     }
@@ -146,15 +148,16 @@ proof fn later_issues_bear_it_out(
 ) {
   require shown.follows_from(now, written, nominees)
     and final.follows_from(later, written, nominees)
-  require continues(now, :unanswered, later)
+  require continues(now, :unanswered, later) and shown.seats == final.seats
 
   claim is_borne_out(shown, final)
 
   spec ids = nominees.map(it => it.id)
-  prove every one in shown.standings { ids.has(one.id) and one.is_true_of(now, ids) }
-  prove every one in final.standings { ids.has(one.id) and one.is_true_of(later, ids) }
+  spec seats = shown.seats
+  prove every one in shown.standings { ids.has(one.id) and one.is_true_of(now, ids, seats) }
+  prove every one in final.standings { ids.has(one.id) and one.is_true_of(later, ids, seats) }
   prove every one in final.standings { (one.place == 1) == is_first(later, ids, one.id) } by {
-    places_follow_points(one, one, later, ids)
+    places_follow_points(one, one, later, ids, seats)
   }
 
   prove every one in shown.standings { one.points <= score(later, one.id) <= one.best } by {
@@ -162,9 +165,15 @@ proof fn later_issues_bear_it_out(
   }
 
   prove every one in shown.standings {
-    if one.is_out { not is_first(later, ids, one.id) }
+    if one.is_safe { is_match(later, ids, seats, one.id) }
   } by {
-    out_is_never_first(one, now, later, ids)
+    promises.safe_ends_as_a_match(now, later, ids, seats, one.id)
+  }
+
+  prove every one in shown.standings {
+    if one.is_out { not is_leader(later, ids, seats, one.id) }
+  } by {
+    promises.out_never_leads(now, later, ids, seats, one.id)
   }
 
   if shown.verdict is :settled(leader) {
@@ -177,38 +186,9 @@ proof fn later_issues_bear_it_out(
   }
 }
 
-// However she answers what's unasked or skipped, someone who "can't catch up" never comes first,
-// even in a tie.
-pub proof fn out_is_never_first(standing: Standing, now: [Issue], later: [Issue], ids: [Text]) {
-  require standing.is_true_of(now, ids) and standing.is_out
-  require continues(now, :unanswered, later)
-
-  claim not is_first(later, ids, standing.id)
-
-  prove every leader in ids {
-    if score(now, leader) > standing.points
-        and not can_catch(now, :unanswered, standing.id, leader) {
-      score(later, leader) > score(later, standing.id)
-    }
-  } by {
-    gain_is_limited(now, :unanswered, later, standing.id, leader)
-  }
-}
-
-// Anyone else would draw level with all of today's leaders, if she sided with them from here on.
-pub proof fn others_can_catch_up(standing: Standing, now: [Issue], ids: [Text], leader: Text) {
-  require standing.is_true_of(now, ids) and not standing.is_out
-  require ids.has(leader) and is_first(now, ids, leader)
-
-  spec later = promises.siding_with(now, :unanswered, standing.id)
-  claim score(later, standing.id) >= score(later, leader)
-
-  promises.gain_is_reached(now, :unanswered, standing.id, leader)
-}
-
 // More points always mean a better place, and equal points the same one.
-pub proof fn places_follow_points(one: Standing, other: Standing, now: [Issue], ids: [Text]) {
-  require one.is_true_of(now, ids) and other.is_true_of(now, ids) and ids.has(one.id)
+pub proof fn places_follow_points(one: Standing, other: Standing, now: [Issue], ids: [Text], seats: Seats) {
+  require one.is_true_of(now, ids, seats) and other.is_true_of(now, ids, seats) and ids.has(one.id)
 
   claim (one.place == 1) == is_first(now, ids, one.id)
   claim if one.points == other.points { one.place == other.place }

@@ -1,7 +1,9 @@
 // What the quiz promises a voter, proved for every race and every way that she could go on. None of
 // this runs.
+import ./labels { is_out, is_safe }
 import ./picking { Contest, divides, is_challenger, next_pick }
 import ./score { Answer, Issue, Remaining, best_score, possible_gain, score }
+import ./seats { Seats, is_leader, is_match }
 import ./verdict { can_catch, is_contested, judge, leads_alone }
 
 // `later` is the same quiz after the voter has done anything at all with the remaining statements.
@@ -125,6 +127,26 @@ pub proof fn safe_lead_is_settled(now: [Issue], candidates: [Text], leader: Text
   prove every rival in candidates { not can_catch(now, :unasked, rival, leader) } by {
     skips_only_add_gain(now, rival, leader)
   }
+}
+
+// However she answers what's unasked or skipped, someone who is "Safe" ends as a match.
+pub proof fn safe_ends_as_a_match(now: [Issue], later: [Issue], candidates: [Text], seats: Seats, id: Text) {
+  require continues(now, :unanswered, later)
+  claim if is_safe(now, candidates, seats, id) { is_match(later, candidates, seats, id) }
+}
+
+// And someone who "can't catch up" ends outside the seats, so neither a match nor tied.
+pub proof fn out_never_leads(now: [Issue], later: [Issue], candidates: [Text], seats: Seats, id: Text) {
+  require continues(now, :unanswered, later)
+  claim if is_out(now, candidates, seats, id) { not is_leader(later, candidates, seats, id) }
+}
+
+// Anyone else would reach all but fewer than N of today's leaders, if she sided with them from here on.
+pub proof fn others_can_catch_up(now: [Issue], candidates: [Text], seats: Seats, id: Text) {
+  require not is_out(now, candidates, seats, id)
+
+  spec later = siding_with(now, :unanswered, id)
+  claim candidates.count(leader => is_leader(now, candidates, seats, leader) and score(later, leader) > score(later, id)) < seats
 }
 
 // The best score that she's shown is one that the candidate can really get.

@@ -53,6 +53,7 @@ view StandingRow(standing: Standing, scale: Int, has_places: Bool) {
       </div>
       <p class="muted">
         <small class="range">"Worst {standing.points}, best {standing.best}"</small>
+        if standing.is_safe { <small class="success safe">"Safe"</small> }
         if standing.is_out { <small>"Can't catch up"</small> }
       </p>
     </div>

@@ -1,0 +1,49 @@
+// Whom the ranking calls "Safe", and who "can't catch up". Both take one rival at a time, and count
+// a skipped statement as remaining.
+import ./score { Issue, score }
+import ./seats { Lead, Seats, is_leader }
+import ./verdict { can_catch }
+
+// They have a point, and there's a seat for everyone who is level or ahead, as they are themselves,
+// or who could catch them.
+pub spec fn is_safe(issues: [Issue], candidates: [Text], seats: Seats, id: Str) -> Bool {
+  score(issues, id) > 0
+    and candidates.count(other => {
+      score(issues, other) >= score(issues, id) or can_catch(issues, :unanswered, other, id)
+    }) <= seats
+}
+
+// Enough leaders to fill the seats are ahead, and can't be caught by them.
+pub spec fn is_out(issues: [Issue], candidates: [Text], seats: Seats, id: Str) -> Bool {
+  candidates.count(other => {
+    is_leader(issues, candidates, seats, other)
+      and score(issues, other) > score(issues, id)
+      and not can_catch(issues, :unanswered, id, other)
+  }) >= seats
+}
+
+pub fn safe(issues: [Issue], candidates: [Text], seats: Seats) -> List<Text> {
+  claim every id in candidates { result.has(id) == is_safe(issues, candidates, seats, id) }
+
+  Lead(issues, candidates, seats).matches.filter(id => {
+    points = score(issues, id)
+    threats = candidates.count(other => {
+      score(issues, other) >= points or can_catch(issues, :unanswered, other, id)
+    })
+
+    threats <= seats
+  })
+}
+
+pub fn out(issues: [Issue], candidates: [Text], seats: Seats) -> List<Text> {
+  claim every id in candidates { result.has(id) == is_out(issues, candidates, seats, id) }
+
+  leaders = Lead(issues, candidates, seats).leaders
+  candidates.filter(id => {
+    points = score(issues, id)
+    not leaders.has(id)
+      and seats <= leaders.count(leader => {
+        score(issues, leader) > points and not can_catch(issues, :unanswered, id, leader)
+      })
+  })
+}

@@ -23,7 +23,7 @@ pub data Standing {
 }
 
 // `separates` has the names of the front-runners that the statement was picked for. It's empty if
-// she's only asked to see whether anyone matches her.
+// she's only asked to see whether anyone, or anyone else, matches her.
 pub data Question { statement: ShownStatement, separates: List<Text> }
 
 pub data Quiz {
@@ -118,7 +118,7 @@ pub spec fn Quiz.follows_from(
   opaque
 
   ids = nominees.map(it => it.id)
-  @verdict == judge(issues, ids)
+  @verdict == judge(issues, ids, @seats)
     and is_ranking(@standings, issues, nominees, @seats)
     and @full_marks == issues.sum(issue => issue.response.weight())
     and @answered == issues.count(issue => issue.response is :answered(_))
@@ -126,7 +126,7 @@ pub spec fn Quiz.follows_from(
     and @unasked == issues.count(issue => issue.response is :unasked)
     and (@question is not none) == (@verdict is :undecided)
     and if @question is some(question) {
-      next_pick(issues, ids) is some(pick)
+      next_pick(issues, ids, @seats) is some(pick)
         and pick.index < written.size
         and question.statement == written[pick.index]
     }
@@ -142,11 +142,15 @@ fn Quiz.new(
   require issues.size == written.size
   claim result.seats == seats and result.follows_from(issues, written, nominees)
 
-  verdict = judge(issues, nominees.map(it => it.id))
+  verdict = judge(issues, nominees.map(it => it.id), seats)
   Quiz {
     seats,
     verdict,
-    question: if verdict is :undecided { next_question(written, issues, nominees) } else { none },
+    question: if verdict is :undecided {
+      next_question(written, issues, nominees, seats)
+    } else {
+      none
+    },
     standings: rank(issues, nominees, seats),
     full_marks: issues.sum(issue => issue.response.weight()),
     answered: issues.count(issue => issue.response is :answered(_)),
@@ -157,8 +161,13 @@ fn Quiz.new(
   }
 }
 
-fn next_question(written: [ShownStatement], issues: [Issue], nominees: [Nominee]) -> Question? {
-  pick = try next_pick(issues, nominees.map(it => it.id))
+fn next_question(
+  written: [ShownStatement],
+  issues: [Issue],
+  nominees: [Nominee],
+  seats: Seats,
+) -> Question? {
+  pick = try next_pick(issues, nominees.map(it => it.id), seats)
   Question {
     statement: written[pick.index],
     separates: nominees.filter(it => pick.separates.has(it.id)).map(it => it.name),

@@ -43,7 +43,8 @@ test "a settled match reopens when a candidate's edit could overturn it" {
   play(() => {
     town = Town()
     settle_on_ann(town)
-    expect veras_quiz(town).verdict == :settled(id_of(town.moderator, "ann"))
+    expect veras_quiz(town).verdict is :settled
+    expect veras_quiz(town).standings.filter(it => it.lot is :matched).map(it => it.name) == ["Ann"]
     expect veras_quiz(town).question is none
 
     town.cy.send(Server.positions.mark(town.race, town.statement("Trees"), :disagree))

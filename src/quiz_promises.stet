@@ -5,7 +5,6 @@ import ./head_to_head
 import ./matching/promises { continues }
 import ./matching/score { Issue, score }
 import ./matching/seats { Seats, is_leader, is_match }
-import ./matching/verdict { is_first }
 import ./quiz { Quiz, Standing, are_as_saved }
 import ./state { State }
 import ./statements { ShownStatement }
@@ -104,7 +103,7 @@ spec fn is_borne_out(earlier: Quiz, later: Quiz) -> Bool {
         shown.points <= final.points <= shown.best
           and (not shown.is_safe or final.lot is :matched)
           and (not shown.is_out or (final.place > later.seats and final.lot is :neither))
-          and if earlier.verdict is :settled(leader) { (final.place == 1) == (final.id == leader) }
+          and (earlier.verdict is not :settled or final.lot == shown.lot)
       }
     }
   }
@@ -156,10 +155,6 @@ proof fn later_issues_bear_it_out(
   spec seats = shown.seats
   prove every one in shown.standings { ids.has(one.id) and one.is_true_of(now, ids, seats) }
   prove every one in final.standings { ids.has(one.id) and one.is_true_of(later, ids, seats) }
-  prove every one in final.standings { (one.place == 1) == is_first(later, ids, one.id) } by {
-    places_follow_points(one, one, later, ids, seats)
-  }
-
   prove every one in shown.standings { one.points <= score(later, one.id) <= one.best } by {
     promises.ends_between_worst_and_best(now, later, one.id)
   }
@@ -176,21 +171,14 @@ proof fn later_issues_bear_it_out(
     promises.out_never_leads(now, later, ids, seats, one.id)
   }
 
-  if shown.verdict is :settled(leader) {
-    prove ids.has(leader)
-    prove every rival in ids {
-      if rival != leader { score(later, rival) < score(later, leader) }
-    } by {
-      promises.settled_is_never_overturned(now, later, ids, leader, rival)
-    }
-  }
+  if shown.verdict is :settled { promises.settled_is_never_overturned(now, later, ids, seats) }
 }
 
 // More points always mean a better place, and equal points the same one.
 pub proof fn places_follow_points(one: Standing, other: Standing, now: [Issue], ids: [Text], seats: Seats) {
   require one.is_true_of(now, ids, seats) and other.is_true_of(now, ids, seats) and ids.has(one.id)
 
-  claim (one.place == 1) == is_first(now, ids, one.id)
+  claim (one.place <= seats) == is_leader(now, ids, seats, one.id)
   claim if one.points == other.points { one.place == other.place }
   claim if one.points > other.points { one.place < other.place }
 }

@@ -86,7 +86,7 @@ const admin_is_needed =
 
 fn veras_result(town: Town) -> List<Text> {
   shown = town.vera.send(Server.quiz.current(town.race))
-  expect shown.verdict == :settled(shown.standings[0].id)
+  expect shown.verdict is :settled and shown.standings[0].lot is :matched
   shown.standings.map(it => "{it.name} {it.points}")
 }
 

@@ -44,7 +44,7 @@ def check(log):
     began = time.monotonic()
     quiz = take_quiz(admin, race, platforms["Candidate 7"])
     print(f"{quiz['answered']} answers in {time.monotonic() - began:.2f} s")
-    assert "settled" in quiz["verdict"] and quiz["standings"][0]["name"] == "Candidate 7"
+    assert quiz["verdict"] == "settled" and quiz["standings"][0]["name"] == "Candidate 7"
     assert quiz["answered"] < STATEMENTS
 
 

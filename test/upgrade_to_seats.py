@@ -19,7 +19,8 @@ with running(Path(__file__).with_name("data_before_seats")):
     assert race["is_open"] and race["details"] == {"title": "Mayor", "summary": "", "seats": 1}
 
     veras = signed_in("vera@example.com").call("quiz/current", race_id=race["id"])
-    assert veras["verdict"] == {"settled": veras["standings"][0]["id"]}
+    assert veras["verdict"] == "settled"
+    assert [it["lot"] for it in veras["standings"]] == ["matched", "neither", "neither"]
     assert ranking(veras) == [("Ann", 1, 4, 8, False), ("Bo", 2, 0, 4, True), ("Cy", 2, 0, 4, True)]
 
     vals = signed_in("val@example.com").call("quiz/current", race_id=race["id"])

@@ -1,63 +1,77 @@
 // Picks the statement to ask next.
 import ./score { Issue, Stance, score }
-import ./verdict { can_catch, is_contested, is_first, leads }
+import ./seats { Lead, Seats, is_leader }
+import ./verdict { can_catch, challenges, is_challenger }
 
 // `index` is the issue's position, and `separates` has the front-runners that it was picked for.
-// That's empty if it's only asked to see whether anyone matches her.
+// That's empty if it's only asked to see whether anyone, or anyone else, matches her.
 pub data Pick { index: Int, separates: List<Text> }
 
 // Call this only while the verdict is undecided. promises.stet proves what it picks.
-pub fn next_pick(issues: [Issue], candidates: [Text]) -> Pick? {
-  if not is_contested(issues, candidates) {
-    return Pick { index: try issues.find_where(it => it.could_score(candidates)), separates: [] }
+pub fn next_pick(issues: [Issue], candidates: [Text], seats: Seats) -> Pick? {
+  contest = Contest(issues, candidates, seats)
+  if contest.front_runners.is_empty() {
+    without_points = candidates.filter(id => score(issues, id) == 0)
+    index = try issues.find_where(it => it.could_score(:unasked, without_points))
+    return Pick { index, separates: [] }
   }
 
-  contest = Contest(issues, candidates)
   Pick { index: try contest.next_issue(issues), separates: contest.front_runners }
 }
 
-// The candidates whom the quiz still has to tell apart. `in_reach` has the leaders and all who
-// could catch one, and `front_runners` has the leaders and just the nearest of those.
+// The candidates whom the quiz still has to tell apart. `in_reach` has the leaders and the
+// challengers, and `front_runners` has just those of them who are closest to changing her result.
+// That's nobody if there's no challenger.
 pub data Contest { front_runners: List<Text>, in_reach: List<Text> }
 
-// The statements that haven't been asked could let them catch a leader.
-pub spec fn is_challenger(issues: [Issue], candidates: [Text], id: Str) -> Bool {
-  any leader in candidates {
-    is_first(issues, candidates, leader) and can_catch(issues, :unasked, id, leader)
+// They're a challenger, and no challenger has more points.
+pub spec fn is_nearest(issues: [Issue], candidates: [Text], seats: Seats, id: Str) -> Bool {
+  is_challenger(issues, candidates, seats, :unasked, id) and every other in candidates {
+    not is_challenger(issues, candidates, seats, :unasked, other)
+      or score(issues, other) <= score(issues, id)
   }
 }
 
-pub fn Contest.new(issues: [Issue], candidates: [Text]) -> Contest {
+// They're a leader whom one of the nearest challengers could catch.
+pub spec fn is_chased(issues: [Issue], candidates: [Text], seats: Seats, id: Str) -> Bool {
+  is_leader(issues, candidates, seats, id) and any rival in candidates {
+    is_nearest(issues, candidates, seats, rival) and can_catch(issues, :unasked, rival, id)
+  }
+}
+
+pub fn Contest.new(issues: [Issue], candidates: [Text], seats: Seats) -> Contest {
   claim every id: Text {
     result.in_reach.has(id)
       == (candidates.has(id)
-        and (is_first(issues, candidates, id) or is_challenger(issues, candidates, id)))
+        and (is_leader(issues, candidates, seats, id)
+          or is_challenger(issues, candidates, seats, :unasked, id)))
   }
 
   claim every id: Text {
-    is_nearest = is_challenger(issues, candidates, id) and every other in candidates {
-      not is_challenger(issues, candidates, other) or score(issues, other) <= score(issues, id)
+    is_level_with_lowest = any lowest in candidates {
+      is_chased(issues, candidates, seats, lowest)
+        and score(issues, lowest) == score(issues, id)
+        and every other in candidates {
+          not is_chased(issues, candidates, seats, other)
+            or score(issues, other) >= score(issues, lowest)
+        }
     }
 
     result.front_runners.has(id)
-      == (candidates.has(id) and (is_first(issues, candidates, id) or is_nearest))
+      == (candidates.has(id)
+        and (is_nearest(issues, candidates, seats, id) or is_level_with_lowest))
   }
 
-  leaders = candidates.filter(id => leads(issues, candidates, id))
-  challengers =
-    candidates.filter(id => leaders.any(leader => can_catch(issues, :unasked, id, leader)))
-  prove every id: Text {
-    leaders.has(id) == (candidates.has(id) and is_first(issues, candidates, id))
-  }
-
-  prove every id: Text {
-    challengers.has(id) == (candidates.has(id) and is_challenger(issues, candidates, id))
-  }
-
+  lead = Lead(issues, candidates, seats)
+  challengers = candidates.filter(id => challenges(issues, lead, :unasked, id))
   nearest_score = challengers.map(id => score(issues, id)).max()
-  in_reach = candidates.filter(id => leaders.has(id) or challengers.has(id))
-  front_runners = in_reach.filter(id => leaders.has(id) or nearest_score == score(issues, id))
-  Contest { front_runners, in_reach }
+  nearest = challengers.filter(id => nearest_score == score(issues, id))
+  chased = lead.leaders.filter(leader => nearest.any(id => can_catch(issues, :unasked, id, leader)))
+  lowest_score = chased.map(id => score(issues, id)).min()
+  Contest {
+    front_runners: candidates.filter(id => nearest.has(id) or lowest_score == score(issues, id)),
+    in_reach: candidates.filter(id => lead.leaders.has(id) or challengers.has(id)),
+  }
 }
 
 // Returns the position of the unasked issue that best separates the front-runners. Of several that

@@ -1,7 +1,9 @@
 import ./score { four_candidates, issues_of }
 import ./verdict { FewRows, judge, three }
 
-fn pick(rows: [Str]) -> Int? { next_pick(issues_of(rows), four_candidates)?.index }
+fn pick(rows: [Str], seats: Seats = 1) -> Int? {
+  next_pick(issues_of(rows), four_candidates, seats)?.index
+}
 
 test "the first statement is the one that splits the field most evenly" {
   expect pick(["? ++++", "? +++-", "? ++--", "? +-+-"]) == 2
@@ -21,7 +23,7 @@ test "a lone leader is set against the nearest challenger" {
 
 test "a runner-up who can't catch the leader gives way to someone who can" {
   issues = issues_of(["a ++--", "a +---", "? ++-.", "? +.++"])
-  expect Contest(issues, four_candidates).front_runners == ["ann", "cy"]
+  expect Contest(issues, four_candidates, 1).front_runners == ["ann", "cy"]
 }
 
 test "of two that separate the leaders, the one that also splits the rest is asked" {
@@ -33,12 +35,27 @@ test "if nobody can be separated, the oldest that's unasked and has a position i
   expect pick(["? ++++", "? +++."]) == 1
 }
 
+test "with several seats, the last one is fought over before the first" {
+  rows = ["A ++--", "A +---", "? -+++", "? -+++", "? ++--"]
+  expect pick(rows, seats: 1) == 2 and pick(rows, seats: 2) == 4
+}
+
+test "a challenger who can't catch the last leader is set against a higher one" {
+  issues = issues_of(["a ++--", "a +---", "? -++."])
+  expect Contest(issues, four_candidates, 2)
+    == Contest { front_runners: ["ann", "cy"], in_reach: ["ann", "bo", "cy"] }
+}
+
+test "with a seat empty and no challenger, a match's own positions aren't asked about" {
+  expect pick(["a +---", "? +...", "? ++++"], seats: 2) == 2
+}
+
 test "an undecided quiz parts a leader from someone in reach, or else looks for a first point" (
   rows: FewRows,
 ) {
   issues = rows.map(row => row.issue())
-  if judge(issues, three) is not :undecided { return }
-  picked = next_pick(issues, three) else panic("nothing to ask")
+  if judge(issues, three, 1) is not :undecided { return }
+  picked = next_pick(issues, three, 1) else panic("nothing to ask")
   if picked.separates.is_empty() {
     expect three.all(id => score(issues, id) == 0)
     expect rows.all(row => row.response is not :unasked or row.ann == row.bo == row.cy)
@@ -46,9 +63,9 @@ test "an undecided quiz parts a leader from someone in reach, or else looks for 
     return
   }
 
-  (contest, stances) = (Contest(issues, three), issues[picked.index].stances)
+  (contest, stances) = (Contest(issues, three, 1), issues[picked.index].stances)
   expect three.any(id => {
-    leads(issues, three, id)
+    three.all(other => score(issues, other) <= score(issues, id))
       and contest.in_reach.any(other => stances.get(other) != stances.get(id))
   })
 }

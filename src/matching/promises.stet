@@ -1,10 +1,10 @@
 // What the quiz promises a voter, proved for every race and every way that she could go on. None of
 // this runs.
 import ./labels { is_out, is_safe }
-import ./picking { Contest, divides, is_challenger, next_pick }
+import ./picking { Contest, divides, next_pick }
 import ./score { Answer, Issue, Remaining, best_score, possible_gain, score }
-import ./seats { Seats, is_leader, is_match }
-import ./verdict { can_catch, is_contested, judge, leads_alone }
+import ./seats { Seats, is_leader, is_match, lot_of }
+import ./verdict { is_challenger, judge }
 
 // `later` is the same quiz after the voter has done anything at all with the remaining statements.
 pub spec fn continues(now: [Issue], remaining: Remaining, later: [Issue]) -> Bool {
@@ -23,110 +23,67 @@ pub proof fn ends_between_worst_and_best(now: [Issue], later: [Issue], candidate
   if now.size > 0 { ends_between_worst_and_best(now[1..], later[1..], candidate) }
 }
 
-// However the voter answers what's unasked or skipped, a settled leader stays ahead of everyone.
-pub proof fn settled_is_never_overturned(
-  now: [Issue],
-  later: [Issue],
-  candidates: [Text],
-  leader: Text,
-  rival: Text,
-) {
-  require judge(now, candidates) == :settled(leader) and continues(now, :unanswered, later)
-  require candidates.has(rival) and rival != leader
-  claim score(later, rival) < score(later, leader)
-
-  gain_is_limited(now, :unanswered, later, rival, leader)
+// The same candidates match, and the same are tied.
+pub spec fn has_same_result(now: [Issue], later: [Issue], candidates: [Text], seats: Seats) -> Bool {
+  every id in candidates { lot_of(later, candidates, seats, id) == lot_of(now, candidates, seats, id) }
 }
 
-// Once the quiz has stopped, what it didn't ask couldn't have let anyone pass or join a leader.
-pub proof fn never_stops_early(
-  now: [Issue],
-  later: [Issue],
-  candidates: [Text],
-  leader: Text,
-  rival: Text,
-) {
-  require judge(now, candidates) is not :undecided and continues(now, :unasked, later)
-  require candidates.has(leader) and candidates.has(rival)
-  require every other in candidates { score(now, other) <= score(now, leader) }
-  claim score(later, rival) <= score(later, leader)
-  claim if score(now, rival) < score(now, leader) { score(later, rival) < score(later, leader) }
+// However the voter answers what's unasked or skipped, no settled match is added, dropped or tied.
+pub proof fn settled_is_never_overturned(now: [Issue], later: [Issue], candidates: [Text], seats: Seats) {
+  require judge(now, candidates, seats) is :settled and continues(now, :unanswered, later)
+  claim has_same_result(now, later, candidates, seats)
+}
 
-  gain_is_limited(now, :unasked, later, rival, leader)
+// Once the quiz has stopped, what it didn't ask couldn't have changed her result.
+pub proof fn never_stops_early(now: [Issue], later: [Issue], candidates: [Text], seats: Seats) {
+  require judge(now, candidates, seats) is not :undecided and continues(now, :unasked, later)
+  claim has_same_result(now, later, candidates, seats)
 }
 
 // She's told "No match" only if no answers to what she hasn't been asked could earn anyone a point.
-pub proof fn no_match_is_never_early(now: [Issue], later: [Issue], candidates: [Text], id: Text) {
-  require judge(now, candidates) is :no_match and continues(now, :unasked, later)
+pub proof fn no_match_is_never_early(now: [Issue], later: [Issue], candidates: [Text], seats: Seats, id: Text) {
+  require judge(now, candidates, seats) is :no_match and continues(now, :unasked, later)
   require candidates.has(id)
   claim score(later, id) == 0
 }
 
-// Once someone has a point, `judge` claims to go on, or to say just "ahead", only while someone
-// `can_catch` a leader. This shows that they really can: if the voter sides with them from here on,
-// they gain ground, and end level or in front.
-pub proof fn can_really_catch(now: [Issue], remaining: Remaining, leader: Text, rival: Text) {
-  require can_catch(now, remaining, rival, leader)
-
-  spec later = siding_with(now, remaining, rival)
-  claim continues(now, remaining, later)
-  claim score(later, rival) >= score(later, leader)
-  claim score(later, rival) - score(later, leader) > score(now, rival) - score(now, leader)
-
-  gain_is_reached(now, remaining, rival, leader)
+// There's a candidate such that siding with them on all that remains would change her result.
+pub spec fn would_change(now: [Issue], candidates: [Text], seats: Seats, remaining: Remaining) -> Bool {
+  any rival in candidates {
+    later = siding_with(now, remaining, rival)
+    continues(now, remaining, later) and not has_same_result(now, later, candidates, seats)
+  }
 }
 
-// No question is wasted: while the lead could change, she's asked one on which two front-runners
-// differ.
-pub proof fn question_tells_front_runners_apart(now: [Issue], candidates: [Text]) {
-  require is_contested(now, candidates)
+// The quiz goes on, or says "Not settled", only while some answers really would change her result.
+pub proof fn never_doubts_for_nothing(now: [Issue], candidates: [Text], seats: Seats) {
+  claim if judge(now, candidates, seats) is :undecided { would_change(now, candidates, seats, :unasked) }
+  claim if judge(now, candidates, seats) is :unsettled { would_change(now, candidates, seats, :unanswered) }
+}
 
-  spec contest = Contest(now, candidates)
-  claim next_pick(now, candidates) is some(pick)
+// No question is wasted: while there's a challenger, she's asked one on which two front-runners
+// differ.
+pub proof fn question_tells_front_runners_apart(now: [Issue], candidates: [Text], seats: Seats) {
+  require any id in candidates { is_challenger(now, candidates, seats, :unasked, id) }
+
+  spec contest = Contest(now, candidates, seats)
+  claim next_pick(now, candidates, seats) is some(pick)
     and contest.next_issue(now) == pick.index
     and pick.separates == contest.front_runners
     and divides(now[pick.index], pick.separates)
-
-  spec challengers = candidates.filter(id => is_challenger(now, candidates, id))
-  prove any id in candidates { is_challenger(now, candidates, id) }
-  prove not challengers.is_empty()
-  if challengers.max_by(id => score(now, id)) is some(nearest) {
-    prove is_challenger(now, candidates, nearest)
-    prove contest.front_runners.has(nearest)
-    prove any leader in contest.front_runners { can_catch(now, :unasked, nearest, leader) }
-    prove any issue in now {
-      issue.response is :unasked and divides(issue, contest.front_runners)
-    }
-  }
 }
 
-// If the quiz goes on otherwise, she's asked the first unasked one on which anyone has a position.
-pub proof fn question_could_earn_the_first_point(now: [Issue], candidates: [Text]) {
-  require judge(now, candidates) is :undecided and not is_contested(now, candidates)
+// If the quiz goes on otherwise, she's asked the first unasked one on which someone without a point
+// has a position.
+pub proof fn question_could_earn_a_first_point(now: [Issue], candidates: [Text], seats: Seats) {
+  require judge(now, candidates, seats) is :undecided
+  require every id in candidates { not is_challenger(now, candidates, seats, :unasked, id) }
 
-  claim next_pick(now, candidates) is some(pick)
+  spec without_points = candidates.filter(id => score(now, id) == 0)
+  claim next_pick(now, candidates, seats) is some(pick)
     and pick.separates.is_empty()
-    and now[pick.index].could_score(candidates)
-    and every i in 0..pick.index { not now[i].could_score(candidates) }
-}
-
-// A lead that would survive even her siding with any one rival on all the rest is called settled.
-pub proof fn safe_lead_is_settled(now: [Issue], candidates: [Text], leader: Text) {
-  require leads_alone(now, candidates, leader)
-  require every rival in candidates {
-    later = siding_with(now, :unanswered, rival)
-    rival == leader or score(later, rival) < score(later, leader)
-  }
-
-  claim judge(now, candidates) == :settled(leader)
-
-  prove every rival in candidates { not can_catch(now, :unanswered, rival, leader) } by {
-    gain_is_reached(now, :unanswered, rival, leader)
-  }
-
-  prove every rival in candidates { not can_catch(now, :unasked, rival, leader) } by {
-    skips_only_add_gain(now, rival, leader)
-  }
+    and now[pick.index].could_score(:unasked, without_points)
+    and every i in 0..pick.index { not now[i].could_score(:unasked, without_points) }
 }
 
 // However she answers what's unasked or skipped, someone who is "Safe" ends as a match.
@@ -175,11 +132,6 @@ pub proof fn gain_is_reached(now: [Issue], remaining: Remaining, rival: Str, lea
     == score(now, rival) - score(now, leader) + possible_gain(now, remaining, rival, leader)
 
   if now.size > 0 { gain_is_reached(now[1..], remaining, rival, leader) }
-}
-
-proof fn skips_only_add_gain(now: [Issue], rival: Str, leader: Str) {
-  claim possible_gain(now, :unasked, rival, leader)
-    <= possible_gain(now, :unanswered, rival, leader)
 }
 
 // No answers gain a rival more than `possible_gain`.

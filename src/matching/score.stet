@@ -48,11 +48,11 @@ pub fn Issue.can_favor(self, rival: Str, leader: Str) -> Bool {
   @stances.has(rival) and @stances.get(rival) != @stances.get(leader)
 }
 
-// Whether she has yet to be asked it, and some answer would earn one of them points.
-pub fn Issue.could_score(self, candidates: [Text]) -> Bool {
-  claim result == (@response is :unasked and any id in candidates { @stances.has(id) })
+// Whether it remains, and some answer would earn one of them points.
+pub fn Issue.could_score(self, remaining: Remaining, candidates: [Text]) -> Bool {
+  claim result == (@response.is_among(remaining) and any id in candidates { @stances.has(id) })
 
-  @response is :unasked and candidates.any(id => @stances.has(id))
+  @response.is_among(remaining) and candidates.any(id => @stances.has(id))
 }
 
 // Points are never lost, and the voter may skip the rest, so this is also the worst possible score.

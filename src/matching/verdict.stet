@@ -1,31 +1,15 @@
 // Decides whether a quiz is over, and what its result may be called.
 import ./score { Issue, Remaining, possible_gain, score }
+import ./seats { Lead, Seats, is_leader, is_match, lot_of }
 
 pub type Verdict =
-  // The statements that haven't been asked could still change who leads, or earn the first point.
+  // The statements that haven't been asked could still change her result.
   | undecided
-  | settled(leader: Text)
-  // The leader can be caught only if the voter goes back to what she skipped.
-  | ahead(leader: Text)
+  | settled
+  // She has a match and no tie, and that can change only if she goes back to what she skipped.
+  | unsettled
   | tied
   | no_match  // Nobody has a point, and nothing that's unasked could earn one.
-
-// Nobody has more points.
-pub spec fn is_first(issues: [Issue], candidates: [Text], id: Str) -> Bool {
-  every other in candidates { score(issues, other) <= score(issues, id) }
-}
-
-// They have a point, and more than anyone else.
-pub spec fn leads_alone(issues: [Issue], candidates: [Text], id: Text) -> Bool {
-  candidates.has(id)
-    and score(issues, id) > 0
-    and every other in candidates { other == id or score(issues, other) < score(issues, id) }
-}
-
-pub fn leads(issues: [Issue], candidates: [Text], candidate: Str) -> Bool {
-  points = score(issues, candidate)
-  candidates.all(other => score(issues, other) <= points)
-}
 
 // Whether `rival` could still draw level with `leader`, or pass them if the two are level now.
 pub fn can_catch(issues: [Issue], remaining: Remaining, rival: Str, leader: Str) -> Bool {
@@ -33,58 +17,72 @@ pub fn can_catch(issues: [Issue], remaining: Remaining, rival: Str, leader: Str)
   gain > 0 and score(issues, rival) + gain >= score(issues, leader)
 }
 
-fn is_safe(issues: [Issue], candidates: [Text], remaining: Remaining, leader: Str) -> Bool {
-  not candidates.any(rival => can_catch(issues, remaining, rival, leader))
+// They aren't a match, and the remaining statements could let them catch a leader.
+pub spec fn is_challenger(
+  issues: [Issue],
+  candidates: [Text],
+  seats: Seats,
+  remaining: Remaining,
+  id: Str,
+) -> Bool {
+  not is_match(issues, candidates, seats, id) and any leader in candidates {
+    is_leader(issues, candidates, seats, leader) and can_catch(issues, remaining, id, leader)
+  }
 }
 
-// Whether the statements that haven't been asked could change who leads.
-pub fn is_contested(issues: [Issue], candidates: [Text]) -> Bool {
-  claim result == any first in candidates {
-    (every other in candidates { score(issues, other) <= score(issues, first) })
-      and any rival in candidates { can_catch(issues, :unasked, rival, first) }
+pub fn challenges(issues: [Issue], lead: Lead, remaining: Remaining, id: Text) -> Bool {
+  not lead.matches.has(id) and lead.leaders.any(leader => can_catch(issues, remaining, id, leader))
+}
+
+// A leader without a point is one for whom a seat is empty.
+pub spec fn could_fill_a_seat(
+  issues: [Issue],
+  candidates: [Text],
+  seats: Seats,
+  remaining: Remaining,
+  id: Str,
+) -> Bool {
+  is_leader(issues, candidates, seats, id)
+    and score(issues, id) == 0
+    and any issue in issues { issue.response.is_among(remaining) and issue.stances.has(id) }
+}
+
+// Whether some answers to the remaining statements would change her result. This looks at just two
+// candidates at a time, and promises.stet proves that it's exact all the same.
+pub fn could_change(
+  issues: [Issue],
+  candidates: [Text],
+  seats: Seats,
+  remaining: Remaining,
+) -> Bool {
+  claim result == any id in candidates {
+    is_challenger(issues, candidates, seats, remaining, id)
+      or could_fill_a_seat(issues, candidates, seats, remaining, id)
   }
 
-  candidates.any(
-    id => leads(issues, candidates, id) and not is_safe(issues, candidates, :unasked, id)
-  )
+  lead = Lead(issues, candidates, seats)
+  without_points = lead.leaders.filter(id => score(issues, id) == 0)
+  issues.any(issue => issue.could_score(remaining, without_points))
+    or candidates.any(id => challenges(issues, lead, remaining, id))
 }
 
-pub fn judge(issues: [Issue], candidates: [Text]) -> Verdict {
-  spec awaits_first_point = (every id in candidates { score(issues, id) == 0 })
-    and any issue in issues { issue.could_score(candidates) }
-  claim (result is :undecided) == (is_contested(issues, candidates) or awaits_first_point)
-
+pub fn judge(issues: [Issue], candidates: [Text], seats: Seats) -> Verdict {
+  spec has_tie = any id in candidates { lot_of(issues, candidates, seats, id) is :tied }
+  spec has_match = any id in candidates { is_match(issues, candidates, seats, id) }
+  claim (result is :undecided) == could_change(issues, candidates, seats, :unasked)
   claim match result {
     :undecided => any issue in issues { issue.response is :unasked }
-    :settled(leader) => leads_alone(issues, candidates, leader)
-      and every rival in candidates { not can_catch(issues, :unanswered, rival, leader) }
-    :ahead(leader) => leads_alone(issues, candidates, leader)
-      and any rival in candidates { can_catch(issues, :unanswered, rival, leader) }
-    :tied => any first in candidates {
-      is_first(issues, candidates, first)
-        and score(issues, first) > 0
-        and any other in candidates { other != first and is_first(issues, candidates, other) }
-    }
+    :settled =>
+      has_match and not has_tie and not could_change(issues, candidates, seats, :unanswered)
+    :unsettled => has_match and not has_tie and could_change(issues, candidates, seats, :unanswered)
+    :tied => has_tie
     :no_match => every id in candidates { score(issues, id) == 0 }
   }
 
-  if is_contested(issues, candidates) { return :undecided }
+  if could_change(issues, candidates, seats, :unasked) { return :undecided }
 
-  proof someone_is_first(issues, candidates)
-  leader = candidates.first_where(id => leads(issues, candidates, id)) else return :no_match
-  top = score(issues, leader)
-  if top == 0 {
-    return if issues.any(issue => issue.could_score(candidates)) { :undecided } else { :no_match }
-  }
-
-  if candidates.any(id => id != leader and score(issues, id) == top) { return :tied }
-  if is_safe(issues, candidates, :unanswered, leader) { :settled(leader) } else { :ahead(leader) }
-}
-
-proof fn someone_is_first(issues: [Issue], candidates: [Text]) {
-  claim candidates.is_empty() or any id in candidates { is_first(issues, candidates, id) }
-
-  if candidates.max_by(id => score(issues, id)) is some(top) {
-    prove is_first(issues, candidates, top)
-  }
+  lead = Lead(issues, candidates, seats)
+  if not lead.tied.is_empty() { return :tied }
+  if lead.matches.is_empty() { return :no_match }
+  if could_change(issues, candidates, seats, :unanswered) { :unsettled } else { :settled }
 }

@@ -3,42 +3,66 @@ import ./score { Answer, Response, Stance, issues_of }
 const two: List<Text> = ["ann", "bo"]
 pub const three: List<Text> = ["ann", "bo", "cy"]
 
+// The verdict in a race with one seat, and whom she matches.
+fn verdict_on(issues: [Issue], candidates: [Text]) -> (Verdict, List<Text>) {
+  (judge(issues, candidates, 1), Lead(issues, candidates, 1).matches)
+}
+
 test "a lead is settled only once a doubled answer couldn't even level it" {
-  expect judge(issues_of(["A +-", "? +-"]), two) is :undecided
-  expect judge(issues_of(["A +-", "a +-", "? +-"]), two) == :settled("ann")
+  expect judge(issues_of(["A +-", "? +-"]), two, 1) is :undecided
+  expect verdict_on(issues_of(["A +-", "a +-", "? +-"]), two) == (:settled, ["ann"])
 }
 
 test "statements on which the candidates agree don't keep the quiz going" {
-  expect judge(issues_of(["d +-", "? ++", "? --", "? .+"]), two) == :settled("bo")
+  expect verdict_on(issues_of(["d +-", "? ++", "? --", "? .+"]), two) == (:settled, ["bo"])
 }
 
 test "a candidate in last place can keep the quiz going" {
-  expect judge(issues_of(["a ++-", "a +--", "? ++-"]), three) is :undecided
+  expect judge(issues_of(["a ++-", "a +--", "? ++-"]), three, 1) is :undecided
 }
 
 test "a leader's silence is a gap that a rival can use" {
-  expect judge(issues_of(["a +-", "? .+"]), two) is :undecided
+  expect judge(issues_of(["a +-", "? .+"]), two, 1) is :undecided
 }
 
 test "a leader is only ahead while a skipped statement could overturn them" {
-  expect judge(issues_of(["a +-", "s +-"]), two) == :ahead("ann")
-  expect judge(issues_of(["a +-", "A +-", "s +-", "? +-"]), two) == :ahead("ann")
-  expect judge(issues_of(["a +-", "A +-", "s +-"]), two) == :settled("ann")
+  expect verdict_on(issues_of(["a +-", "s +-"]), two) == (:unsettled, ["ann"])
+  expect verdict_on(issues_of(["a +-", "A +-", "s +-", "? +-"]), two) == (:unsettled, ["ann"])
+  expect verdict_on(issues_of(["a +-", "A +-", "s +-"]), two) == (:settled, ["ann"])
 }
 
 test "leaders whom nothing left can separate are tied" {
-  expect judge(issues_of(["A ++-", "a ++-", "? ++-"]), three) is :tied
+  expect judge(issues_of(["A ++-", "a ++-", "? ++-"]), three, 1) is :tied
 }
 
 test "nobody is a match without a point" {
-  expect judge(issues_of([each("s +-", "a -.", "? ..")]), two) is :no_match
-  expect judge([], two) is :no_match and judge(issues_of(["? +-"]), []) is :no_match
+  expect judge(issues_of([each("s +-", "a -.", "? ..")]), two, 1) is :no_match
+  expect judge([], two, 1) is :no_match and judge(issues_of(["? +-"]), [], 1) is :no_match
 }
 
 test "while nobody has a point, only a running candidate's unasked position keeps the quiz going" {
-  expect judge(issues_of(["d ++", "s +-", "? --"]), two) is :undecided
-  expect judge(issues_of(["? +"]), ["ann"]) is :undecided
-  expect judge(issues_of([each("s ++", "? ..+")]), two) is :no_match
+  expect judge(issues_of(["d ++", "s +-", "? --"]), two, 1) is :undecided
+  expect judge(issues_of(["? +"]), ["ann"], 1) is :undecided
+  expect judge(issues_of([each("s ++", "? ..+")]), two, 1) is :no_match
+}
+
+// ## With several seats
+
+test "matches that could only swap places are settled" {
+  issues = issues_of(["A ++-", "A ++-", "? +-+"])
+  expect judge(issues, three, 1) is :undecided and judge(issues, three, 2) is :settled
+}
+
+test "a tie for the last seat keeps the quiz going if it could break, or reach a match" {
+  expect judge(issues_of(["a +++", "a +--", "? ++-"]), three, 2) is :undecided
+  expect judge(issues_of(["a +++", "a +--", "? -++"]), three, 2) is :undecided
+  expect judge(issues_of(["a +++", "A +--", "a +--", "? -++"]), three, 2) is :tied
+}
+
+test "an empty seat keeps the quiz going just while someone could fill it" {
+  expect judge(issues_of(["a +-", "? ++"]), two, each(2, 10)) is :undecided
+  expect judge(issues_of(["a +-", "s ++"]), two, each(2, 10)) is :unsettled
+  expect judge(issues_of(["a +-", "? +."]), two, each(2, 10)) is :settled
 }
 
 // ## Against a model that tries every way of going on
@@ -84,17 +108,17 @@ fn model_always_ends_in(winners: List<Text>, rows: [Row], open: [Response]) -> B
 }
 
 test "the verdict agrees with trying every way of going on" (rows: FewRows) {
-  verdict = judge(rows.map(row => row.issue()), three)
+  verdict = verdict_on(rows.map(row => row.issue()), three)
   winners = model_winners(rows)
   if not model_always_ends_in(winners, rows, [:unasked]) {
-    expect verdict is :undecided
+    expect verdict.0 is :undecided
   } else if winners.is_empty() {
-    expect verdict is :no_match
+    expect verdict.0 is :no_match
   } else if winners.size > 1 {
-    expect verdict is :tied
+    expect verdict.0 is :tied
   } else if model_always_ends_in(winners, rows, [:unasked, :skipped]) {
-    expect verdict == :settled(winners[0])
+    expect verdict == (:settled, winners)
   } else {
-    expect verdict == :ahead(winners[0])
+    expect verdict == (:unsettled, winners)
   }
 }

@@ -23,8 +23,8 @@ pub view Outcome(current: Quiz) {
 pub view VerdictBadge(verdict: Verdict) {
   match verdict {
     :undecided => <span class="badge">"In progress"</span>
-    :settled(_) => <span class="badge success">"Settled"</span>
-    :ahead(_) => <span class="badge warning">"Not settled"</span>
+    :settled => <span class="badge success">"Settled"</span>
+    :unsettled => <span class="badge warning">"Not settled"</span>
     :tied => <span class="badge">"A tie"</span>
     :no_match => <span class="badge">"No match"</span>
   }
@@ -33,8 +33,8 @@ pub view VerdictBadge(verdict: Verdict) {
 pub fn headline(current: Quiz) -> Text {
   leaders = locale.list(current.standings.filter(it => it.place == 1).map(it => it.name))
   match current.verdict {
-    :settled(_) => "{leaders} is your closest match"
-    :ahead(_) => "{leaders} is ahead"
+    :settled => "{leaders} is your closest match"
+    :unsettled => "{leaders} is ahead"
     :tied => "{leaders} are tied"
     :no_match | :undecided => "Nobody matches you yet"
   }
@@ -43,10 +43,10 @@ pub fn headline(current: Quiz) -> Text {
 fn explanation(current: Quiz) -> Str {
   has_skips = current.skipped > 0
   match current.verdict {
-    :settled(_) if has_skips or current.unasked > 0 =>
+    :settled if has_skips or current.unasked > 0 =>
       "However you answered the rest, even counting them double, nobody could catch up."
-    :settled(_) => "You've answered every statement, and nobody agrees with you more."
-    :ahead(_) => "There's nothing more worth asking. But if you go back to what you skipped, someone could still catch up."
+    :settled => "You've answered every statement, and nobody agrees with you more."
+    :unsettled => "There's nothing more worth asking. But if you go back to what you skipped, someone could still catch up."
     :tied if has_skips =>
       "Nothing that's left to ask separates them. You can still go back to what you skipped."
     :tied => "Nothing that's left to ask separates them."

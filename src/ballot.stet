@@ -8,6 +8,7 @@ pub data BallotRace {
   key id: Text,
   title: Text,
   summary: Text,
+  seats: Int,
   is_open: Bool,
   nominees: List<Nominee>,
   is_running: Bool,  // Whether the user is one of them.
@@ -18,6 +19,7 @@ fn shown(db: State, user: User, id: Str, saved: Race) -> BallotRace {
     id,
     title: saved.title,
     summary: saved.summary,
+    seats: saved.seats,
     is_open: saved.is_open,
     nominees: candidates.in_race(db, id),
     is_running: access.is_running(db, user, id),

@@ -13,7 +13,7 @@ pub const double = "This matters to me: count it double"
 
 pub fn open_quiz(town: Town) -> BrowserTab { town.vera.open_tab("/races/{town.race}") }
 pub fn asked(tab: BrowserTab) -> Text { tab.texts(css(".question h2")).join("") }
-fn outcome(tab: BrowserTab) -> List<Text> { tab.texts(css(".outcome .badge, .outcome h2")) }
+pub fn outcome(tab: BrowserTab) -> List<Text> { tab.texts(css(".outcome .badge, .outcome h2")) }
 
 test "a voter answers until her match is settled, and isn't asked the rest" {
   play(() => {
@@ -179,7 +179,7 @@ test "the quiz moves on, even if an earlier statement is removed while her answe
 
 const looking = "Asked to see whether anyone matches you"
 
-fn why(tab: BrowserTab) -> Text { tab.texts(css(".why")).join("") }
+pub fn why(tab: BrowserTab) -> Text { tab.texts(css(".why")).join("") }
 fn points(tab: BrowserTab) -> List<Text> { tab.texts(css(".standing .points")) }
 
 test "with candidates who stand the same, she's asked the oldest until they have a point" {

@@ -16,6 +16,7 @@ pub const topics: List<Text> = ["Parks", "Buses", "Homes", "Taxes", "Bikes", "Tr
 pub const agree: Response = :answered(Answer { stance: :agree })
 pub const disagree: Response = :answered(Answer { stance: :disagree })
 pub const agree_double: Response = :answered(Answer { stance: :agree, is_double: true })
+pub const disagree_double: Response = :answered(Answer { stance: :disagree, is_double: true })
 
 pub data Town {
   moderator: TestClient,

@@ -5,16 +5,19 @@ import /src/ballot { BallotRace }
 import /src/positions
 import /src/quiz
 import ./layout { Shell }
+import ./race_layout { VoteFor }
 import ./voter/outcome { VerdictBadge, headline }
+import ./voter/slate { Slate }
 
 view BallotScreen() at "/" in Shell {
   live races = await Server.ballot.list()
   live is_moderator = await Server.account.is_moderator()
+  live sought = if @races.any(race => race.seats > 1) { "candidates" } else { "candidate" }
 
   <title>"Your ballot"</title>
   <hgroup>
     <h1>"Your ballot"</h1>
-    <p>"Pick a race. You'll only be asked what it takes to find your closest candidate."</p>
+    <p>"Pick a race. You'll only be asked what it takes to find your closest {@sought}."</p>
   </hgroup>
   if @races.is_empty() {
     <div class="empty">
@@ -31,6 +34,7 @@ view RaceCard(race: BallotRace) {
   <div class="card stack race">
     <div class="row">
       <h2>{race.title}</h2>
+      <VoteFor seats={race.seats}/>
       if not race.is_open { <span class="badge">"Closed to voters"</span> }
     </div>
     <p class="muted">{race.summary}</p>
@@ -70,7 +74,7 @@ view Progress(race_id: Text) {
         class="button primary"
         href="/races/{race_id}"
       >
-        "Find your match"
+        if current.seats > 1 { "Find your matches" } else { "Find your match" }
       </a>
       some(current) if current.verdict is :undecided => {
         <p>"{current.answered} answered so far"</p>
@@ -78,6 +82,7 @@ view Progress(race_id: Text) {
       }
       some(current) => {
         <p><VerdictBadge verdict={current.verdict}/>" " <strong>{headline(current)}</strong></p>
+        if current.seats > 1 { <Slate current={current}/> }
         <a class="button" href="/races/{race_id}">"See why"</a>
       }
       none => {}

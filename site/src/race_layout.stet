@@ -11,6 +11,7 @@ pub view RaceLayout(race_id: Text, children: view()) at "/races/{race_id}" in Sh
   <div class="race-head">
     <div class="row">
       <h1>{@race.title}</h1>
+      <VoteFor seats={@race.seats}/>
       if not @race.is_open { <span class="badge">"Closed to voters"</span> }
     </div>
     <nav aria-label="This race">
@@ -31,4 +32,8 @@ pub view RaceLayout(race_id: Text, children: view()) at "/races/{race_id}" in Sh
     </nav>
   </div>
   children()
+}
+
+pub view VoteFor(seats: Int) {
+  if seats > 1 { <span class="badge primary vote-for">"Vote for up to {seats}"</span> }
 }

@@ -2,12 +2,17 @@
 import locale
 import /src/matching/verdict { Verdict }
 import /src/quiz { Quiz }
+import ./slate { Slate, matches }
 
 pub view Outcome(current: Quiz) {
   <div class="card stack feature outcome" role="status">
     <p><VerdictBadge verdict={current.verdict}/></p>
     <h2>{headline(current)}</h2>
+    if current.seats > 1 { <Slate current={current}/> }
     <p class="explanation">{explanation(current)}</p>
+    if matches(current).size > 1 and current.skipped + current.unasked > 0 {
+      <p class="muted order">"More answers could still reorder your matches."</p>
+    }
     <dl class="stats">
       <div>
         <dt>"Top score"</dt>
@@ -30,7 +35,15 @@ pub view VerdictBadge(verdict: Verdict) {
   }
 }
 
+// With several seats, this leaves the names to a `Slate`, since there may be 30 of them.
 pub fn headline(current: Quiz) -> Text {
+  if current.seats > 1 and current.verdict is not :no_match {
+    count = matches(current).size
+    if count == 0 { return "Nobody is a clear match" }
+    so_far = if current.verdict is :unsettled { " so far" } else { "" }
+    return "You have {count.with_noun("match", "matches")}{so_far}"
+  }
+
   leaders = locale.list(current.standings.filter(it => it.place == 1).map(it => it.name))
   match current.verdict {
     :settled => "{leaders} is your closest match"
@@ -42,8 +55,18 @@ pub fn headline(current: Quiz) -> Text {
 
 fn explanation(current: Quiz) -> Str {
   has_skips = current.skipped > 0
+  has_rest = has_skips or current.unasked > 0
+  has_several_seats = current.seats > 1
   match current.verdict {
-    :settled if has_skips or current.unasked > 0 =>
+    :settled if has_several_seats and has_rest =>
+      "However you answered the rest, even counting them double, no match could be added, dropped or tied."
+    :settled if has_several_seats => "You've answered every statement, and nobody else agrees with you as much."
+    :unsettled if has_several_seats =>
+      "There's nothing more worth asking. But if you go back to what you skipped, your matches could still change."
+    :tied if has_several_seats and has_skips =>
+      "Nothing that's left to ask breaks the tie. You can still go back to what you skipped."
+    :tied if has_several_seats => "Nothing that's left to ask breaks the tie."
+    :settled if has_rest =>
       "However you answered the rest, even counting them double, nobody could catch up."
     :settled => "You've answered every statement, and nobody agrees with you more."
     :unsettled => "There's nothing more worth asking. But if you go back to what you skipped, someone could still catch up."

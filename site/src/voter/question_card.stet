@@ -4,7 +4,7 @@ import locale
 import widgets/shortcuts { Command }
 import /src/answers
 import /src/matching/score { Answer, Response, Stance }
-import /src/quiz { Question }
+import /src/quiz { Question, Quiz }
 import ../stances { StanceIcon, label }
 
 type Choice = side(Stance) | skip | toggle_double
@@ -18,11 +18,12 @@ const commands: List<Command<Choice>> = [
 
 // Give this a key that changes when the voter responds, and at `on.gone`, which says that she tried
 // to and the statement had gone. Nobody else's edit may change the key.
-pub view QuestionCard(race_id: Text, question: Question, number: Int, on.gone) {
+pub view QuestionCard(race_id: Text, current: Quiz, question: Question, number: Int, on.gone) {
   // Someone's edit can change which statement is best. The card keeps the one that the voter is
   // reading, or her answer could go to one that she never saw.
   var shown = question
   live wording = @shown.statement.wording
+  live has_match = current.seats > 1 and current.standings.any(it => it.points > 0)
   var is_double = false
   var listener = shortcuts.Listener()
 
@@ -77,9 +78,10 @@ pub view QuestionCard(race_id: Text, question: Question, number: Int, on.gone) {
     <div class="notes">
       <p class="why">
         if @shown.separates.is_empty() {
-          <Icon name={icons.search}/>" Asked to see whether anyone matches you"
+          <Icon name={icons.search}/>
+          " Asked to see whether {if @has_match { "anyone else" } else { "anyone" }} matches you"
         } else {
-          <Icon name={icons.split}/>" Picked to tell {names_of(@shown.separates)} apart."
+          <Icon name={icons.split}/>" Picked to tell {names_of(@shown.separates, current.seats)} apart."
         }
       </p>
       <p class="keys wide-only">
@@ -91,6 +93,8 @@ pub view QuestionCard(race_id: Text, question: Question, number: Int, on.gone) {
   </div>
 }
 
-fn names_of(group: [Text]) -> Text {
-  if group.size <= 3 { locale.list(group) } else { "your {group.size} closest candidates" }
+// With several seats, those who are fighting for the last one needn't be her closest.
+fn names_of(group: [Text], seats: Int) -> Text {
+  if group.size <= 3 { return locale.list(group) }
+  if seats > 1 { "{group.size} contenders" } else { "your {group.size} closest candidates" }
 }

@@ -18,6 +18,7 @@ view QuizScreen(race_id: Text) at "/races/{race_id}" in RaceLayout {
       if @current.question is some(question) {
         <QuestionCard
           race_id={race_id}
+          current={@current}
           question={question}
           number={@number}
           on.gone={@gone_count += 1}

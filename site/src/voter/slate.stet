@@ -1,0 +1,31 @@
+// Who holds the seats in a race that has several: her matches, then a tie or the empty seats.
+import icons { Icon }
+import /src/quiz { Quiz, Standing }
+
+pub fn matches(current: Quiz) -> List<Standing> { current.standings.filter(it => it.lot is :matched) }
+
+pub view Slate(current: Quiz) {
+  matched = matches(current)
+  tied = current.standings.filter(it => it.lot is :tied)
+  seats_left = current.seats - matched.size
+
+  <div class="slate">
+    if not matched.is_empty() {
+      <ul class="matches" aria-label="Your matches">
+        for standing in matched {
+          <li><Icon name={icons.check} class="success"/><strong>{standing.name}</strong></li>
+        }
+      </ul>
+    }
+    if not tied.is_empty() {
+      <p class="seats-left">"Tied for {seats_left.with_noun("seat", "seats")}"</p>
+      <ul class="tied" aria-label="Tied">
+        for standing in tied {
+          <li><Icon name={icons.equal} class="muted"/><span>{standing.name}</span></li>
+        }
+      </ul>
+    } else if seats_left > 0 {
+      <p class="seats-left">"{seats_left.with_noun("seat is", "seats are")} empty"</p>
+    }
+  </div>
+}

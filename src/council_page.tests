@@ -1,0 +1,152 @@
+// The quiz as a voter sees it in a race with several seats. The marks are on Parks, Buses, Homes
+// and Taxes, and every figure is worked out by hand.
+import test_tabs { BrowserTab, css }
+import server/scenarios { becomes_true }
+import ./answers { responses }
+import ./main { play }
+import ./quiz_page { asked, double, open_quiz, outcome, why }
+import ./town { Town, agree, agree_double, disagree_double, topics }
+
+with scenarios, test_tabs
+
+const four: List<Str> = ["++++", "++--", "--+-", "----"]
+const three: List<Str> = ["++++", "--+-", "---+"]
+
+// Checks that she's asked about this topic, and presses these buttons.
+fn reply(tab: BrowserTab, topic: Str, buttons: [Str]) {
+  expect asked(tab) == "More {topic}."
+  for button in buttons { tab.click(button) }
+}
+
+// Her matches, then what's said of the seats left, and then those who are tied.
+fn slate(tab: BrowserTab) -> List<Text> { tab.texts(css(".slate li, .seats-left")) }
+
+fn ranking(tab: BrowserTab) -> List<Text> {
+  tab.texts(css(".standing strong, .standing .points")).chunks(2).map(row => row.join(" "))
+}
+
+fn safe(tab: BrowserTab) -> List<Text> { tab.texts(css(".standing:has(.safe) strong")) }
+fn out(tab: BrowserTab) -> List<Text> { tab.texts(css(".out strong")) }
+
+const may_reorder = "More answers could still reorder your matches."
+
+test "both seats are settled, and she isn't asked what could only reorder them" {
+  play(() => {
+    town = Town.council(four)
+    tab = town.vera.open_tab("/")
+    tab.click("Find your matches")
+    expect tab.is_visible("Vote for up to 2")
+    expect why(tab) == "Picked to tell 4 contenders apart."
+    reply(tab, "Parks", [double, "Agree"])
+    reply(tab, "Buses", [double, "Agree"])
+    expect ranking(tab) == ["Ann 4 points", "Bo 4 points", "Cy 0 points", "Di 0 points"]
+    expect safe(tab) == ["Bo"] and tab.is_visible("Safe") and out(tab) == ["Cy"]
+    expect why(tab) == "Picked to tell Ann, Bo, and Di apart."
+    reply(tab, "Homes", ["Agree"])
+    expect outcome(tab) == ["Settled", "You have 2 matches"] and slate(tab) == ["Ann", "Bo"]
+    expect ranking(tab) == ["Ann 5 points", "Bo 4 points", "Cy 1 point", "Di 0 points"]
+    expect asked(tab) == "" and tab.is_visible(may_reorder)
+
+    tab.visit("/")
+    expect tab.is_visible("Vote for up to 2") and slate(tab) == ["Ann", "Bo"]
+
+    town.vera_says("Taxes", disagree_double)
+    expect becomes_true(15s, () => slate(tab) == ["Bo", "Ann"])
+  })
+}
+
+test "matches that a skipped statement could change aren't settled until she answers it" {
+  play(() => {
+    tab = open_quiz(Town.council(four))
+    for i, button in ["Agree", "Disagree", "Agree", "Skip"] { reply(tab, topics[i], [button]) }
+    expect outcome(tab) == ["Not settled", "You have 2 matches so far"]
+      and slate(tab) == ["Ann", "Cy"]
+    expect ranking(tab) == ["Ann 2 points", "Cy 2 points", "Bo 1 point", "Di 1 point"]
+    expect safe(tab) == ["Cy"] and out(tab).is_empty()
+
+    tab.click("Go back to what you skipped")
+    tab.click("Agree: More Taxes.")
+    tab.click("Quiz")
+    expect outcome(tab) == ["Settled", "You have 2 matches"] and slate(tab) == ["Ann", "Cy"]
+    expect ranking(tab)[..2] == ["Ann 3 points", "Cy 2 points"] and not tab.is_visible(may_reorder)
+  })
+}
+
+test "a tie for the last seat isn't broken by name" {
+  play(() => {
+    tab = open_quiz(Town.council(three))
+    reply(tab, "Parks", [double, "Agree"])
+    reply(tab, "Homes", ["Agree"])
+    reply(tab, "Taxes", ["Agree"])
+    expect outcome(tab) == ["A tie", "You have 1 match"] and asked(tab) == ""
+    expect slate(tab) == ["Ann", "Tied for 1 seat", "Bo", "Cy"] and safe(tab) == ["Ann"]
+    expect ranking(tab) == ["Ann 4 points", "Bo 1 point", "Cy 1 point"]
+    tab.visit("/")
+    expect slate(tab) == ["Ann", "Tied for 1 seat", "Bo", "Cy"]
+  })
+}
+
+test "a seat that nobody earns is empty" {
+  play(() => {
+    tab = open_quiz(Town.council(["+++.", "...+", "...."]))
+    reply(tab, "Parks", [double, "Agree"])
+    expect why(tab) == "Picked to tell Bo and Cy apart."
+    (button, badge, headline) = each(
+      ("Disagree", "Settled", "You have 1 match"),
+      ("Skip", "Not settled", "You have 1 match so far"),
+    )
+
+    reply(tab, "Taxes", [button])
+    expect outcome(tab) == [badge, headline] and asked(tab) == ""
+    expect slate(tab) == ["Ann", "1 seat is empty"] and safe(tab) == ["Ann"]
+    tab.visit("/")
+    expect slate(tab) == ["Ann", "1 seat is empty"]
+  })
+}
+
+test "with no match, every seat is either empty or tied for" {
+  play(() => {
+    tab = open_quiz(Town.council(["+...", "+...", "+..."]))
+    expect why(tab) == "Asked to see whether anyone matches you"
+    reply(tab, "Parks", ["Disagree"])
+    expect outcome(tab) == ["No match", "Nobody matches you yet"]
+      and slate(tab) == ["2 seats are empty"]
+    tab.click("Undo last answer")
+    reply(tab, "Parks", ["Agree"])
+    expect outcome(tab) == ["A tie", "Nobody is a clear match"]
+    expect slate(tab) == ["Tied for 2 seats", "Ann", "Bo", "Cy"]
+  })
+}
+
+test "a second seat reopens a match that was settled, and keeps her answers" {
+  play(() => {
+    town = Town.council(three, seats: 1)
+    tab = open_quiz(town)
+    reply(tab, "Parks", [double, "Agree"])
+    reply(tab, "Buses", [double, "Agree"])
+    expect outcome(tab) == ["Settled", "Ann is your closest match"] and slate(tab).is_empty()
+    expect not tab.screen().contains("Safe") and not tab.screen().contains("Vote for up to")
+
+    town.set_seats(2)
+    expect becomes_true(15s, () => why(tab) == "Picked to tell Bo and Cy apart.")
+    reply(tab, "Homes", ["Disagree"])
+    reply(tab, "Taxes", ["Agree"])
+    expect outcome(tab) == ["Settled", "You have 2 matches"] and slate(tab) == ["Ann", "Cy"]
+    expect ranking(tab) == ["Ann 5 points", "Cy 2 points", "Bo 0 points"]
+  })
+}
+
+test "with a seat for everyone, she's asked whether anyone else matches her" {
+  play(() => {
+    town = Town.council(three, seats: 1)
+    for topic in topics[..2] { town.vera_says(topic, agree_double) }
+    town.set_seats(2)
+    town.take_out("cy")
+    tab = open_quiz(town)
+    expect why(tab) == "Asked to see whether anyone else matches you"
+    reply(tab, "Homes", ["Agree"])
+    expect outcome(tab) == ["Settled", "You have 2 matches"] and slate(tab) == ["Ann", "Bo"]
+    expect ranking(tab) == ["Ann 5 points", "Bo 1 point"]
+    expect responses(town.vera, town.race) == [agree_double, agree_double, agree, :unasked]
+  })
+}

@@ -28,6 +28,8 @@ fn ranking(tab: BrowserTab) -> List<Text> {
 fn safe(tab: BrowserTab) -> List<Text> { tab.texts(css(".standing:has(.safe) strong")) }
 fn out(tab: BrowserTab) -> List<Text> { tab.texts(css(".out strong")) }
 
+fn compared(tab: BrowserTab) -> List<Text> { tab.texts(css(".reasons h3")) }
+
 const may_reorder = "More answers could still reorder your matches."
 
 test "both seats are settled, and she isn't asked what could only reorder them" {
@@ -52,6 +54,26 @@ test "both seats are settled, and she isn't asked what could only reorder them" 
 
     town.vera_says("Taxes", disagree_double)
     expect becomes_true(15s, () => slate(tab) == ["Bo", "Ann"])
+  })
+}
+
+test "\"What decided it\" starts at the last seat, and compares any two" {
+  play(() => {
+    town = Town.council(four)
+    for i, response in [agree_double, agree_double, agree] { town.vera_says(topics[i], response) }
+    tab = open_quiz(town)
+    bo_and_cy: List<Text> = ["Where Bo is closer to you: +4", "Where Cy is closer to you: +1"]
+    expect compared(tab) == bo_and_cy
+
+    tab.type("Compare", "Cy")
+    expect compared(tab) == bo_and_cy.reversed()
+    tab.type("Compare", "Ann")
+    tab.type("With", "Di")
+    expect compared(tab) == ["Where Ann is closer to you: +5"]
+    expect tab.texts(css(".stand p"))[..2] == ["Ann is with you (+2)", "Di takes the other side"]
+
+    town.take_out("di")
+    expect becomes_true(15s, () => compared(tab) == bo_and_cy)
   })
 }
 
@@ -147,6 +169,8 @@ test "with a seat for everyone, she's asked whether anyone else matches her" {
     reply(tab, "Homes", ["Agree"])
     expect outcome(tab) == ["Settled", "You have 2 matches"] and slate(tab) == ["Ann", "Bo"]
     expect ranking(tab) == ["Ann 5 points", "Bo 1 point"]
+    expect compared(tab) == ["Where Ann is closer to you: +4", "Where they score the same"]
+    expect tab.texts(css(".stand p"))[..2] == ["Ann is with you (+2)", "Bo takes the other side"]
     expect responses(town.vera, town.race) == [agree_double, agree_double, agree, :unasked]
   })
 }

@@ -13,6 +13,7 @@ pub data Side { relation: Relation, points: Int = 0, reason: Text = "" }
 pub data Round { statement: ShownStatement, answer: Answer, leader: Side, rival: Side }
 
 // Gives each statement that the voter has answered, starting with those that she counts double.
+// The two may be any candidates, whoever is ahead.
 export query rounds(
   user: User,
   db: State,

@@ -31,7 +31,7 @@ view QuizScreen(race_id: Text) at "/races/{race_id}" in RaceLayout {
     </div>
     <Standings current={@current}/>
     if @current.question is none and @current.answered > 0 {
-      <Reasons race_id={race_id} standings={@current.standings}/>
+      <Reasons race_id={race_id} seats={@current.seats} standings={@current.standings}/>
     }
   </div>
 }

@@ -2,6 +2,9 @@
 .reasons { grid-column: 1 / -1; align-content: start; min-height: 100dvh }
 h3 { margin-top: 0.75rem }
 
+.pair { display: grid; grid-template-columns: repeat(auto-fit, minmax(min(18rem, 100%), 1fr)); gap: 0.75rem }
+select { min-width: 0; text-overflow: ellipsis }
+
 .round { display: grid; gap: 0.75rem; padding: 1rem }
 .round > div, .stand p { margin: 0 }
 .about { display: grid; justify-items: start; align-content: start; gap: 0.4rem }

@@ -36,6 +36,7 @@ test "both seats are settled, and she isn't asked what could only reorder them" 
   play(() => {
     town = Town.council(four)
     tab = town.vera.open_tab("/")
+    expect tab.has_text(css("hgroup"), "to find your closest candidates.")
     tab.click("Find your matches")
     expect tab.is_visible("Vote for up to 2")
     expect why(tab) == "Picked to tell 4 contenders apart."
@@ -43,6 +44,9 @@ test "both seats are settled, and she isn't asked what could only reorder them" 
     reply(tab, "Buses", [double, "Agree"])
     expect ranking(tab) == ["Ann 4 points", "Bo 4 points", "Cy 0 points", "Di 0 points"]
     expect safe(tab) == ["Bo"] and tab.is_visible("Safe") and out(tab) == ["Cy"]
+    expect tab.has_text(css("aside"), "because the same answers would lift the leaders too.")
+    tab.click("How scoring works")
+    expect tab.has_text(css("aside"), "The quiz only settles who your matches are.")
     expect why(tab) == "Picked to tell Ann, Bo, and Di apart."
     reply(tab, "Homes", ["Agree"])
     expect outcome(tab) == ["Settled", "You have 2 matches"] and slate(tab) == ["Ann", "Bo"]

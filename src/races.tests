@@ -222,6 +222,14 @@ test "a moderator sees who has yet to answer, and how each statement divides the
   })
 }
 
+test "with several seats, a statement that separates nobody may fill an empty one" with test_tabs {
+  play(() => {
+    town = Town.council(["++++", "--+-", "--++"])
+    expect town.moderator.open_tab("/manage/{town.race}").texts(css(".tally"))[2]
+      == "3 for, 0 against, 0 silent. It separates nobody, so it's asked only while a voter has an empty seat."
+  })
+}
+
 test "deleting a race leaves only its statements' ids, and all of another's rows" {
   var db = state.empty_state()
   for id in ["mayor", "mayor2"] {

@@ -12,14 +12,14 @@ pub view Welcome() {
           <Icon name={icons.split}/>
           <p>
             <strong>"What separates them comes first."</strong>
-            "You're asked about the issues on which your closest candidates differ, and about others only until someone matches you."
+            "You're asked about the issues on which the contenders differ, and about others only while they could find you a match."
           </p>
         </li>
         <li>
           <Icon name={icons.badge_check}/>
           <p>
             <strong>"It stops when it knows."</strong>
-            "Once no answer could change your leader, you see the ranking and the reasons."
+            "Once no answer could change who matches you, you see the ranking and the reasons."
           </p>
         </li>
         <li>

@@ -55,7 +55,7 @@ view StatementRow(race: ManagedRace, statement: ShownStatement, profiles: List<P
   <li>
     <div>
       <StatementLine wording={statement.wording}/>
-      <Split statement_id={statement.id} profiles={profiles}/>
+      <Split statement_id={statement.id} seats={race.details.seats} profiles={profiles}/>
     </div>
     <button class="icon ghost" aria-label="Edit {@text}" on.click={@is_editing = true}>
       <Icon name={icons.pencil}/>
@@ -70,16 +70,17 @@ view StatementRow(race: ManagedRace, statement: ShownStatement, profiles: List<P
 }
 
 // How the candidates divide on a statement.
-view Split(statement_id: Text, profiles: List<Profile>) {
+view Split(statement_id: Text, seats: Int, profiles: List<Profile>) {
   stands =
     profiles.flat_map(profile => profile.stands.filter(it => it.statement_id == statement_id))
   agreeing = stands.count(stand => stand.stance is :agree)
   disagreeing = stands.size - agreeing
+  when = if seats > 1 { "a voter has an empty seat" } else { "nobody has a point" }
 
   <small class="tally">
     "{agreeing} for, {disagreeing} against, {profiles.size - stands.size} silent"
     if profiles.size >= 2 and max(agreeing, disagreeing) == profiles.size {
-      ". It separates nobody, so it's asked only while nobody has a point."
+      ". It separates nobody, so it's asked only while {when}."
     }
   </small>
 }

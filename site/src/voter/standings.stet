@@ -3,7 +3,8 @@ import avatar { Avatar }
 import /src/quiz { Quiz, Standing }
 
 pub view Standings(current: Quiz) {
-  live top = current.standings.first()?.points else 0
+  live last_seat_points = current.standings.get(current.seats - 1)?.points else 0
+  live leaders = if current.seats > 1 { "leaders" } else { "leader" }
   live scale = max(1, current.standings.map(standing => standing.best).max() else 0)
 
   <aside class="stack" aria-label="Ranking">
@@ -18,9 +19,9 @@ pub view Standings(current: Quiz) {
     <p class="legend">
       <span class="earned"></span>"Earned" <span class="possible"></span>"Still possible"
     </p>
-    if current.standings.any(it => it.is_out and it.best >= @top) {
+    if current.standings.any(it => it.is_out and it.best >= @last_seat_points) {
       <small class="muted">
-        "Someone with a high best score may still not catch up, because the same answers would lift the leader too."
+        "Someone with a high best score may still not catch up, because the same answers would lift the {@leaders} too."
       </small>
     }
     <details>
@@ -31,7 +32,16 @@ pub view Standings(current: Quiz) {
       <p>
         "Points are never lost, so what they've earned is their worst case. Their best is if you side with them, double, on all that you haven't answered."
       </p>
-      <p>"The quiz only settles first place. More answers could still reorder the rest."</p>
+      if current.seats > 1 {
+        <p>
+          "A match needs a point, and a place in the top {current.seats} that has room for everyone who shares it. Someone who is “Safe” will be a match however you answer the rest."
+        </p>
+        <p>
+          "The quiz only settles who your matches are. More answers could still reorder them, and the rest."
+        </p>
+      } else {
+        <p>"The quiz only settles first place. More answers could still reorder the rest."</p>
+      }
     </details>
   </aside>
 }

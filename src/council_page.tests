@@ -2,10 +2,14 @@
 // and Taxes, and every figure is worked out by hand.
 import test_tabs { BrowserTab, css }
 import server/scenarios { becomes_true }
+import ./account { signed_in }
 import ./answers { responses }
+import ./candidates
 import ./main { play }
+import ./people { invited }
+import ./positions
 import ./quiz_page { asked, double, open_quiz, outcome, why }
-import ./town { Town, agree, agree_double, disagree_double, topics }
+import ./town { Town, agree, agree_double, disagree, disagree_double, topics }
 
 with scenarios, test_tabs
 
@@ -176,5 +180,38 @@ test "with a seat for everyone, she's asked whether anyone else matches her" {
     expect compared(tab) == ["Where Ann is closer to you: +4", "Where they score the same"]
     expect tab.texts(css(".stand p"))[..2] == ["Ann is with you (+2)", "Bo takes the other side"]
     expect responses(town.vera, town.race) == [agree_double, agree_double, agree, :unasked]
+  })
+}
+
+fn long_name(number: Int) -> Text {
+  "Maximiliana Wolfeschlegelsteinhausenbergerdorff-Featherstonehaugh {number.zero_pad(2)}"
+}
+
+// A race with ten seats. The newcomers agree with Parks, and so does Vera.
+fn crowded_town(newcomers: Int) -> Town {
+  town = Town.council(["-+++", "-+++", "-+++"])
+  town.set_seats(10)
+  admin = signed_in("admin")
+  for number in 0..newcomers {
+    (newcomer, _) = invited("new{number}")
+    admin.send(Server.candidates.add(town.race, long_name(number), "new{number}@example.com"))
+    newcomer.send(Server.positions.mark(town.race, town.statement("Parks"), :agree))
+  }
+
+  for topic in topics[..4] {
+    town.vera_says(topic, if topic == "Parks" { agree } else { disagree })
+  }
+
+  town
+}
+
+test "ten long names are each on a line of their own, and none is in the headline" {
+  play(() => {
+    town = crowded_town(10)
+    tab = open_quiz(town)
+    expect outcome(tab) == ["Settled", "You have 10 matches"]
+    expect slate(tab) == List.filled_by(10, long_name)
+    tab.visit("/")
+    expect slate(tab) == List.filled_by(10, long_name) and tab.is_visible("Vote for up to 10")
   })
 }

@@ -38,7 +38,7 @@ view RaceCard(race: BallotRace) {
       if not race.is_open { <span class="badge">"Closed to voters"</span> }
     </div>
     <p class="muted">{race.summary}</p>
-    <ul>
+    <ul class.several-seats={race.seats > 1}>
       for nominee in race.nominees {
         <li><Avatar name={nominee.name}/><span class="nominee">{nominee.name}</span></li>
       }

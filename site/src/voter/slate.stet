@@ -13,7 +13,7 @@ pub view Slate(current: Quiz) {
     if not matched.is_empty() {
       <ul class="matches" aria-label="Your matches">
         for standing in matched {
-          <li><Icon name={icons.check} class="success"/><strong>{standing.name}</strong></li>
+          <li><span class="mark"><Icon name={icons.check} class="success"/></span><strong>{standing.name}</strong></li>
         }
       </ul>
     }
@@ -21,7 +21,7 @@ pub view Slate(current: Quiz) {
       <p class="seats-left">"Tied for {seats_left.with_noun("seat", "seats")}"</p>
       <ul class="tied" aria-label="Tied">
         for standing in tied {
-          <li><Icon name={icons.equal} class="muted"/><span>{standing.name}</span></li>
+          <li><span class="mark"><Icon name={icons.equal} class="muted"/></span><span>{standing.name}</span></li>
         }
       </ul>
     } else if seats_left > 0 {

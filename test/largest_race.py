@@ -1,11 +1,14 @@
 #!/usr/bin/env python3
-"""Fills the built server with the largest race that it allows, and takes the quiz to its end."""
+"""Fills the built server with the largest race that it allows, and takes the quiz to its end.
+
+It does that for one seat, and then for ten.
+"""
 import random
 import time
 
 from built_server import accept_invitation, running, signed_in
 
-STATEMENTS, CANDIDATES = 100, 30
+STATEMENTS, CANDIDATES, SEATS = 100, 30, 10
 
 
 def fill_race(admin, log):
@@ -38,6 +41,22 @@ def take_quiz(voter, race, stances):
     raise AssertionError("the quiz never ended")
 
 
+def check_every_seat(admin, race, platforms):
+    details = admin.call("races/one", race_id=race)["details"]
+    admin.call("races/update", race_id=race, change={"was": details, "now": details | {"seats": SEATS}})
+    admin.call("answers/erase", race_id=race)
+    began, stances = time.monotonic(), platforms["Candidate 7"]
+    quiz = take_quiz(admin, race, stances)
+    print(f"{SEATS} seats: {quiz['answered']} answers in {time.monotonic() - began:.2f} s")
+
+    # Her result is the one that answering every statement would have given.
+    points = {name: sum(own[each] == stances[each] for each in own) for name, own in platforms.items()}
+    for row in quiz["standings"]:
+        ahead = sum(other > points[row["name"]] for other in points.values())
+        level_or_ahead = sum(other >= points[row["name"]] for other in points.values())
+        assert row["lot"] == ("matched" if level_or_ahead <= SEATS else "tied" if ahead < SEATS else "neither")
+
+
 def check(log):
     admin = signed_in("admin@example.com")
     race, platforms = fill_race(admin, log)
@@ -46,6 +65,7 @@ def check(log):
     print(f"{quiz['answered']} answers in {time.monotonic() - began:.2f} s")
     assert quiz["verdict"] == "settled" and quiz["standings"][0]["name"] == "Candidate 7"
     assert quiz["answered"] < STATEMENTS
+    check_every_seat(admin, race, platforms)
 
 
 with running() as server_log:

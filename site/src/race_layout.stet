@@ -35,5 +35,7 @@ pub view RaceLayout(race_id: Text, children: view()) at "/races/{race_id}" in Sh
 }
 
 pub view VoteFor(seats: Int) {
-  if seats > 1 { <span class="badge primary vote-for">"Vote for up to {seats}"</span> }
+  if seats > 1 {
+    <span class="badge primary vote-for">"Vote for up to {seats}"</span>
+  }
 }

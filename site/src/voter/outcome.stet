@@ -58,11 +58,10 @@ fn explanation(current: Quiz) -> Str {
   has_rest = has_skips or current.unasked > 0
   has_several_seats = current.seats > 1
   match current.verdict {
-    :settled if has_several_seats and has_rest =>
-      "However you answered the rest, even counting them double, no match could be added, dropped or tied."
-    :settled if has_several_seats => "You've answered every statement, and nobody else agrees with you as much."
-    :unsettled if has_several_seats =>
-      "There's nothing more worth asking. But if you go back to what you skipped, your matches could still change."
+    :settled if has_several_seats and has_rest => "However you answered the rest, even counting them double, no match could be added, dropped or tied."
+    :settled if has_several_seats =>
+      "You've answered every statement, and nobody else agrees with you as much."
+    :unsettled if has_several_seats => "There's nothing more worth asking. But if you go back to what you skipped, your matches could still change."
     :tied if has_several_seats and has_skips =>
       "Nothing that's left to ask breaks the tie. You can still go back to what you skipped."
     :tied if has_several_seats => "Nothing that's left to ask breaks the tie."

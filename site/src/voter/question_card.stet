@@ -81,7 +81,8 @@ pub view QuestionCard(race_id: Text, current: Quiz, question: Question, number: 
           <Icon name={icons.search}/>
           " Asked to see whether {if @has_match { "anyone else" } else { "anyone" }} matches you"
         } else {
-          <Icon name={icons.split}/>" Picked to tell {names_of(@shown.separates, current.seats)} apart."
+          <Icon name={icons.split}/>
+          " Picked to tell {names_of(@shown.separates, current.seats)} apart."
         }
       </p>
       <p class="keys wide-only">

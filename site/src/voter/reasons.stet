@@ -1,5 +1,5 @@
-// What decided a result: two candidates side by side, one answer at a time. With one seat, the first
-// of them is always the leader.
+// What decided a result: two candidates side by side, one answer at a time. With one seat, the
+// first of them is always the leader.
 import icons { Icon }
 import widgets/tabs
 import /src/head_to_head { Round, Side }
@@ -39,7 +39,8 @@ view AgainstLeader(race_id: Text, standings: List<Standing>) {
   </tabs.Panel>
 }
 
-// Until she chooses, or if one whom she chose has left, this has the rows on either side of the last seat.
+// Until she chooses, or if one whom she chose has left, this has the rows on either side of the
+// last seat.
 view AnyTwo(race_id: Text, seats: Int, standings: List<Standing>) {
   var chosen_ids: List<Text> = []
 

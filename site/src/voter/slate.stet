@@ -2,7 +2,9 @@
 import icons { Icon }
 import /src/quiz { Quiz, Standing }
 
-pub fn matches(current: Quiz) -> List<Standing> { current.standings.filter(it => it.lot is :matched) }
+pub fn matches(current: Quiz) -> List<Standing> {
+  current.standings.filter(it => it.lot is :matched)
+}
 
 pub view Slate(current: Quiz) {
   matched = matches(current)
@@ -13,7 +15,10 @@ pub view Slate(current: Quiz) {
     if not matched.is_empty() {
       <ul class="matches" aria-label="Your matches">
         for standing in matched {
-          <li><span class="mark"><Icon name={icons.check} class="success"/></span><strong>{standing.name}</strong></li>
+          <li>
+            <span class="mark"><Icon name={icons.check} class="success"/></span>
+            <strong>{standing.name}</strong>
+          </li>
         }
       </ul>
     }
@@ -21,7 +26,10 @@ pub view Slate(current: Quiz) {
       <p class="seats-left">"Tied for {seats_left.with_noun("seat", "seats")}"</p>
       <ul class="tied" aria-label="Tied">
         for standing in tied {
-          <li><span class="mark"><Icon name={icons.equal} class="muted"/></span><span>{standing.name}</span></li>
+          <li>
+            <span class="mark"><Icon name={icons.equal} class="muted"/></span>
+            <span>{standing.name}</span>
+          </li>
         }
       </ul>
     } else if seats_left > 0 {

@@ -5,7 +5,6 @@ import ./account { mailed_code, signed_in }
 import ./candidates
 import ./main { play }
 import ./people
-import ./races { mayor }
 import ./reset
 import ./roles { Role }
 import ./town { Town }

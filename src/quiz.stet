@@ -5,8 +5,9 @@ import ./access
 import ./candidates { Nominee }
 import ./matching/labels
 import ./matching/picking { next_pick }
+import ./matching/promises
 import ./matching/score { Issue, Stance, best_score, score }
-import ./matching/seats { Lead, Lot, Seats, lot_of }
+import ./matching/seats { Lead, Lot, Seats, is_match, lot_of, matches_fit_the_seats }
 import ./matching/verdict { Verdict, judge }
 import ./state { Platform, Sheet, State }
 import ./statements { ShownStatement }
@@ -44,6 +45,7 @@ pub data Quiz {
 export query current(user: User, db: State, race_id: Text) -> Quiz {
   claim succeeds == access.is_let_in(db, user, race_id)
   claim if succeeds { db.races.row(race_id)?.seats == result.seats }
+  claim if succeeds { are_earned(result.standings, result.seats) }
   claim if succeeds {
     written = statements.in_race(db, race_id)
     any issues: List<Issue> {
@@ -141,8 +143,10 @@ fn Quiz.new(
 ) -> Quiz {
   require issues.size == written.size
   claim result.seats == seats and result.follows_from(issues, written, nominees)
+  claim are_earned(result.standings, seats)
 
   verdict = judge(issues, nominees.map(it => it.id), seats)
+  proof promises.undecided_has_a_question(issues, nominees.map(it => it.id), seats)
   Quiz {
     seats,
     verdict,
@@ -201,8 +205,20 @@ pub spec fn Standing.is_true_of(self, issues: [Issue], ids: [Text], seats: Seats
     and @is_out == labels.is_out(issues, ids, seats, @id)
 }
 
+// There are no more matches than seats, and nobody matches or ties without a point. Two who are
+// level fare alike, so a name's spelling never wins a seat.
+spec fn are_earned(standings: [Standing], seats: Seats) -> Bool {
+  opaque
+
+  standings.count(it => it.lot is :matched) <= seats and every one in standings {
+    (one.points > 0 or one.lot is :neither)
+      and every other in standings { one.points != other.points or one.lot == other.lot }
+  }
+}
+
 fn rank(issues: [Issue], nominees: [Nominee], seats: Seats) -> List<Standing> {
   claim is_ranking(result, issues, nominees, seats)
+  claim are_earned(result, seats)
 
   ids = nominees.map(it => it.id)
   scores = ids.map(id => score(issues, id))
@@ -230,5 +246,22 @@ fn rank(issues: [Issue], nominees: [Nominee], seats: Seats) -> List<Standing> {
   ranked = standings.sorted_by(standing => -standing.points)
   proof permutation_map(ranked, unsorted, it => Nominee { id: it.id, name: it.name })
   prove identical(unsorted.map(it => Nominee { id: it.id, name: it.name }), nominees)
+  proof matches_fit_the_seats(issues, ids, seats)
+  prove nominees.count(it => is_match(issues, ids, seats, it.id)) <= seats
+  prove unsorted.count(it => it.lot is :matched)
+    == nominees.count(it => is_match(issues, ids, seats, it.id))
+  prove ranked.count(it => it.lot is :matched) <= seats
+  prove every one in ranked { one.is_true_of(issues, ids, seats) }
+  proof matches_are_earned(ranked, issues, ids, seats)
   ranked
+}
+
+proof fn matches_are_earned(standings: [Standing], issues: [Issue], ids: [Text], seats: Seats) {
+  require every one in standings { one.is_true_of(issues, ids, seats) }
+  require standings.count(it => it.lot is :matched) <= seats
+  claim are_earned(standings, seats)
+
+  prove every one in standings {
+    one.points == score(issues, one.id) and one.lot == lot_of(issues, ids, seats, one.id)
+  }
 }

@@ -4,7 +4,7 @@ import ./candidates { Nominee }
 import ./head_to_head
 import ./matching/promises { continues }
 import ./matching/score { Issue, score }
-import ./matching/seats { Seats, is_leader, is_match }
+import ./matching/seats { Seats, a_match_leads, is_leader, is_match }
 import ./quiz { Quiz, Standing, are_as_saved }
 import ./state { State }
 import ./statements { ShownStatement }
@@ -171,11 +171,25 @@ proof fn later_issues_bear_it_out(
     promises.out_never_leads(now, later, ids, seats, one.id)
   }
 
+  prove every one in final.standings {
+    (one.place <= seats) == is_leader(later, ids, seats, one.id)
+      and (one.place <= seats or one.lot is :neither)
+  } by {
+    places_follow_points(one, one, later, ids, seats)
+    a_match_leads(later, ids, seats, one.id)
+  }
+
   if shown.verdict is :settled { promises.settled_is_never_overturned(now, later, ids, seats) }
 }
 
 // More points always mean a better place, and equal points the same one.
-pub proof fn places_follow_points(one: Standing, other: Standing, now: [Issue], ids: [Text], seats: Seats) {
+pub proof fn places_follow_points(
+  one: Standing,
+  other: Standing,
+  now: [Issue],
+  ids: [Text],
+  seats: Seats,
+) {
   require one.is_true_of(now, ids, seats) and other.is_true_of(now, ids, seats) and ids.has(one.id)
 
   claim (one.place <= seats) == is_leader(now, ids, seats, one.id)

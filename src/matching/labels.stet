@@ -1,7 +1,7 @@
 // Whom the ranking calls "Safe", and who "can't catch up". Both take one rival at a time, and count
 // a skipped statement as remaining.
 import ./score { Issue, score }
-import ./seats { Lead, Seats, is_leader }
+import ./seats { Lead, Seats, counts_no_more, is_leader, is_match }
 import ./verdict { can_catch }
 
 // They have a point, and there's a seat for everyone who is level or ahead, as they are themselves,
@@ -25,14 +25,32 @@ pub spec fn is_out(issues: [Issue], candidates: [Text], seats: Seats, id: Str) -
 pub fn safe(issues: [Issue], candidates: [Text], seats: Seats) -> List<Text> {
   claim every id in candidates { result.has(id) == is_safe(issues, candidates, seats, id) }
 
-  Lead(issues, candidates, seats).matches.filter(id => {
-    points = score(issues, id)
-    threats = candidates.count(other => {
-      score(issues, other) >= points or can_catch(issues, :unanswered, other, id)
-    })
+  prove every id in candidates {
+    if is_safe(issues, candidates, seats, id) { is_match(issues, candidates, seats, id) }
+  } by {
+    counts_no_more(
+      candidates,
+      it => score(issues, it) >= score(issues, id),
+      it => {
+        score(issues, it) >= score(issues, id) or can_catch(issues, :unanswered, it, id)
+      },
+    )
+  }
 
-    threats <= seats
+  matches = Lead(issues, candidates, seats).matches
+  matches.filter(id => count_threats(issues, candidates, id) <= seats)
+}
+
+fn count_threats(issues: [Issue], candidates: [Text], id: Str) -> Int {
+  claim never panics
+  claim result == candidates.count(other => {
+    score(issues, other) >= score(issues, id) or can_catch(issues, :unanswered, other, id)
   })
+
+  points = score(issues, id)
+  candidates.count(
+    other => score(issues, other) >= points or can_catch(issues, :unanswered, other, id)
+  )
 }
 
 pub fn out(issues: [Issue], candidates: [Text], seats: Seats) -> List<Text> {

@@ -26,6 +26,8 @@ pub data Contest { front_runners: List<Text>, in_reach: List<Text> }
 
 // They're a challenger, and no challenger has more points.
 pub spec fn is_nearest(issues: [Issue], candidates: [Text], seats: Seats, id: Str) -> Bool {
+  opaque
+
   is_challenger(issues, candidates, seats, :unasked, id) and every other in candidates {
     not is_challenger(issues, candidates, seats, :unasked, other)
       or score(issues, other) <= score(issues, id)
@@ -34,6 +36,8 @@ pub spec fn is_nearest(issues: [Issue], candidates: [Text], seats: Seats, id: St
 
 // They're a leader whom one of the nearest challengers could catch.
 pub spec fn is_chased(issues: [Issue], candidates: [Text], seats: Seats, id: Str) -> Bool {
+  opaque
+
   is_leader(issues, candidates, seats, id) and any rival in candidates {
     is_nearest(issues, candidates, seats, rival) and can_catch(issues, :unasked, rival, id)
   }
@@ -48,14 +52,12 @@ pub fn Contest.new(issues: [Issue], candidates: [Text], seats: Seats) -> Contest
   }
 
   claim every id: Text {
-    is_level_with_lowest = any lowest in candidates {
-      is_chased(issues, candidates, seats, lowest)
-        and score(issues, lowest) == score(issues, id)
-        and every other in candidates {
-          not is_chased(issues, candidates, seats, other)
-            or score(issues, other) >= score(issues, lowest)
-        }
-    }
+    is_level_with_lowest = (any one in candidates {
+      is_chased(issues, candidates, seats, one) and score(issues, one) == score(issues, id)
+    })
+      and every other in candidates {
+        not is_chased(issues, candidates, seats, other) or score(issues, other) >= score(issues, id)
+      }
 
     result.front_runners.has(id)
       == (candidates.has(id)
@@ -64,14 +66,57 @@ pub fn Contest.new(issues: [Issue], candidates: [Text], seats: Seats) -> Contest
 
   lead = Lead(issues, candidates, seats)
   challengers = candidates.filter(id => challenges(issues, lead, :unasked, id))
-  nearest_score = challengers.map(id => score(issues, id)).max()
-  nearest = challengers.filter(id => nearest_score == score(issues, id))
+  prove every id: Text {
+    lead.leaders.has(id) == (candidates.has(id) and is_leader(issues, candidates, seats, id))
+  }
+
+  prove every id in candidates {
+    challenges(issues, lead, :unasked, id) == is_challenger(issues, candidates, seats, :unasked, id)
+  }
+
+  prove every id: Text {
+    challengers.has(id)
+      == (candidates.has(id) and is_challenger(issues, candidates, seats, :unasked, id))
+  }
+
+  nearest = with_most_points(issues, challengers)
+  prove every id: Text {
+    nearest.has(id) == (candidates.has(id) and is_nearest(issues, candidates, seats, id))
+  }
+
   chased = lead.leaders.filter(leader => nearest.any(id => can_catch(issues, :unasked, id, leader)))
-  lowest_score = chased.map(id => score(issues, id)).min()
+  prove every id: Text {
+    chased.has(id) == (candidates.has(id) and is_chased(issues, candidates, seats, id))
+  }
+
+  lowest = level_with_lowest(issues, candidates, chased)
   Contest {
-    front_runners: candidates.filter(id => nearest.has(id) or lowest_score == score(issues, id)),
+    front_runners: candidates.filter(id => nearest.has(id) or lowest.has(id)),
     in_reach: candidates.filter(id => lead.leaders.has(id) or challengers.has(id)),
   }
+}
+
+fn with_most_points(issues: [Issue], group: [Text]) -> List<Text> {
+  claim every id: Text {
+    result.has(id)
+      == (group.has(id) and every other in group { score(issues, other) <= score(issues, id) })
+  }
+
+  most = group.map(id => score(issues, id)).max()
+  group.filter(id => most == score(issues, id))
+}
+
+// The candidates who have as many points as the lowest of the group.
+fn level_with_lowest(issues: [Issue], candidates: [Text], group: [Text]) -> List<Text> {
+  claim every id: Text {
+    result.has(id)
+      == (candidates.has(id)
+        and (any one in group { score(issues, one) == score(issues, id) })
+        and every other in group { score(issues, other) >= score(issues, id) })
+  }
+
+  fewest = group.map(id => score(issues, id)).min()
+  candidates.filter(id => fewest == score(issues, id))
 }
 
 // Returns the position of the unasked issue that best separates the front-runners. Of several that

@@ -1,10 +1,11 @@
 // What the quiz promises a voter, proved for every race and every way that she could go on. None of
 // this runs.
+import ./exactness
 import ./labels { is_out, is_safe }
-import ./picking { Contest, divides, next_pick }
+import ./picking { Contest, divides, is_chased, is_nearest, next_pick }
 import ./score { Answer, Issue, Remaining, best_score, possible_gain, score }
-import ./seats { Seats, is_leader, is_match, lot_of }
-import ./verdict { is_challenger, judge }
+import ./seats { Seats, counts_no_more, is_leader, is_match, lot_of }
+import ./verdict { can_catch, could_fill_a_seat, is_challenger, judge }
 
 // `later` is the same quiz after the voter has done anything at all with the remaining statements.
 pub spec fn continues(now: [Issue], remaining: Remaining, later: [Issue]) -> Bool {
@@ -24,31 +25,62 @@ pub proof fn ends_between_worst_and_best(now: [Issue], later: [Issue], candidate
 }
 
 // The same candidates match, and the same are tied.
-pub spec fn has_same_result(now: [Issue], later: [Issue], candidates: [Text], seats: Seats) -> Bool {
-  every id in candidates { lot_of(later, candidates, seats, id) == lot_of(now, candidates, seats, id) }
+pub spec fn has_same_result(
+  now: [Issue],
+  later: [Issue],
+  candidates: [Text],
+  seats: Seats,
+) -> Bool {
+  every id in candidates {
+    lot_of(later, candidates, seats, id) == lot_of(now, candidates, seats, id)
+  }
 }
 
 // However the voter answers what's unasked or skipped, no settled match is added, dropped or tied.
-pub proof fn settled_is_never_overturned(now: [Issue], later: [Issue], candidates: [Text], seats: Seats) {
+pub proof fn settled_is_never_overturned(
+  now: [Issue],
+  later: [Issue],
+  candidates: [Text],
+  seats: Seats,
+) {
   require judge(now, candidates, seats) is :settled and continues(now, :unanswered, later)
   claim has_same_result(now, later, candidates, seats)
+
+  exactness.result_stays(now, :unanswered, later, candidates, seats)
 }
 
 // Once the quiz has stopped, what it didn't ask couldn't have changed her result.
 pub proof fn never_stops_early(now: [Issue], later: [Issue], candidates: [Text], seats: Seats) {
   require judge(now, candidates, seats) is not :undecided and continues(now, :unasked, later)
   claim has_same_result(now, later, candidates, seats)
+
+  exactness.result_stays(now, :unasked, later, candidates, seats)
 }
 
 // She's told "No match" only if no answers to what she hasn't been asked could earn anyone a point.
-pub proof fn no_match_is_never_early(now: [Issue], later: [Issue], candidates: [Text], seats: Seats, id: Text) {
+pub proof fn no_match_is_never_early(
+  now: [Issue],
+  later: [Issue],
+  candidates: [Text],
+  seats: Seats,
+  id: Text,
+) {
   require judge(now, candidates, seats) is :no_match and continues(now, :unasked, later)
   require candidates.has(id)
   claim score(later, id) == 0
+
+  prove is_leader(now, candidates, seats, id)
+
+  exactness.silence_earns_nothing(now, :unasked, later, id)
 }
 
 // There's a candidate such that siding with them on all that remains would change her result.
-pub spec fn would_change(now: [Issue], candidates: [Text], seats: Seats, remaining: Remaining) -> Bool {
+pub spec fn would_change(
+  now: [Issue],
+  candidates: [Text],
+  seats: Seats,
+  remaining: Remaining,
+) -> Bool {
   any rival in candidates {
     later = siding_with(now, remaining, rival)
     continues(now, remaining, later) and not has_same_result(now, later, candidates, seats)
@@ -57,8 +89,16 @@ pub spec fn would_change(now: [Issue], candidates: [Text], seats: Seats, remaini
 
 // The quiz goes on, or says "Not settled", only while some answers really would change her result.
 pub proof fn never_doubts_for_nothing(now: [Issue], candidates: [Text], seats: Seats) {
-  claim if judge(now, candidates, seats) is :undecided { would_change(now, candidates, seats, :unasked) }
-  claim if judge(now, candidates, seats) is :unsettled { would_change(now, candidates, seats, :unanswered) }
+  claim if judge(now, candidates, seats) is :undecided {
+    would_change(now, candidates, seats, :unasked)
+  }
+
+  claim if judge(now, candidates, seats) is :unsettled {
+    would_change(now, candidates, seats, :unanswered)
+  }
+
+  exactness.result_can_change(now, :unasked, candidates, seats)
+  exactness.result_can_change(now, :unanswered, candidates, seats)
 }
 
 // No question is wasted: while there's a challenger, she's asked one on which two front-runners
@@ -71,6 +111,24 @@ pub proof fn question_tells_front_runners_apart(now: [Issue], candidates: [Text]
     and contest.next_issue(now) == pick.index
     and pick.separates == contest.front_runners
     and divides(now[pick.index], pick.separates)
+
+  spec challengers = candidates.filter(id => is_challenger(now, candidates, seats, :unasked, id))
+  prove not challengers.is_empty()
+  if challengers.max_by(id => score(now, id)) is some(one) {
+    prove candidates.has(one) and is_nearest(now, candidates, seats, one)
+    prove any id in candidates { is_chased(now, candidates, seats, id) }
+  }
+
+  spec chased = candidates.filter(id => is_chased(now, candidates, seats, id))
+  prove not chased.is_empty()
+  if chased.min_by(id => score(now, id)) is some(lowest) {
+    prove candidates.has(lowest) and is_chased(now, candidates, seats, lowest)
+    prove contest.front_runners.has(lowest)
+    prove any rival in contest.front_runners { can_catch(now, :unasked, rival, lowest) }
+    prove any issue in now {
+      issue.response is :unasked and divides(issue, contest.front_runners)
+    }
+  }
 }
 
 // If the quiz goes on otherwise, she's asked the first unasked one on which someone without a point
@@ -84,26 +142,113 @@ pub proof fn question_could_earn_a_first_point(now: [Issue], candidates: [Text],
     and pick.separates.is_empty()
     and now[pick.index].could_score(:unasked, without_points)
     and every i in 0..pick.index { not now[i].could_score(:unasked, without_points) }
+
+  prove every id in candidates { not is_nearest(now, candidates, seats, id) }
+  prove every id in candidates { not is_chased(now, candidates, seats, id) }
+  spec contest = Contest(now, candidates, seats)
+  prove every id: Text { not contest.front_runners.has(id) }
+  prove contest.front_runners.is_empty()
+  prove any id in candidates { could_fill_a_seat(now, candidates, seats, :unasked, id) }
+  prove any issue in now { issue.could_score(:unasked, without_points) }
+}
+
+pub proof fn undecided_has_a_question(now: [Issue], candidates: [Text], seats: Seats) {
+  claim if judge(now, candidates, seats) is :undecided {
+    next_pick(now, candidates, seats) is not none
+  }
+
+  if any id in candidates { is_challenger(now, candidates, seats, :unasked, id) } {
+    question_tells_front_runners_apart(now, candidates, seats)
+  } else if judge(now, candidates, seats) is :undecided {
+    question_could_earn_a_first_point(now, candidates, seats)
+  }
 }
 
 // However she answers what's unasked or skipped, someone who is "Safe" ends as a match.
-pub proof fn safe_ends_as_a_match(now: [Issue], later: [Issue], candidates: [Text], seats: Seats, id: Text) {
+pub proof fn safe_ends_as_a_match(
+  now: [Issue],
+  later: [Issue],
+  candidates: [Text],
+  seats: Seats,
+  id: Text,
+) {
   require continues(now, :unanswered, later)
   claim if is_safe(now, candidates, seats, id) { is_match(later, candidates, seats, id) }
+
+  ends_between_worst_and_best(now, later, id)
+  prove every it in candidates {
+    score(later, it) < score(later, id)
+      or score(now, it) >= score(now, id)
+      or can_catch(now, :unanswered, it, id)
+  } by {
+    gain_is_limited(now, :unanswered, later, it, id)
+  }
+
+  counts_no_more(
+    candidates,
+    it => score(later, it) >= score(later, id),
+    it => {
+      score(now, it) >= score(now, id) or can_catch(now, :unanswered, it, id)
+    },
+  )
 }
 
 // And someone who "can't catch up" ends outside the seats, so neither a match nor tied.
-pub proof fn out_never_leads(now: [Issue], later: [Issue], candidates: [Text], seats: Seats, id: Text) {
+pub proof fn out_never_leads(
+  now: [Issue],
+  later: [Issue],
+  candidates: [Text],
+  seats: Seats,
+  id: Text,
+) {
   require continues(now, :unanswered, later)
   claim if is_out(now, candidates, seats, id) { not is_leader(later, candidates, seats, id) }
+
+  prove every it in candidates {
+    score(later, it) > score(later, id)
+      or score(now, it) <= score(now, id)
+      or can_catch(now, :unanswered, id, it)
+  } by {
+    gain_is_limited(now, :unanswered, later, id, it)
+  }
+
+  counts_no_more(
+    candidates,
+    it => {
+      is_leader(now, candidates, seats, it)
+        and score(now, it) > score(now, id)
+        and not can_catch(now, :unanswered, id, it)
+    },
+    it => score(later, it) > score(later, id),
+  )
 }
 
-// Anyone else would reach all but fewer than N of today's leaders, if she sided with them from here on.
+// Anyone else would reach all but fewer than N of today's leaders, if she sided with them from here
+// on.
 pub proof fn others_can_catch_up(now: [Issue], candidates: [Text], seats: Seats, id: Text) {
   require not is_out(now, candidates, seats, id)
 
   spec later = siding_with(now, :unanswered, id)
-  claim candidates.count(leader => is_leader(now, candidates, seats, leader) and score(later, leader) > score(later, id)) < seats
+  claim candidates.count(
+    leader => is_leader(now, candidates, seats, leader) and score(later, leader) > score(later, id)
+  ) < seats
+
+  prove every it in candidates {
+    score(later, it) <= score(later, id)
+      or (score(now, it) > score(now, id) and not can_catch(now, :unanswered, id, it))
+  } by {
+    gain_is_reached(now, :unanswered, id, it)
+  }
+
+  counts_no_more(
+    candidates,
+    it => is_leader(now, candidates, seats, it) and score(later, it) > score(later, id),
+    it => {
+      is_leader(now, candidates, seats, it)
+        and score(now, it) > score(now, id)
+        and not can_catch(now, :unanswered, id, it)
+    },
+  )
 }
 
 // The best score that she's shown is one that the candidate can really get.

@@ -1,6 +1,6 @@
 // Decides whether a quiz is over, and what its result may be called.
 import ./score { Issue, Remaining, possible_gain, score }
-import ./seats { Lead, Seats, is_leader, is_match, lot_of }
+import ./seats { Lead, Seats, is_leader, is_match, lot_of, the_first_leads }
 
 pub type Verdict =
   // The statements that haven't been asked could still change her result.
@@ -31,6 +31,10 @@ pub spec fn is_challenger(
 }
 
 pub fn challenges(issues: [Issue], lead: Lead, remaining: Remaining, id: Text) -> Bool {
+  claim result
+    == (not lead.matches.has(id)
+      and any leader in lead.leaders { can_catch(issues, remaining, id, leader) })
+
   not lead.matches.has(id) and lead.leaders.any(leader => can_catch(issues, remaining, id, leader))
 }
 
@@ -76,13 +80,17 @@ pub fn judge(issues: [Issue], candidates: [Text], seats: Seats) -> Verdict {
       has_match and not has_tie and not could_change(issues, candidates, seats, :unanswered)
     :unsettled => has_match and not has_tie and could_change(issues, candidates, seats, :unanswered)
     :tied => has_tie
-    :no_match => every id in candidates { score(issues, id) == 0 }
+    :no_match => (every id in candidates { score(issues, id) == 0 })
+      and every issue in issues { not issue.could_score(:unasked, candidates) }
   }
 
   if could_change(issues, candidates, seats, :unasked) { return :undecided }
 
   lead = Lead(issues, candidates, seats)
+  prove lead.tied.is_empty() or lead.tied.has(lead.tied[0])
   if not lead.tied.is_empty() { return :tied }
+  proof the_first_leads(issues, candidates, seats)
   if lead.matches.is_empty() { return :no_match }
+  prove lead.matches.has(lead.matches[0])
   if could_change(issues, candidates, seats, :unanswered) { :unsettled } else { :settled }
 }

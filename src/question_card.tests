@@ -4,6 +4,7 @@ import server/scenarios { wait }
 import ./answers
 import ./main { play }
 import ./matching/score { Answer, Response, Stance }
+import ./matching/seats { Seats }
 import ./positions
 import ./quiz
 import ./quiz_page { asked, double, open_quiz }
@@ -15,7 +16,7 @@ with scenarios, test_tabs
 // Which statement, counting round those that the race still has.
 type Which = Int where 0 <= it <= 5
 
-type Edit = removal(Which) | addition | position(Which, Stance?)
+type Edit = removal(Which) | addition | position(Which, Stance?) | seating(Seats)
 
 type Step =
   | read_while(Edit)
@@ -33,6 +34,7 @@ fn statement_at(town: Town, which: Which) -> statements.ShownStatement? {
 fn make(town: Town, change: Edit, number: Int) {
   match change {
     :addition => town.moderator.send(Server.statements.add(town.race, wording_on("Topic {number}")))
+    :seating(seats) => town.set_seats(seats)
     :removal(which) => if statement_at(town, which) is some(statement) {
       town.remove_statement(statement.wording.topic)
     }

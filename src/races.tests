@@ -180,6 +180,21 @@ test "a moderator sets the seats, and opens the race only with more candidates" 
   })
 }
 
+test "a moderator's new seats are refused if the race opens while they're on the way"
+    with test_tabs {
+  play(() => {
+    town = Town.council(["++++", "--+-", "---+"], is_open: false)
+    tab = town.moderator.open_tab("/manage/{town.race}")
+    tab.click("Edit details")
+    tab.type("Seats", "3")
+    tab.set_network(:late_request(5s), only: "/_calls/races/update")
+    tab.click("Save")
+    town.set_open(true)
+    wait(45s)
+    expect town.details().seats == 2 and tab.is_visible(needs_admin)
+  })
+}
+
 test "a race stays open once it has no more candidates than seats" {
   play(() => {
     town = Town.council(["++++", "--+-", "---+"])

@@ -1,28 +1,28 @@
 # Voter Match
 
-A short voter quiz for local races. A moderator writes statements and names the candidates, who mark where they stand and say why. A voter is asked whichever statement best separates her closest candidates, until someone has a point and more answers couldn't change the leader, or nothing is left that could earn one. She ends with a ranking, and the agreements and disagreements that decided it.
+A short voter quiz for local races. A moderator writes statements and names the candidates, who mark where they stand and say why. A race has 1 to 10 seats. A voter is asked whichever statement best separates the contenders for them, until more answers couldn't change who matches her. She ends with up to one match for each seat, a ranking, and the agreements and disagreements that decided it.
 
     ADMIN_EMAIL=you@example.com ADMIN_PASSWORD=… stet run --watch
 
 That needs Node 22.15 or later. Open http://127.0.0.1:8081, sign in, and set up a race under Manage. Invitations and codes to join are printed in place of being mailed. To check a change, run `stet prove --thorough` and `stet test --thorough --scripts`, which needs Python 3 too.
 
-NOTES.md has the rules. Start reading at src/matching/, which is the quiz as pure functions, and then src/state.stet and src/access.stet. The page is in site/.
+NOTES.md has the rules, and says what a leader, a match and a challenger are. Start reading at src/matching/, which is the quiz as pure functions, and then src/state.stet and src/access.stet. The page is in site/.
 
 ## What's proved
-The quiz's rules, for any statements, positions and answers (src/matching/):
-- A leader is called settled just when they have a point, are alone in front, and would stay so however the voter answered what's unasked or skipped.
-- Once the quiz stops, what it didn't ask couldn't let anyone pass or join a leader. While it goes on, either some answers really would let a rival catch one, or nobody has a point and someone has a position on an unasked statement.
-- If it stops unsettled, "ahead" means a lone leader whom the skipped and unasked statements together could let a rival catch, "a tie" that several share the most points, and "no match" that nobody has a point, or could earn one from what's unasked.
+The quiz's rules, for any seats, statements, positions and answers (src/matching/):
+- The quiz goes on just while some answers to the unasked statements would change who matches her or who is tied.
+- Once it stops, it's "settled" just when she has a match, nobody is tied, and no answers to what's unasked or skipped could change that. "Not settled" means that some really would, "a tie" that someone is tied, and "no match" that nobody has a point, or could earn one from what's unasked.
 - A candidate's best score is one that they really could get.
-- The front-runners are the leaders, and those with the most points of all who could still catch one. While the lead could change, two of them differ on the statement that's picked, and no unasked one separates them more, counting 2 for each pair on opposite sides and 1 for each with one silent. How a tie between statements is broken is only tested.
-- If the quiz goes on though the lead couldn't change, it picks the first unasked statement on which a candidate has a position. That the first is the oldest is only tested.
+- The front-runners are the challengers with the most points, and everyone level with the lowest leader whom one of those could catch. While there's a challenger, two front-runners differ on the statement that's picked, and no unasked one separates them more, counting 2 for each pair on opposite sides and 1 for each with one silent. How a tie between statements is broken is only tested.
+- If the quiz goes on with no challenger, it picks the first unasked statement on which someone without a point has a position. That the first is the oldest is only tested.
 
 What a voter is sent, for any saved rows (src/quiz.stet, src/head_to_head.stet, src/quiz_promises.stet, src/profiles.stet and src/answers.stet):
-- She gets a quiz just when she may see the race. Its verdict, scores and next statement are the ones above, for her saved answers, all of the race's statements, and the saved positions of all who are running.
+- She gets a quiz just when she may see the race. Its verdict, scores and next statement are the ones above, for her saved answers, the race's saved seats, all of the race's statements, and the saved positions of all who are running.
 - She's never sent "No match" while someone who is running has a position on a statement that she hasn't been asked.
 - A candidate earns 1 point, or 2 if she counts it double, just where their saved position is her saved answer. Silence earns nothing, and is never sent as agreement.
+- She never gets more matches than seats, or a match without a point. Two candidates with equal points fare alike, whatever their names.
 - The ranking has each candidate once, with the most points first. A place is one more than the number who have more points.
-- However she answers the rest, every later ranking has each candidate between the worst and best scores that she was sent, a settled leader alone in first place, and nobody there who "can't catch up". Anyone without that label could still draw level with today's leaders. This holds while the race and its positions stay as they are, and she keeps the answers that she has given.
+- However she answers the rest, every later ranking has each candidate between the worst and best scores that she was sent, a settled result unchanged, everyone "Safe" as a match, and nobody who "can't catch up" as a match or tied. Each label is given just when NOTES.md says. This holds while the race and its positions stay as they are, and she keeps the answers that she has given.
 - The points in "What decided it" add up to the two candidates' points in the ranking.
 - Each stance on the Candidates screen is the one that that candidate saved. That none is left out is only tested.
 - "Your answers" has every statement in the race, with her saved response.
@@ -30,7 +30,8 @@ What a voter is sent, for any saved rows (src/quiz.stet, src/head_to_head.stet, 
 What's saved (src/state.stet for every mutation, and src/answers.stet and src/positions.stet):
 - Only a candidate changes their positions, and only a voter her answers, except that both are deleted with their race.
 - Only a moderator or an admin changes a race, its statements or who is running.
-- In a race that's open or has been, only an admin adds or renames a candidate, or changes the topic or background of a statement that keeps its positions. No change makes a race forget that it has opened.
+- In a race that's open or has been, only an admin changes its seats, title or summary, adds or renames a candidate, or changes the topic or background of a statement that keeps its positions. No change makes a race forget that it has opened.
+- Editing a race's details changes no position or answer, and a race opens only with more candidates than seats (src/races.stet).
 - Only an admin disables someone who is running in a race (src/people.stet), and no other mutation disables anyone.
 - An answer or a position is accepted just when its statement exists and the person may give it, except that a position is refused if it would delete a reason that the candidate hasn't agreed to lose. It's saved as it was given, and leaves those on the race's other statements alone, with their reasons. That the page asks for that agreement is only tested.
 - A statement's id never has other words, even after it has been removed. That a new statement's id is unused is checked on every call.
@@ -45,26 +46,27 @@ The proofs stop at the server's functions. They trust Stet's store and sign-in, 
 ## What's only tested
 - That the lists of people, and the replies to other people's saves, give nothing of a voter's answers away. Three scenes are each played twice, differing in whether she answered, whom she matched or whether she erased, and compare what the others are sent. Between them they have open, closed and deleted races.
 - That open pages give nothing away. Candidates', a moderator's and an admin's pages are pushed the same messages, to within two seconds, whether or not she's answering, and a page that polls is told the same things.
-- All that the page shows, including its sums in "What decided it". Also the order of statements and of candidates who share a place, the candidates' reasons, and which answer Undo takes back.
+- All that the page shows, including its sums in "What decided it" and its count of the seats that are tied for or empty. Also the order of statements and of candidates who share a place, the candidates' reasons, and which answer Undo takes back.
 - Which races the ballot lists, accounts, screens that are out of date, people acting at once, lost replies and crashes.
 - That the statement on a voter's screen stays put and moves on when it should, that whoever is named as a candidate can get in, and that they keep their account whatever a moderator does. All three are tried on drawn histories.
+- That the result, the next statement and the labels agree with a slow model, which tries every way of going on (src/matching/model.tests).
 - That a query which is missing from src/privacy.stet gives nothing away. The scenes that are played twice find each one by themselves.
 - That a moderator can still do all that doesn't need an admin, and that a refused nomination mails nothing.
-- That a race from a build that didn't record openings counts as having opened just if it's open (test/upgrade.py).
-- The largest race, of 100 statements and 30 candidates, with one voter.
+- That a race from a build that didn't record openings counts as having opened just if it's open (test/upgrade.py), and that one from before seats has 1, and the same results (test/upgrade_to_seats.py).
+- The largest race, of 100 statements and 30 candidates, with one voter, for 1 seat and for 10.
 
-Load was measured by hand, on eight cores. With 1,000 voters' pages open and 100 answers a second, a race of 25 statements and 6 candidates took a third of a core, and the largest took two. No answer took over 20 ms.
+Load was measured by hand, on eight cores. With 1,000 voters' pages open and 100 answers a second, a race of 25 statements and 6 candidates took a third of a core, and the largest took two. No answer took over 20 ms. That was with one seat. With ten, a reply in the largest race takes about 3 ms, which is twice as long.
 
 Two rules are checked at each change, and aren't proved: that only a moderator sets someone else's name, and that a disabled account is never named as a candidate. Nothing checks how long a reply takes, so someone who timed the server might tell that it's busy with a save.
 
 ## Limits
 - **Admins are trusted,** and so are moderators while a race has never opened. They can put any name on its ballot under any address, including their own, and change a statement's topic or background under its positions. Voters aren't told.
-- **Once a race has opened,** a moderator can still take candidates out, reword or remove statements, change its title and summary, and close or delete it. Someone who has been taken out of every race can be disabled like any voter. Moderators see each account's name and email address.
+- **Once a race has opened,** a moderator can still take candidates out, reword or remove statements, and close or delete it. Someone who has been taken out of every race can be disabled like any voter. Moderators see each account's name and email address.
 - **Whoever runs the server is trusted.** Answers are hidden from the app's users, but not from whoever can read the server's disk or its backups, where erased ones may linger. Its log says who answered and when, even after they erase, so guard that as you would the data.
 - **Nothing limits one account's load.** One that followed the largest quiz 3,200 times over kept six cores busy, and slowed answers to 90 ms.
 
 ## Ready-made parts
-The page uses Stet's look, data_table, dialog, menus, tabs, toasts, shortcuts, avatar and icons. A race's own sections are links and not widgets/tabs, since each has an address. The ranking is a list of bars and not a data_table, since it has just one order. A candidate's address is typed and not picked in a combobox, since most have no account yet.
+The page uses Stet's look, data_table, dialog, menus, tabs, toasts, shortcuts, avatar and icons. A race's own sections are links and not widgets/tabs, since each has an address. With several seats, "What decided it" has two plain selects, and not tabs or a combobox, since two rows of 30 tabs wouldn't fit a phone, and 30 names need no search. The ranking is a list of bars and not a data_table, since it has just one order. A candidate's address is typed and not picked in a combobox, since most have no account yet.
 
 ## Putting it online
 Stet's pages are experimental, and `stet doc KNOWN.pages` lists their known bugs.

@@ -74,6 +74,19 @@ pub proof fn no_match_is_never_early(
   exactness.silence_earns_nothing(now, :unasked, later, id)
 }
 
+// Challengers and both labels go by who `can_catch` whom. This shows that they really can: if the
+// voter sides with them from here on, they gain ground, and end level or in front.
+pub proof fn can_really_catch(now: [Issue], remaining: Remaining, leader: Text, rival: Text) {
+  require can_catch(now, remaining, rival, leader)
+
+  spec later = siding_with(now, remaining, rival)
+  claim continues(now, remaining, later)
+  claim score(later, rival) >= score(later, leader)
+  claim score(later, rival) - score(later, leader) > score(now, rival) - score(now, leader)
+
+  gain_is_reached(now, remaining, rival, leader)
+}
+
 // There's a candidate such that siding with them on all that remains would change her result.
 pub spec fn would_change(
   now: [Issue],

@@ -15,6 +15,8 @@ pub spec fn is_safe(issues: [Issue], candidates: [Text], seats: Seats, id: Str) 
 
 // Enough leaders to fill the seats are ahead, and can't be caught by them.
 pub spec fn is_out(issues: [Issue], candidates: [Text], seats: Seats, id: Str) -> Bool {
+  opaque
+
   candidates.count(other => {
     is_leader(issues, candidates, seats, other)
       and score(issues, other) > score(issues, id)
@@ -54,14 +56,33 @@ fn count_threats(issues: [Issue], candidates: [Text], id: Str) -> Int {
 }
 
 pub fn out(issues: [Issue], candidates: [Text], seats: Seats) -> List<Text> {
-  claim every id in candidates { result.has(id) == is_out(issues, candidates, seats, id) }
+  claim result == candidates.filter(id => is_out(issues, candidates, seats, id))
 
   leaders = Lead(issues, candidates, seats).leaders
-  candidates.filter(id => {
-    points = score(issues, id)
-    not leaders.has(id)
-      and seats <= leaders.count(leader => {
-        score(issues, leader) > points and not can_catch(issues, :unanswered, id, leader)
-      })
-  })
+  candidates.filter(id => is_out_of_reach(issues, candidates, seats, leaders, id))
+}
+
+fn is_out_of_reach(
+  issues: [Issue],
+  candidates: [Text],
+  seats: Seats,
+  leaders: [Text],
+  id: Text,
+) -> Bool {
+  proved require leaders == candidates.filter(it => is_leader(issues, candidates, seats, it))
+  claim never panics
+  claim result == is_out(issues, candidates, seats, id)
+
+  proof counts_no_more(
+    candidates,
+    it => is_leader(issues, candidates, seats, it)
+      and score(issues, it) > score(issues, id)
+      and not can_catch(issues, :unanswered, id, it),
+    it => score(issues, it) > score(issues, id),
+  )
+
+  if leaders.has(id) { return false }
+  points = score(issues, id)
+  leaders.count(it => score(issues, it) > points and not can_catch(issues, :unanswered, id, it))
+    >= seats
 }

@@ -1,7 +1,7 @@
 # Notes
 
 ## Open questions
-None.
+- **May a result so far say "No match", or that a seat is empty?** The ticket asks for the words that skipping the rest would give, and those can be either. But while the quiz is still asking, an unasked statement could always fill such a seat, so rule 2 forbids both, and the ticket doesn't name that rule. Rule 2 is kept: the badge says "In progress" in place of "No match", and the seats are "still open" in place of "empty". To have the ticket's words there, rule 2 needs an exception.
 
 ## Rules that must always hold
 Who may do what:
@@ -26,6 +26,8 @@ The rules:
 12. A moderator can't lock a running candidate out of their account. Only an admin may disable someone who is running in any race, open or closed, and nobody may name a disabled account as a candidate.
 13. A voter never gets more matches than seats, or a match who has no points. A name's spelling never wins a seat.
 14. Once a race has opened, even if it's closed again, only an admin can change its seats, title or summary. That keeps all positions and answers.
+15. Looking at her result so far saves nothing, and never changes what a voter is asked.
+16. Her result so far names just the matches and ties that her answers so far give, and her card on the ballot names the same.
 
 ## Other rules that a user would notice
 - A candidate earns 1 point for each statement on which they take the voter's side, or 2 if she counts it double. She may count any number double.
@@ -36,6 +38,11 @@ The rules:
 - A candidate "can't catch up" if at least N leaders are ahead, and can't be caught by them. With several seats, one is "Safe" if they have a point, and fewer than N others are level or ahead or could catch them. Both labels take one rival at a time, and count skipped statements as remaining. So someone with neither label may yet be sure of a seat, or of none.
 - A skipped statement is never asked again, but the voter can go back to it.
 - A quiz that has stopped is "No match" if nobody has a point, "A tie" if anyone is tied, and otherwise "Settled" or "Not settled", by rule 1. With one seat, an unsettled match is called "ahead".
+- While the quiz is asking, a voter who has answered a statement, and not just skipped, is offered "Show my result so far". In place of the statement, she then gets the outcome that skipping the rest would give, and "What decided it". It says "You stopped early. More answers could change this.", has her true counts, and offers "Go back to what you skipped" only if she did skip. The keys that answer do nothing.
+- By rule 2, a result so far says "In progress" where skipping the rest would give "No match", and that seats are "still open" where they'd be empty.
+- A result so far follows changes, including "Undo last answer". It closes if the quiz ends or she has no answer left, and when she reloads or leaves the screen, and stays closed until she looks again.
+- "Keep going" takes her to the quiz's next statement. If her quiz hasn't changed while she looked, that's the one that she was reading, still counted double if it was.
+- On the ballot, a quiz that has a result so far shows its badge, headline and lines about the seats, above "N answered so far" and "Continue".
 - A result is worked out afresh from today's seats, statements, candidates and positions, so a candidate's edit or an admin's can reopen a settled match.
 - The order of her matches is never settled, and nor is that of the rest. With several seats, the outcome says so if she has several matches and anything is unanswered.
 - With several seats, the race and its card on the ballot say "Vote for up to N". The outcome and that card name her matches in ranking order, who is tied for how many seats, and how many seats are empty.

@@ -8,7 +8,7 @@ import ./matching/picking { next_pick }
 import ./matching/promises
 import ./matching/score { Issue, Stance, best_score, score }
 import ./matching/seats { Lead, Lot, Seats, is_match, lot_of, matches_fit_the_seats }
-import ./matching/verdict { Verdict, judge }
+import ./matching/verdict { Verdict, judge, judge_so_far }
 import ./state { Platform, Sheet, State }
 import ./statements { ShownStatement }
 
@@ -31,6 +31,7 @@ pub data Quiz {
   seats: Seats,
   verdict: Verdict,
   question: Question?,        // There's one for as long as the verdict is undecided.
+  so_far: Verdict?,           // There's one while there's a question, once she has an answer.
   standings: List<Standing>,  // Those with the most points are first.
   full_marks: Int,            // What someone who agreed with every answer would have.
   answered: Int,
@@ -127,6 +128,8 @@ pub spec fn Quiz.follows_from(
     and @skipped == issues.count(issue => issue.response is :skipped)
     and @unasked == issues.count(issue => issue.response is :unasked)
     and (@question is not none) == (@verdict is :undecided)
+    and (@so_far is not none) == (@verdict is :undecided and @answered > 0)
+    and (@so_far is none or @so_far == judge_so_far(issues, ids, @seats))
     and if @question is some(question) {
       next_pick(issues, ids, @seats) is some(pick)
         and pick.index < written.size
@@ -147,6 +150,7 @@ fn Quiz.new(
 
   verdict = judge(issues, nominees.map(it => it.id), seats)
   proof promises.undecided_has_a_question(issues, nominees.map(it => it.id), seats)
+  answered = issues.count(issue => issue.response is :answered(_))
   Quiz {
     seats,
     verdict,
@@ -155,9 +159,14 @@ fn Quiz.new(
     } else {
       none
     },
+    so_far: if verdict is :undecided and answered > 0 {
+      judge_so_far(issues, nominees.map(it => it.id), seats)
+    } else {
+      none
+    },
     standings: rank(issues, nominees, seats),
     full_marks: issues.sum(issue => issue.response.weight()),
-    answered: issues.count(issue => issue.response is :answered(_)),
+    answered,
     skipped: issues.count(issue => issue.response is :skipped),
     unasked: issues.count(issue => issue.response is :unasked),
     latest_id: sheet.responses.keys().last_where(id => written.any(it => it.id == id)),

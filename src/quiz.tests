@@ -39,6 +39,22 @@ test "each candidate has a place, points and a best possible score" {
   })
 }
 
+test "there's a result so far from her first answer, and not a skip, until the quiz ends" {
+  play(() => {
+    town = Town()
+    town.vera_says("Trees", :skipped)
+    expect veras_quiz(town).so_far is none
+    town.vera_says("Parks", disagree)
+    expect veras_quiz(town).so_far == :undecided
+    town.vera_says("Homes", agree)
+    expect veras_quiz(town).so_far == :tied
+    town.vera_says("Buses", agree_double)
+    expect veras_quiz(town).so_far == :unsettled
+    settle_on_ann(town)
+    expect veras_quiz(town).verdict is :settled and veras_quiz(town).so_far is none
+  })
+}
+
 test "a settled match reopens when a candidate's edit could overturn it" {
   play(() => {
     town = Town()

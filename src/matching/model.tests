@@ -4,7 +4,7 @@ import ./labels
 import ./picking { next_pick }
 import ./score { Answer, Issue, Response, Stance }
 import ./seats { Lead }
-import ./verdict { Verdict, judge }
+import ./verdict { Verdict, judge, judge_so_far }
 
 const everyone: List<Text> = ["ann", "bo", "cy", "di", "ed"]
 
@@ -149,6 +149,32 @@ test "the result, the verdict and the next statement are the model's" (
         picked = next_pick(issues, ids, seats) else panic("nothing to ask")
         (index, front) = pick_of(rows, running, seats)
         expect index == picked.index and picked.separates == named(front)
+      }
+    }
+  }
+}
+
+test "her result so far is the one that skipping the rest gives, but is never \"No match\"" (
+  given: FewGiven,
+  more: FewRows,
+) {
+  set_time_limit(2m)
+  rows = joined(given, more)
+  skipping =
+    rows.map(it => if it.response is :unasked { Row { ..it, response: :skipped } } else { it })
+  for running in 1..=5 {
+    for seats in 1..=5 {
+      if verdict_of(rows, running, seats) is not :undecided { continue }
+      stopped = verdict_of(skipping, running, seats)
+      expect judge_so_far(rows.map(issue_of), everyone[..running], seats)
+        == if stopped is :no_match { :undecided } else { stopped }
+
+      // Whenever skipping would leave a seat empty, some answers wouldn't. So the page is right
+      // never to call one empty while the quiz is asking.
+      (matches, tied) = result_of(endings(rows, running, [])[0], seats)
+      if tied.is_empty() and matches.size < seats {
+        later = endings(rows, running, [:unasked]).map(it => result_of(it, seats))
+        expect later.any(it => it.0.size + it.1.size > matches.size)
       }
     }
   }

@@ -94,3 +94,12 @@ pub fn judge(issues: [Issue], candidates: [Text], seats: Seats) -> Verdict {
   prove lead.matches.has(lead.matches[0])
   if could_change(issues, candidates, seats, :unanswered) { :unsettled } else { :settled }
 }
+
+// What her result is called if she looks while the verdict is undecided. That's what skipping the
+// rest would give, except that it stays undecided while nobody has a point. She's never told "No
+// match" while an unasked statement could give her one.
+pub fn judge_so_far(issues: [Issue], candidates: [Text], seats: Seats) -> Verdict {
+  lead = Lead(issues, candidates, seats)
+  if not lead.tied.is_empty() { return :tied }
+  if lead.matches.is_empty() { :undecided } else { :unsettled }
+}

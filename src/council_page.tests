@@ -13,28 +13,28 @@ import ./town { Town, agree, agree_double, disagree, disagree_double, topics }
 
 with scenarios, test_tabs
 
-const four: List<Str> = ["++++", "++--", "--+-", "----"]
-const three: List<Str> = ["++++", "--+-", "---+"]
+pub const four: List<Str> = ["++++", "++--", "--+-", "----"]
+pub const three: List<Str> = ["++++", "--+-", "---+"]
 
 // Checks that she's asked about this topic, and presses these buttons.
-fn reply(tab: BrowserTab, topic: Str, buttons: [Str]) {
+pub fn reply(tab: BrowserTab, topic: Str, buttons: [Str]) {
   expect asked(tab) == "More {topic}."
   for button in buttons { tab.click(button) }
 }
 
 // Her matches, then what's said of the seats left, and then those who are tied.
-fn slate(tab: BrowserTab) -> List<Text> { tab.texts(css(".slate li, .seats-left")) }
+pub fn slate(tab: BrowserTab) -> List<Text> { tab.texts(css(".slate li, .seats-left")) }
 
-fn ranking(tab: BrowserTab) -> List<Text> {
+pub fn ranking(tab: BrowserTab) -> List<Text> {
   tab.texts(css(".standing strong, .standing .points")).chunks(2).map(row => row.join(" "))
 }
 
 fn safe(tab: BrowserTab) -> List<Text> { tab.texts(css(".standing:has(.safe) strong")) }
 fn out(tab: BrowserTab) -> List<Text> { tab.texts(css(".out strong")) }
 
-fn compared(tab: BrowserTab) -> List<Text> { tab.texts(css(".reasons h3")) }
+pub fn compared(tab: BrowserTab) -> List<Text> { tab.texts(css(".reasons h3")) }
 
-const may_reorder = "More answers could still reorder your matches."
+pub const may_reorder = "More answers could still reorder your matches."
 
 test "both seats are settled, and she isn't asked what could only reorder them" {
   play(() => {

@@ -81,7 +81,7 @@ view Progress(race_id: Text) {
         <a class="button primary" href="/races/{race_id}">"Continue"</a>
       }
       some(current) => {
-        <p><VerdictBadge verdict={current.verdict}/>" " <strong>{headline(current)}</strong></p>
+        <p><VerdictBadge current={current}/>" " <strong>{headline(current)}</strong></p>
         if current.seats > 1 { <Slate current={current}/> }
         <a class="button" href="/races/{race_id}">"See why"</a>
       }

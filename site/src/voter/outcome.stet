@@ -1,12 +1,19 @@
-// Says how a quiz ended. Only a verdict of `:settled` is ever called settled.
+// Says how a quiz ended, or else her result so far. Only a verdict of `:settled` is ever called
+// settled.
 import locale
 import /src/matching/verdict { Verdict }
 import /src/quiz { Quiz }
 import ./slate { Slate, matches }
 
 pub view Outcome(current: Quiz) {
-  <div class="card stack feature outcome" role="status">
-    <p><VerdictBadge verdict={current.verdict}/></p>
+  // The button that shows a result so far is below it, where a phone may have scrolled to.
+  <div
+    class="card stack feature outcome"
+    role="status"
+    tabindex="-1"
+    autofocus={current.so_far is not none}
+  >
+    <p><VerdictBadge current={current}/></p>
     <h2>{headline(current)}</h2>
     if current.seats > 1 { <Slate current={current}/> }
     <p class="explanation">{explanation(current)}</p>
@@ -25,8 +32,10 @@ pub view Outcome(current: Quiz) {
   </div>
 }
 
-pub view VerdictBadge(verdict: Verdict) {
-  match verdict {
+fn shown_verdict(current: Quiz) -> Verdict { current.so_far else current.verdict }
+
+pub view VerdictBadge(current: Quiz) {
+  match shown_verdict(current) {
     :undecided => <span class="badge">"In progress"</span>
     :settled => <span class="badge success">"Settled"</span>
     :unsettled => <span class="badge warning">"Not settled"</span>
@@ -37,15 +46,16 @@ pub view VerdictBadge(verdict: Verdict) {
 
 // With several seats, this leaves the names to a `Slate`, since there may be 30 of them.
 pub fn headline(current: Quiz) -> Text {
-  if current.seats > 1 and current.verdict is not :no_match {
+  verdict = shown_verdict(current)
+  if current.seats > 1 and verdict is not (:no_match | :undecided) {
     count = matches(current).size
     if count == 0 { return "Nobody is a clear match" }
-    so_far = if current.verdict is :unsettled { " so far" } else { "" }
+    so_far = if verdict is :unsettled { " so far" } else { "" }
     return "You have {count.with_noun("match", "matches")}{so_far}"
   }
 
   leaders = locale.list(current.standings.filter(it => it.place == 1).map(it => it.name))
-  match current.verdict {
+  match verdict {
     :settled => "{leaders} is your closest match"
     :unsettled => "{leaders} is ahead"
     :tied => "{leaders} are tied"
@@ -58,6 +68,7 @@ fn explanation(current: Quiz) -> Str {
   has_rest = has_skips or current.unasked > 0
   has_several_seats = current.seats > 1
   match current.verdict {
+    :undecided => "You stopped early. More answers could change this."
     :settled if has_several_seats and has_rest => "However you answered the rest, even counting them double, no match could be added, dropped or tied."
     :settled if has_several_seats =>
       "You've answered every statement, and nobody else agrees with you as much."

@@ -17,8 +17,16 @@ const commands: List<Command<Choice>> = [
 ]
 
 // Give this a key that changes when the voter responds, and at `on.gone`, which says that she tried
-// to and the statement had gone. Nobody else's edit may change the key.
-pub view QuestionCard(race_id: Text, current: Quiz, question: Question, number: Int, on.gone) {
+// to and the statement had gone. Nobody else's edit may change the key while she reads.
+// A hidden card hears no keys, and keeps its statement and its switch.
+pub view QuestionCard(
+  race_id: Text,
+  current: Quiz,
+  question: Question,
+  number: Int,
+  is_hidden: Bool,
+  on.gone,
+) {
   // Someone's edit can change which statement is best. The card keeps the one that the voter is
   // reading, or her answer could go to one that she never saw.
   var shown = question
@@ -48,6 +56,8 @@ pub view QuestionCard(race_id: Text, current: Quiz, question: Question, number: 
   fn press(key: KeyEvent) {
     if not key.repeat and @listener.press(key, commands) is some(choice) { choose(choice) }
   }
+
+  if is_hidden { return }
 
   <div
     aria-labelledby="asked"

@@ -1,4 +1,5 @@
-// The quiz, which gives way to its result once there's nothing more worth asking.
+// The quiz, which gives way to its result once there's nothing more worth asking, or while she
+// looks at her result so far.
 import icons { Icon }
 import /src/answers
 import /src/quiz { Quiz }
@@ -11,7 +12,24 @@ import ./standings { Standings }
 view QuizScreen(race_id: Text) at "/races/{race_id}" in RaceLayout {
   live current = await Server.quiz.current(race_id)
   live number = @current.answered + @current.skipped + 1
-  var gone_count = 0  // How often she has been told that her statement has gone.
+  var card_number = 0          // This goes up to give her a new card, though she hasn't responded.
+  var looked_at: Quiz? = none  // Her quiz as it was when she asked for her result so far.
+  live is_looking = @looked_at is not none and @current.so_far is not none
+  live has_outcome = @current.question is none or @is_looking
+
+  // A result so far that has gone doesn't come back until she looks again.
+  task stop_looking {
+    run while @current.so_far is none
+
+    @looked_at = none
+  }
+
+  // Looking never changes what she's asked, so her card comes back as she left it, unless her quiz
+  // has changed meanwhile.
+  fn keep_going() {
+    if @looked_at != @current { @card_number += 1 }
+    @looked_at = none
+  }
 
   <div class="with-aside">
     <div class="stack" tabindex="-1">
@@ -21,29 +39,36 @@ view QuizScreen(race_id: Text) at "/races/{race_id}" in RaceLayout {
           current={@current}
           question={question}
           number={@number}
-          on.gone={@gone_count += 1}
-          key={(@current.responded_ids, @gone_count)}
+          is_hidden={@is_looking}
+          on.gone={@card_number += 1}
+          key={(@current.responded_ids, @card_number)}
         />
-      } else {
-        <Outcome current={@current}/>
       }
-      <QuizFooter race_id={race_id} current={@current}/>
+      if @has_outcome { <Outcome current={@current}/> }
+      <QuizFooter race_id={race_id} current={@current} has_outcome={@has_outcome}>
+        if @is_looking {
+          <button class="primary" on.click={keep_going()}>"Keep going"</button>
+        } else if @current.so_far is not none {
+          <button class="small" on.click={@looked_at = @current}>"Show my result so far"</button>
+        }
+      </QuizFooter>
     </div>
     <Standings current={@current}/>
-    if @current.question is none and @current.answered > 0 {
+    if @has_outcome and @current.answered > 0 {
       <Reasons race_id={race_id} seats={@current.seats} standings={@current.standings}/>
     }
   </div>
 }
 
-view QuizFooter(race_id: Text, current: Quiz) {
+view QuizFooter(race_id: Text, current: Quiz, has_outcome: Bool, children: view()) {
   <div class="row">
+    children()
     if current.latest_id is some(id) {
       <button class="ghost small" on.click={await Server.answers.respond(race_id, id, :unasked)}>
         <Icon name={icons.undo_2}/>"Undo last answer"
       </button>
     }
-    if current.question is none and current.skipped > 0 {
+    if has_outcome and current.skipped > 0 {
       <a class="button small" href="/races/{race_id}/answers">"Go back to what you skipped"</a>
     }
     <small class="muted end">

@@ -33,7 +33,9 @@ pub view Slate(current: Quiz) {
         }
       </ul>
     } else if seats_left > 0 {
-      <p class="seats-left">"{seats_left.with_noun("seat is", "seats are")} empty"</p>
+      // She's never told that a seat is empty while an unasked statement could fill one.
+      state = if current.verdict is :undecided { "still open" } else { "empty" }
+      <p class="seats-left">"{seats_left.with_noun("seat is", "seats are")} {state}"</p>
     }
   </div>
 }

@@ -1,0 +1,215 @@
+// A voter looks at her result so far. The marks are on Parks, Buses, Homes and Taxes, and every
+// figure is worked out by hand.
+import test_tabs { BrowserTab, css }
+import server/scenarios { becomes_true, wait }
+import ./answers { responses }
+import ./council_page { compared, four, may_reorder, ranking, reply, slate, three }
+import ./main { play }
+import ./positions
+import ./quiz_page { asked, double, open_quiz, outcome }
+import ./town { Town, agree, agree_double, disagree }
+
+with scenarios, test_tabs
+
+const look = "Show my result so far"
+const stopped_early = "You stopped early. More answers could change this."
+const go_back = "Go back to what you skipped"
+
+// The top score, and how many are answered, skipped and not asked.
+fn counts(tab: BrowserTab) -> List<Text> { tab.texts(css(".outcome dd")) }
+
+// Vera agrees with Parks, and looks.
+fn look_after_parks(town: Town) -> BrowserTab {
+  tab = open_quiz(town)
+  reply(tab, "Parks", ["Agree", look])
+  tab
+}
+
+test "she looks after one answer, and then keeps going until her match is settled" {
+  play(() => {
+    town = Town.council(three, seats: 1)
+    tab = open_quiz(town)
+    expect not tab.is_visible(look)
+    reply(tab, "Parks", ["Agree", look])
+    expect outcome(tab) == ["Not settled", "Ann is ahead"] and tab.is_visible(stopped_early)
+    expect counts(tab) == ["1 of 1", "1", "0", "3"] and asked(tab) == ""
+    expect compared(tab) == ["Where Ann is closer to you: +1"]
+    expect tab.texts(css(".stand p")) == ["Ann is with you (+1)", "Bo takes the other side"]
+    expect not tab.is_visible(go_back) and not tab.is_visible(look)
+    expect tab.is_focused(css(".outcome"))
+
+    for key in ["a", "d", "s", "2"] { tab.press(key) }
+    expect responses(town.vera, town.race) == [agree, :unasked, :unasked, :unasked]
+
+    tab.click("Keep going")
+    expect outcome(tab).is_empty() and compared(tab).is_empty() and not tab.is_checked(double)
+    reply(tab, "Buses", [double, "Agree"])
+    expect outcome(tab) == ["Settled", "Ann is your closest match"]
+    expect ranking(tab)[0] == "Ann 3 points" and not tab.is_visible(stopped_early)
+    expect not tab.is_visible("Keep going") and not tab.is_visible(look)
+  })
+}
+
+test "with two seats, she sees her matches so far and what decided the last one" {
+  play(() => {
+    town = Town.council(four)
+    tab = open_quiz(town)
+    reply(tab, "Parks", [double, "Agree", look])
+    expect outcome(tab) == ["Not settled", "You have 2 matches so far"]
+    expect slate(tab) == ["Ann", "Bo"] and tab.is_visible(may_reorder)
+    expect tab.texts(css(".stand p")) == ["Bo is with you (+2)", "Cy takes the other side"]
+
+    tab.click("Ballot")
+    tab.click("Continue")
+    expect asked(tab) == "More Buses."
+    expect responses(town.vera, town.race) == [agree_double, :unasked, :unasked, :unasked]
+  })
+}
+
+test "a tie so far names everyone in it, and she comes back to the statement" {
+  play(() => {
+    tab = open_quiz(Town.council(four))
+    reply(tab, "Parks", ["Agree"])
+    reply(tab, "Buses", ["Disagree", look])
+    expect outcome(tab) == ["A tie", "Nobody is a clear match"] and tab.is_visible(stopped_early)
+    expect slate(tab) == ["Tied for 2 seats", "Ann", "Bo", "Cy", "Di"]
+    if each(false, true) {
+      tab.reload()
+    } else {
+      tab.click("Your answers")
+      tab.back()
+    }
+
+    expect asked(tab) == "More Homes." and outcome(tab).is_empty()
+  })
+}
+
+test "a skip doesn't let her look, but is counted once she can" {
+  play(() => {
+    tab = open_quiz(Town.council(three, seats: 1))
+    reply(tab, "Parks", ["Skip"])
+    expect not tab.is_visible(look)
+    reply(tab, "Buses", ["Agree"])
+    expect not tab.is_visible(go_back)
+    tab.click(look)
+    expect outcome(tab) == ["Not settled", "Ann is ahead"]
+    expect counts(tab) == ["1 of 1", "1", "1", "2"] and tab.is_visible(go_back)
+    tab.click("Keep going")
+    expect asked(tab) == "More Homes."
+  })
+}
+
+test "her result so far follows a candidate's edit and her other device, until the quiz ends" {
+  play(() => {
+    town = Town.council(three, seats: 1)
+    tab = look_after_parks(town)
+    town.bo.send(Server.positions.mark(town.race, town.statement("Parks"), :agree))
+    expect becomes_true(15s, () => outcome(tab) == ["A tie", "Ann and Bo are tied"])
+
+    phone = town.vera.open_tab("/races/{town.race}", browser: "phone")
+    reply(phone, "Buses", [double, "Agree"])
+    expect becomes_true(15s, () => outcome(tab) == ["Not settled", "Ann is ahead"])
+    expect compared(tab) == ["Where Ann is closer to you: +2", "Where they score the same"]
+    reply(phone, "Taxes", ["Agree"])
+    expect becomes_true(15s, () => outcome(tab) == ["Settled", "Ann is your closest match"])
+    expect ranking(tab)[0] == "Ann 4 points"
+    expect not tab.is_visible(stopped_early) and not tab.is_visible("Keep going")
+
+    // A quiz that reopens asks her, as it would if she had never looked.
+    tab.click("Undo last answer")
+    expect asked(tab) == "More Taxes." and outcome(tab).is_empty()
+  })
+}
+
+test "once she has no answer left, her result isn't shown until she looks again" {
+  play(() => {
+    town = Town.council(three, seats: 1)
+    tab = look_after_parks(town)
+    if each(false, true) {
+      tab.click("Undo last answer")
+    } else {
+      town.vera.send(Server.answers.erase(town.race))
+      wait(15s)
+    }
+
+    reply(tab, "Parks", ["Agree"])
+    expect asked(tab) == "More Buses." and outcome(tab).is_empty()
+    tab.click(look)
+    expect outcome(tab) == ["Not settled", "Ann is ahead"]
+  })
+}
+
+test "removing the one statement that she answered closes her result so far" {
+  play(() => {
+    town = Town.council(three, seats: 1)
+    tab = look_after_parks(town)
+    town.remove_statement("Parks")
+    expect becomes_true(15s, () => asked(tab) == "More Buses.") and not tab.is_visible(look)
+  })
+}
+
+test "she goes on looking if Undo leaves her an answer" {
+  play(() => {
+    tab = open_quiz(Town.council(four))
+    reply(tab, "Parks", ["Agree"])
+    reply(tab, "Buses", ["Disagree", look, "Undo last answer"])
+    expect outcome(tab) == ["Not settled", "You have 2 matches so far"]
+    tab.click("Keep going")
+    expect asked(tab) == "More Buses."
+  })
+}
+
+// ## What she's asked afterward
+
+test "looking doesn't swap the statement that she was reading, or stop it counting double" {
+  play(() => {
+    town = Town.council(three, seats: 1)
+    tab = open_quiz(town)
+    reply(tab, "Parks", ["Agree", double])
+    town.ann.send(Server.positions.mark(town.race, town.statement("Buses"), :disagree))
+    wait(15s)
+    expect asked(open_quiz(town)) == "More Homes."
+    reply(tab, "Buses", [look, "Keep going"])
+    tab.press("a")
+    expect responses(town.vera, town.race) == [agree, agree_double, :unasked, :unasked]
+  })
+}
+
+test "if the race changes while she looks, she goes on with what's now the next statement" {
+  play(() => {
+    town = Town.council(three, seats: 1)
+    tab = look_after_parks(town)
+    if each(false, true) {
+      town.remove_statement("Buses")
+    } else {
+      town.ann.send(Server.positions.mark(town.race, town.statement("Buses"), :disagree))
+    }
+
+    wait(15s)
+    tab.click("Keep going")
+    expect asked(tab) == "More Homes."
+  })
+}
+
+// ## While an unasked statement could fill a seat
+
+test "she isn't told \"No match\" so far" {
+  play(() => {
+    seats = each(1, 2)
+    town = Town.council(["++++", "+-+-", "+--+"], seats: seats)
+    town.vera_says("Parks", disagree)
+    tab = open_quiz(town)
+    tab.click(look)
+    expect outcome(tab) == ["In progress", "Nobody matches you yet"]
+    expect slate(tab).join("") == if seats == 2 { "2 seats are still open" } else { "" }
+    expect tab.is_visible(stopped_early) and counts(tab) == ["0 of 1", "1", "0", "3"]
+  })
+}
+
+test "she isn't told that a seat is empty so far" {
+  play(() => {
+    tab = look_after_parks(Town.council(three))
+    expect outcome(tab) == ["Not settled", "You have 1 match so far"]
+    expect slate(tab) == ["Ann", "1 seat is still open"]
+  })
+}

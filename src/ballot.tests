@@ -33,7 +33,8 @@ test "the ballot shows a voter how far she has got" with test_tabs {
   play(() => {
     town = Town()
     town.vera_says("Parks", agree)
-    expect town.vera.open_tab("/").texts(css(".progress > *")) == ["1 answered so far", "Continue"]
+    expect town.vera.open_tab("/").texts(css(".progress > *"))
+      == ["A tie Ann, Bo, and Cy are tied", "1 answered so far", "Continue"]
     settle_on_ann(town)
     expect town.vera.open_tab("/").texts(css(".progress p"))
       == ["Settled Ann is your closest match"]

@@ -5,9 +5,10 @@ import server/scenarios { becomes_true, wait }
 import ./answers { responses }
 import ./council_page { compared, four, may_reorder, ranking, reply, slate, three }
 import ./main { play }
+import ./matching/score { Answer, Response, Stance }
 import ./positions
 import ./quiz_page { asked, double, open_quiz, outcome }
-import ./town { Town, agree, agree_double, disagree }
+import ./town { Town, agree, agree_double, disagree, topics }
 
 with scenarios, test_tabs
 
@@ -17,6 +18,12 @@ const go_back = "Go back to what you skipped"
 
 // The top score, and how many are answered, skipped and not asked.
 fn counts(tab: BrowserTab) -> List<Text> { tab.texts(css(".outcome dd")) }
+
+// Goes to the ballot, and reads the foot of the race's card.
+fn ballot_card(tab: BrowserTab) -> List<Text> {
+  tab.click("Ballot")
+  tab.texts(css(".progress p, .progress li, .progress a"))
+}
 
 // Vera agrees with Parks, and looks.
 fn look_after_parks(town: Town) -> BrowserTab {
@@ -59,7 +66,8 @@ test "with two seats, she sees her matches so far and what decided the last one"
     expect slate(tab) == ["Ann", "Bo"] and tab.is_visible(may_reorder)
     expect tab.texts(css(".stand p")) == ["Bo is with you (+2)", "Cy takes the other side"]
 
-    tab.click("Ballot")
+    expect ballot_card(tab)
+      == ["Not settled You have 2 matches so far", "Ann", "Bo", "1 answered so far", "Continue"]
     tab.click("Continue")
     expect asked(tab) == "More Buses."
     expect responses(town.vera, town.race) == [agree_double, :unasked, :unasked, :unasked]
@@ -88,7 +96,8 @@ test "a skip doesn't let her look, but is counted once she can" {
   play(() => {
     tab = open_quiz(Town.council(three, seats: 1))
     reply(tab, "Parks", ["Skip"])
-    expect not tab.is_visible(look)
+    expect not tab.is_visible(look) and ballot_card(tab) == ["0 answered so far", "Continue"]
+    tab.click("Continue")
     reply(tab, "Buses", ["Agree"])
     expect not tab.is_visible(go_back)
     tab.click(look)
@@ -203,6 +212,9 @@ test "she isn't told \"No match\" so far" {
     expect outcome(tab) == ["In progress", "Nobody matches you yet"]
     expect slate(tab).join("") == if seats == 2 { "2 seats are still open" } else { "" }
     expect tab.is_visible(stopped_early) and counts(tab) == ["0 of 1", "1", "0", "3"]
+    lines = slate(tab)
+    expect ballot_card(tab)
+      == [Text("In progress Nobody matches you yet")] + lines + ["1 answered so far", "Continue"]
   })
 }
 
@@ -211,5 +223,52 @@ test "she isn't told that a seat is empty so far" {
     tab = look_after_parks(Town.council(three))
     expect outcome(tab) == ["Not settled", "You have 1 match so far"]
     expect slate(tab) == ["Ann", "1 seat is still open"]
+    expect ballot_card(tab)[..3]
+      == ["Not settled You have 1 match so far", "Ann", "1 seat is still open"]
+  })
+}
+
+// ## On drawn races
+
+type Seats = Int where 1 <= it <= 3
+
+fn written(marks: [Stance?]) -> Text {
+  marks.map(mark => if mark is none { "." } else if mark == :agree { "+" } else { "-" }).join("")
+}
+
+// The badge, the headline, the lines about the seats, and "What decided it".
+fn result_on(tab: BrowserTab) -> List<Text> {
+  outcome(tab) + slate(tab) + tab.texts(css(".order, .reasons"))
+}
+
+test "her result so far reads as it would if she skipped the rest, on the ballot too" (
+  marks: [[Stance?; 4]; 4],
+  seats: Seats,
+  first: Answer,
+  second: Response,
+) {
+  set_time_limit(5m)
+  play(() => {
+    platforms = marks.map(it => written(it))
+    town = Town.council(platforms.map(it => it[..]), seats: seats)
+    town.vera_says("Parks", :answered(first))
+    town.vera_says("Buses", second)
+    tab = open_quiz(town)
+    (question, saved) = (asked(tab), responses(town.vera, town.race))
+    expect tab.is_visible(look) == not question.is_empty()
+    if question.is_empty() { return }
+
+    tab.click(look)
+    (so_far, brief) = (result_on(tab), [outcome(tab).join(" ")] + slate(tab))
+    tab.click("Keep going")
+    expect asked(tab) == question and responses(town.vera, town.race) == saved
+    expect ballot_card(tab)[..brief.size] == brief
+
+    for i, response in saved {
+      if response is :unasked { town.vera_says(topics[i], :skipped) }
+    }
+
+    expect so_far == result_on(open_quiz(town))
+      .map(line => line.replace("No match", "In progress").replace(" empty", " still open"))
   })
 }

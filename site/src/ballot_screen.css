@@ -5,6 +5,7 @@ ul { display: grid; grid-template-columns: 1fr 1fr; gap: 0.6rem; margin: 0 0 aut
 li { display: flex; align-items: center; gap: 0.5rem; overflow-wrap: anywhere }
 .progress { min-height: 3.5rem; padding-top: 1rem; border-top: 1px solid var(--border) }
 .progress p { flex: 1 }
+.so-far { width: 100% }
 
 /* Half a phone's width would break long names into syllables. */
 @media (max-width: 32rem) {

@@ -3,7 +3,7 @@ import avatar { Avatar }
 import /src/account
 import /src/ballot { BallotRace }
 import /src/positions
-import /src/quiz
+import /src/quiz { Quiz }
 import ./layout { Shell }
 import ./race_layout { VoteFor }
 import ./voter/outcome { VerdictBadge, headline }
@@ -77,15 +77,22 @@ view Progress(race_id: Text) {
         if current.seats > 1 { "Find your matches" } else { "Find your match" }
       </a>
       some(current) if current.verdict is :undecided => {
+        if current.so_far is not none {
+          <div class="stack so-far"><BriefOutcome current={current}/></div>
+        }
         <p>"{current.answered} answered so far"</p>
         <a class="button primary" href="/races/{race_id}">"Continue"</a>
       }
       some(current) => {
-        <p><VerdictBadge current={current}/>" " <strong>{headline(current)}</strong></p>
-        if current.seats > 1 { <Slate current={current}/> }
+        <BriefOutcome current={current}/>
         <a class="button" href="/races/{race_id}">"See why"</a>
       }
       none => {}
     }
   </div>
+}
+
+view BriefOutcome(current: Quiz) {
+  <p><VerdictBadge current={current}/>" " <strong>{headline(current)}</strong></p>
+  if current.seats > 1 { <Slate current={current}/> }
 }

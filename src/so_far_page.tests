@@ -168,6 +168,20 @@ test "she goes on looking if Undo leaves her an answer" {
   })
 }
 
+test "on a phone, each button brings the top of the next card into sight" {
+  set_time_limit(2m)
+  play(() => {
+    tab = open_quiz(Town.council(four))
+    tab.resize(360, 560)
+    reply(tab, "Parks", ["Agree"])
+    for (button, top) in [(look, ".outcome .badge"), ("Keep going", ".question .topic")] {
+      tab.click(button)
+      bar = tab.bounding_box(css(".shell > header"))
+      expect bar.y + bar.height <= tab.bounding_box(css(top)).y < 280.0
+    }
+  })
+}
+
 // ## What she's asked afterward
 
 test "looking doesn't swap the statement that she was reading, or stop it counting double" {

@@ -6,15 +6,18 @@ import /src/quiz { Quiz }
 import ./slate { Slate, matches }
 
 pub view Outcome(current: Quiz) {
-  // The button that shows a result so far is below it, where a phone may have scrolled to.
+  is_early = current.so_far is not none
+  // With one seat, half of the candidates can be tied after one answer, and the headline names them.
+  is_crowded = is_early and current.seats == 1 and current.standings.count(it => it.lot is :tied) > 3
+
   <div
     class="card stack feature outcome"
     role="status"
     tabindex="-1"
-    autofocus={current.so_far is not none}
+    autofocus={is_early}
   >
     <p><VerdictBadge current={current}/></p>
-    <h2>{headline(current)}</h2>
+    <h2 class.crowded={is_crowded}>{headline(current)}</h2>
     if current.seats > 1 { <Slate current={current}/> }
     <p class="explanation">{explanation(current)}</p>
     if matches(current).size > 1 and current.skipped + current.unasked > 0 {

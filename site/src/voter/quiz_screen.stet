@@ -24,11 +24,17 @@ view QuizScreen(race_id: Text) at "/races/{race_id}" in RaceLayout {
     @looked_at = none
   }
 
+  fn look() {
+    @looked_at = @current
+    scroll_to_top()
+  }
+
   // Looking never changes what she's asked, so her card comes back as she left it, unless her quiz
   // has changed meanwhile.
   fn keep_going() {
     if @looked_at != @current { @card_number += 1 }
     @looked_at = none
+    scroll_to_top()
   }
 
   <div class="with-aside">
@@ -49,7 +55,7 @@ view QuizScreen(race_id: Text) at "/races/{race_id}" in RaceLayout {
         if @is_looking {
           <button class="primary" on.click={keep_going()}>"Keep going"</button>
         } else if @current.so_far is not none {
-          <button class="small" on.click={@looked_at = @current}>"Show my result so far"</button>
+          <button class="small" on.click={look()}>"Show my result so far"</button>
         }
       </QuizFooter>
     </div>
@@ -59,6 +65,9 @@ view QuizScreen(race_id: Text) at "/races/{race_id}" in RaceLayout {
     }
   </div>
 }
+
+// The buttons are below the card, so on a phone the top of the next one would be out of sight.
+fn scroll_to_top() { Window.scroll("html", 0, 0) }
 
 view QuizFooter(race_id: Text, current: Quiz, has_outcome: Bool, children: view()) {
   <div class="row">

@@ -2,7 +2,7 @@
 import server/backend { User }
 import ./candidates { Nominee }
 import ./head_to_head
-import ./matching/promises { continues }
+import ./matching/promises { continues, skips_the_rest }
 import ./matching/score { Issue, score }
 import ./matching/seats { Seats, a_match_leads, is_leader, is_match }
 import ./quiz { Quiz, Standing, are_as_saved }
@@ -180,6 +180,88 @@ proof fn later_issues_bear_it_out(
   }
 
   if shown.verdict is :settled { promises.settled_is_never_overturned(now, later, ids, seats) }
+}
+
+// A result so far never sounds final: it's neither "Settled" nor "No match". She has one just while
+// she's being asked, and has saved an answer to one of the race's statements.
+pub proof fn so_far_is_never_final(db: State, user: User, race_id: Text) {
+  require quiz.current(user, db, race_id) returns _
+
+  spec shown = quiz.current(user, db, race_id)
+  claim shown.so_far != :settled and shown.so_far != :no_match
+  claim (shown.so_far is not none)
+    == (shown.question is not none and any statement in statements.in_race(db, race_id) {
+      db.saved_response(user, race_id, statement.id) is :answered(_)
+    })
+}
+
+// `later` is what's saved once the voter has skipped every statement that was left.
+spec fn gives_up(db: State, later: State, user: User, race_id: Str) -> Bool {
+  db.differs_only_in_answers(later) and every statement in statements.in_race(db, race_id) {
+    was = db.saved_response(user, race_id, statement.id)
+    later.saved_response(user, race_id, statement.id)
+      == if was is :unasked { :skipped } else { was }
+  }
+}
+
+// The two have the same matches, ties and points, and the same verdict unless that's "No match".
+spec fn reads_as(early: Quiz, final: Quiz) -> Bool {
+  final.question is none
+    and early.so_far == (if final.verdict is :no_match { :undecided } else { final.verdict })
+    and every shown in early.standings {
+      every last in final.standings {
+        last.id != shown.id or (last.lot == shown.lot and last.points == shown.points)
+      }
+    }
+}
+
+pub proof fn so_far_is_what_skipping_gives(db: State, later: State, user: User, race_id: Text) {
+  require gives_up(db, later, user, race_id)
+  require quiz.current(user, db, race_id) returns early and early.so_far is not none
+  require quiz.current(user, later, race_id) returns _
+
+  spec shown = quiz.current(user, db, race_id)
+  spec final = quiz.current(user, later, race_id)
+  claim reads_as(shown, final)
+
+  spec written = statements.in_race(db, race_id)
+  spec nominees = candidates.in_race(db, race_id)
+  prove identical(statements.in_race(later, race_id), written)
+  prove identical(candidates.in_race(later, race_id), nominees)
+  prove every now: List<Issue> {
+    every then: List<Issue> {
+      if are_as_saved(now, written, db, user, race_id)
+          and shown.follows_from(now, written, nominees)
+          and are_as_saved(then, written, later, user, race_id)
+          and final.follows_from(then, written, nominees) {
+        reads_as(shown, final)
+      }
+    }
+  } by {
+    prove skips_the_rest(now, then)
+    skipped_issues_read_the_same(shown, final, now, then, written, nominees)
+  }
+}
+
+proof fn skipped_issues_read_the_same(
+  shown: Quiz,
+  final: Quiz,
+  now: [Issue],
+  later: [Issue],
+  written: [ShownStatement],
+  nominees: [Nominee],
+) {
+  require shown.follows_from(now, written, nominees)
+    and final.follows_from(later, written, nominees)
+  require skips_the_rest(now, later) and shown.seats == final.seats and shown.so_far is not none
+
+  claim reads_as(shown, final)
+
+  spec ids = nominees.map(it => it.id)
+  spec seats = shown.seats
+  prove every one in shown.standings { ids.has(one.id) and one.is_true_of(now, ids, seats) }
+  prove every one in final.standings { ids.has(one.id) and one.is_true_of(later, ids, seats) }
+  promises.so_far_is_as_if_she_skipped(now, later, ids, seats)
 }
 
 // More points always mean a better place, and equal points the same one.

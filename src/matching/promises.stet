@@ -5,7 +5,7 @@ import ./labels { is_out, is_safe }
 import ./picking { Contest, divides, is_chased, is_nearest, next_pick }
 import ./score { Answer, Issue, Remaining, best_score, possible_gain, score }
 import ./seats { Seats, counts_no_more, is_leader, is_match, lot_of }
-import ./verdict { can_catch, could_fill_a_seat, is_challenger, judge }
+import ./verdict { can_catch, could_change, could_fill_a_seat, is_challenger, judge, judge_so_far }
 
 // `later` is the same quiz after the voter has done anything at all with the remaining statements.
 pub spec fn continues(now: [Issue], remaining: Remaining, later: [Issue]) -> Bool {
@@ -72,6 +72,85 @@ pub proof fn no_match_is_never_early(
   prove is_leader(now, candidates, seats, id)
 
   exactness.silence_earns_nothing(now, :unasked, later, id)
+}
+
+// `later` is the same quiz after the voter has skipped all that she hadn't been asked.
+pub spec fn skips_the_rest(now: [Issue], later: [Issue]) -> Bool {
+  now.size == later.size and every i in 0..now.size {
+    (every id: Text { later[i].stances.get(id) == now[i].stances.get(id) })
+      and later[i].response == if now[i].response is :unasked { :skipped } else { now[i].response }
+  }
+}
+
+// Her result so far is the one that skipping the rest would give. It's called the same too, unless
+// that's "No match".
+pub proof fn so_far_is_as_if_she_skipped(
+  now: [Issue],
+  later: [Issue],
+  candidates: [Text],
+  seats: Seats,
+) {
+  require judge(now, candidates, seats) is :undecided and skips_the_rest(now, later)
+
+  spec stopped = judge(later, candidates, seats)
+  claim every id in candidates { score(later, id) == score(now, id) }
+  claim has_same_result(now, later, candidates, seats) and stopped is not :undecided
+  claim judge_so_far(now, candidates, seats)
+    == if stopped is :no_match { :undecided } else { stopped }
+
+  prove every id in candidates { score(later, id) == score(now, id) } by {
+    skipping_moves_nobody(now, later, id, id)
+  }
+
+  prove every id in candidates {
+    is_leader(later, candidates, seats, id) == is_leader(now, candidates, seats, id)
+      and is_match(later, candidates, seats, id) == is_match(now, candidates, seats, id)
+  }
+
+  prove has_same_result(now, later, candidates, seats)
+  skipping_settles_nothing(now, later, candidates, seats)
+  prove stopped is not :undecided and stopped is not :settled
+}
+
+// What kept the quiz going is still there to go back to.
+proof fn skipping_settles_nothing(now: [Issue], later: [Issue], candidates: [Text], seats: Seats) {
+  require skips_the_rest(now, later) and could_change(now, candidates, seats, :unasked)
+  require every id in candidates {
+    score(later, id) == score(now, id)
+      and is_leader(later, candidates, seats, id) == is_leader(now, candidates, seats, id)
+      and is_match(later, candidates, seats, id) == is_match(now, candidates, seats, id)
+  }
+
+  claim could_change(later, candidates, seats, :unanswered)
+
+  prove every rival in candidates {
+    every leader in candidates {
+      can_catch(later, :unanswered, rival, leader) or not can_catch(now, :unasked, rival, leader)
+    }
+  } by {
+    skipping_moves_nobody(now, later, rival, leader)
+  }
+
+  prove every id in candidates {
+    if is_challenger(now, candidates, seats, :unasked, id) {
+      is_challenger(later, candidates, seats, :unanswered, id)
+    }
+  }
+
+  prove every id in candidates {
+    if could_fill_a_seat(now, candidates, seats, :unasked, id) {
+      could_fill_a_seat(later, candidates, seats, :unanswered, id)
+    }
+  }
+}
+
+proof fn skipping_moves_nobody(now: [Issue], later: [Issue], rival: Text, leader: Text) {
+  require skips_the_rest(now, later)
+  claim score(later, rival) == score(now, rival)
+  claim possible_gain(later, :unanswered, rival, leader)
+    >= possible_gain(now, :unasked, rival, leader)
+
+  if now.size > 0 { skipping_moves_nobody(now[1..], later[1..], rival, leader) }
 }
 
 // Challengers and both labels go by who `can_catch` whom. This shows that they really can: if the

@@ -99,7 +99,13 @@ pub fn judge(issues: [Issue], candidates: [Text], seats: Seats) -> Verdict {
 // rest would give, except that it stays undecided while nobody has a point. She's never told "No
 // match" while an unasked statement could give her one.
 pub fn judge_so_far(issues: [Issue], candidates: [Text], seats: Seats) -> Verdict {
+  spec has_tie = any id in candidates { lot_of(issues, candidates, seats, id) is :tied }
+  spec has_match = any id in candidates { is_match(issues, candidates, seats, id) }
+  claim result == if has_tie { Verdict.tied } else if has_match { :unsettled } else { :undecided }
+
   lead = Lead(issues, candidates, seats)
+  prove lead.tied.is_empty() or lead.tied.has(lead.tied[0])
   if not lead.tied.is_empty() { return :tied }
+  prove lead.matches.is_empty() or lead.matches.has(lead.matches[0])
   if lead.matches.is_empty() { :undecided } else { :unsettled }
 }

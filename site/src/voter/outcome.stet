@@ -7,15 +7,13 @@ import ./slate { Slate, matches }
 
 pub view Outcome(current: Quiz) {
   is_early = current.so_far is not none
-  // With one seat, half of the candidates can be tied after one answer, and the headline names them.
-  is_crowded = is_early and current.seats == 1 and current.standings.count(it => it.lot is :tied) > 3
 
-  <div
-    class="card stack feature outcome"
-    role="status"
-    tabindex="-1"
-    autofocus={is_early}
-  >
+  // With one seat, half of the candidates can be tied after one answer, and the headline names
+  // them.
+  is_crowded =
+    is_early and current.seats == 1 and current.standings.count(it => it.lot is :tied) > 3
+
+  <div class="card stack feature outcome" role="status" tabindex="-1" autofocus={is_early}>
     <p><VerdictBadge current={current}/></p>
     <h2 class.crowded={is_crowded}>{headline(current)}</h2>
     if current.seats > 1 { <Slate current={current}/> }

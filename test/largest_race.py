@@ -30,9 +30,16 @@ def fill_race(admin, log):
     return race, platforms
 
 
+def check_so_far(quiz):
+    lots = {row["lot"] for row in quiz["standings"]}
+    called = "tied" if "tied" in lots else "unsettled" if "matched" in lots else "undecided"
+    assert quiz.get("so_far") == (called if quiz.get("question") and quiz["answered"] else None)
+
+
 def take_quiz(voter, race, stances):
     for _ in range(STATEMENTS + 1):
         quiz = voter.call("quiz/current", race_id=race)
+        check_so_far(quiz)
         if not quiz.get("question"):
             return quiz
         statement = quiz["question"]["statement"]["id"]

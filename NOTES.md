@@ -41,7 +41,7 @@ The rules:
 - While the quiz is asking, a voter who has answered a statement, and not just skipped, is offered "Show my result so far". In place of the statement, she then gets the outcome that skipping the rest would give, and "What decided it". It says "You stopped early. More answers could change this.", has her true counts, and offers "Go back to what you skipped" only if she did skip. The keys that answer do nothing.
 - By rule 2, a result so far says "In progress" where skipping the rest would give "No match", and that seats are "still open" where they'd be empty.
 - A result so far follows changes, including "Undo last answer". It closes if the quiz ends or she has no answer left, and when she reloads or leaves the screen, and stays closed until she looks again.
-- "Keep going" takes her to the quiz's next statement. If her quiz hasn't changed while she looked, that's the one that she was reading, still counted double if it was.
+- "Keep going" takes her to the quiz's next statement. If her quiz hasn't changed while she looked, that's the one that she was reading, still counted double if it was. Looking and going on both scroll to the top of the page.
 - On the ballot, a quiz that has a result so far shows its badge, headline and lines about the seats, above "N answered so far" and "Continue".
 - A result is worked out afresh from today's seats, statements, candidates and positions, so a candidate's edit or an admin's can reopen a settled match.
 - The order of her matches is never settled, and nor is that of the rest. With several seats, the outcome says so if she has several matches and anything is unanswered.

@@ -1,10 +1,10 @@
 # Voter Match
 
-A short voter quiz for local races. A moderator writes statements and names the candidates, who mark where they stand and say why. A race has 1 to 10 seats. A voter is asked whichever statement best separates the contenders for them, until more answers couldn't change who matches her. She ends with up to one match for each seat, a ranking, and the agreements and disagreements that decided it.
+A short voter quiz for local races. A moderator writes statements and names the candidates, who mark where they stand and say why. A race has 1 to 10 seats. A voter is asked whichever statement best separates the contenders for them, until more answers couldn't change who matches her. She ends with up to one match for each seat, a ranking, and the agreements and disagreements that decided it. If she runs out of time, she can look at her result so far.
 
     ADMIN_EMAIL=you@example.com ADMIN_PASSWORD=… stet run --watch
 
-That needs Node 22.15 or later. Open http://127.0.0.1:8081, sign in, and set up a race under Manage. Invitations and codes to join are printed in place of being mailed. To check a change, run `stet prove --thorough` and `stet test --thorough --scripts`, which needs Python 3 too.
+That needs Node 22.15 or later. Open http://127.0.0.1:8081, sign in, and set up a race under Manage. Invitations and codes to join are printed in place of being mailed. To check a change, run `stet prove --thorough` and `stet test --thorough --scripts`, which needs Python 3 and Chromium too.
 
 NOTES.md has the rules, and says what a leader, a match and a challenger are. Start reading at src/matching/, which is the quiz as pure functions, and then src/state.stet and src/access.stet. The page is in site/.
 
@@ -23,6 +23,7 @@ What a voter is sent, for any saved rows (src/quiz.stet, src/head_to_head.stet, 
 - She never gets more matches than seats, or a match without a point. Two candidates with equal points fare alike, whatever their names.
 - The ranking has each candidate once, with the most points first. A place is one more than the number who have more points.
 - However she answers the rest, every later ranking has each candidate between the worst and best scores that she was sent, a settled result unchanged, everyone "Safe" as a match, and nobody who "can't catch up" as a match or tied. Each label is given just when NOTES.md says. This holds while the race and its positions stay as they are, and she keeps the answers that she has given.
+- She's sent a result so far just while she's being asked, and has answered one of the race's statements. It has the matches, ties and points that skipping the rest would give, and the same verdict unless that's "No match". It's never "Settled" or "No match".
 - The points in "What decided it" add up to the two candidates' points in the ranking.
 - Each stance on the Candidates screen is the one that that candidate saved. That none is left out is only tested.
 - "Your answers" has every statement in the race, with her saved response.
@@ -47,9 +48,10 @@ The proofs stop at the server's functions. They trust Stet's store and sign-in, 
 - That the lists of people, and the replies to other people's saves, give nothing of a voter's answers away. Three scenes are each played twice, differing in whether she answered, whom she matched or whether she erased, and compare what the others are sent. Between them they have open, closed and deleted races.
 - That open pages give nothing away. Candidates', a moderator's and an admin's pages are pushed the same messages, to within two seconds, whether or not she's answering, and a page that polls is told the same things.
 - All that the page shows, including its sums in "What decided it" and its count of the seats that are tied for or empty. Also the order of statements and of candidates who share a place, the candidates' reasons, and which answer Undo takes back.
+- That looking at her result so far saves nothing and doesn't change what she's asked, when it opens and closes, that it never calls a seat empty, and that her ballot card names the same people (src/so_far_page.tests). On drawn races, its words are compared with those that she gets by really skipping the rest.
 - Which races the ballot lists, accounts, screens that are out of date, people acting at once, lost replies and crashes.
 - That the statement on a voter's screen stays put and moves on when it should, that whoever is named as a candidate can get in, and that they keep their account whatever a moderator does. All three are tried on drawn histories.
-- That the result, the next statement and the labels agree with a slow model, which tries every way of going on (src/matching/model.tests).
+- That the result, the result so far, the next statement and the labels agree with a slow model, which tries every way of going on (src/matching/model.tests).
 - That a query which is missing from src/privacy.stet gives nothing away. The scenes that are played twice find each one by themselves.
 - That a moderator can still do all that doesn't need an admin, and that a refused nomination mails nothing.
 - That a race from a build that didn't record openings counts as having opened just if it's open (test/upgrade.py), and that one from before seats has 1, and the same results (test/upgrade_to_seats.py).

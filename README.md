@@ -9,45 +9,55 @@ That needs Node 22.15 or later. Open http://127.0.0.1:8081, sign in, and set up 
 NOTES.md has the rules, and says what a leader, a match and a challenger are. Start reading at src/matching/, which is the quiz as pure functions, and then src/state.stet and src/access.stet. The page is in site/.
 
 ## What's proved
-The quiz's rules, for any seats, statements, positions and answers (src/matching/):
-- The quiz goes on just while some answers to the unasked statements would change who matches her or who is tied.
-- Once it stops, it's "settled" just when she has a match, nobody is tied, and no answers to what's unasked or skipped could change that. "Not settled" means that some really would, "a tie" that someone is tied, and "no match" that nobody has a point, or could earn one from what's unasked.
-- A candidate's best score is one that they really could get.
-- The front-runners are the challengers with the most points, and everyone level with the lowest leader whom one of those could catch. While there's a challenger, two front-runners differ on the statement that's picked, and no unasked one separates them more, counting 2 for each pair on opposite sides and 1 for each with one silent. How a tie between statements is broken is only tested.
-- If the quiz goes on with no challenger, it picks the first unasked statement on which someone without a point has a position. That the first is the oldest is only tested.
+The proofs are about what the server saves and sends. What the page shows, and what its buttons ask the server to do, are only tested. REVIEWS.md lists the known bugs.
 
-What a voter is sent, for any saved rows (src/quiz.stet, src/head_to_head.stet, src/quiz_promises.stet, src/profiles.stet and src/answers.stet):
-- She gets a quiz just when she may see the race. Its verdict, scores and next statement are the ones above, for her saved answers, the race's saved seats, all of the race's statements, and the saved positions of all who are running.
-- She's never sent "No match" while someone who is running has a position on a statement that she hasn't been asked.
-- A candidate earns 1 point, or 2 if she counts it double, just where their saved position is her saved answer. Silence earns nothing, and is never sent as agreement.
+When the quiz stops, and what it asks (src/matching/). Her *result* is who matches her and who is tied. These rules take the race and its positions as they stand, so an edit to those can reopen even a settled result.
+- The quiz goes on just while some answers to the unasked statements would change her result.
+- Once it stops, it says one of four things:
+  - "Settled": she has a match, nobody is tied, and no answers to what's unasked or skipped could change her result.
+  - "Not settled": she has a match and nobody is tied, but some answers to what she skipped or wasn't asked would change her result.
+  - "A tie": someone is tied for a seat.
+  - "No match": nobody has a point, and no candidate has a position on an unasked statement.
+- While there's a challenger, she's asked a statement on which two front-runners differ, and no unasked one separates the front-runners more. NOTES.md says who they are, and how that's measured. The choice between equally good statements is only tested.
+- If the quiz goes on with no challenger, she's asked a statement on which someone without a point has a position. That it's the oldest of those is only tested.
+
+What a voter is sent (src/quiz.stet, src/head_to_head.stet, src/quiz_promises.stet, src/profiles.stet and src/answers.stet):
+- She gets a quiz just when she may see the race. It follows the rules above, using her saved answers, the race's seats, all of its statements, and every candidate's saved positions.
+- A candidate earns 1 point just where they take her side, or 2 if she counts it double. Silence earns nothing, and is never sent as agreement.
 - She never gets more matches than seats, or a match without a point. Two candidates with equal points fare alike, whatever their names.
 - The ranking has each candidate once, with the most points first. A place is one more than the number who have more points.
-- However she answers the rest, every later ranking has each candidate between the worst and best scores that she was sent, a settled result unchanged, everyone "Safe" as a match, and nobody who "can't catch up" as a match or tied. Each label is given just when NOTES.md says. This holds while the race and its positions stay as they are, and she keeps the answers that she has given.
-- She's sent a result so far just while she's being asked, and has answered one of the race's statements. It has the matches, ties and points that skipping the rest would give, and the same verdict unless that's "No match". It's never "Settled" or "No match".
+- If she keeps her answers and the race isn't edited, then however she answers the rest:
+  - Each candidate ends between their worst and best scores, and some answers would give them the best.
+  - A settled result stays as it is.
+  - Everyone who is "Safe" ends as a match, and nobody who "can't catch up" ends as a match or tied. Each label is given just when NOTES.md says.
+- She's sent a result so far just while the quiz is still asking and she has answered a statement. It has the matches, ties and points that skipping the rest would give. It's called the same too, except that it's never called "No match". Nor is it ever "Settled".
 - The points in "What decided it" add up to the two candidates' points in the ranking.
-- Each stance on the Candidates screen is the one that that candidate saved. That none is left out is only tested.
+- Each position on the Candidates screen is the one that the candidate saved. That none is left out is only tested.
 - "Your answers" has every statement in the race, with her saved response.
 
-What's saved (src/state.stet for every mutation, and src/answers.stet and src/positions.stet):
-- Only a candidate changes their positions, and only a voter her answers, except that both are deleted with their race.
+Who can change what (src/state.stet, src/answers.stet, src/positions.stet, src/races.stet and src/people.stet):
+- Only a candidate changes their positions, and only a voter her answers. But a moderator can stop them counting, by rewording or removing their statement, and can delete them with their race. That deleting a race leaves none behind is only tested.
 - Only a moderator or an admin changes a race, its statements or who is running.
-- In a race that's open or has been, only an admin changes its seats, title or summary, adds or renames a candidate, or changes the topic or background of a statement that keeps its positions. No change makes a race forget that it has opened.
-- Editing a race's details changes no position or answer, and a race opens only with more candidates than seats (src/races.stet).
-- Only an admin disables someone who is running in a race (src/people.stet), and no other mutation disables anyone.
-- An answer or a position is accepted just when its statement exists and the person may give it, except that a position is refused if it would delete a reason that the candidate hasn't agreed to lose. It's saved as it was given, and leaves those on the race's other statements alone, with their reasons. That the page asks for that agreement is only tested.
-- A statement's id never has other words, even after it has been removed. That a new statement's id is unused is checked on every call.
+- Once a race has opened, even if it's closed again, only an admin changes its seats, title or summary, or adds or renames a candidate. The same goes for changing just a statement's topic or background.
+- Editing a race's details changes no position or answer.
+- Opening a race is refused unless it has more candidates than seats. It can have fewer later.
+- Only an admin disables someone who is running in a race. But a moderator can take them out of their races, and then disable them.
+- An answer or a position is accepted just when its statement exists and the person may give it. The one exception is a position that would delete a reason which the candidate hasn't agreed to lose.
+- An answer or a position is saved as it was sent. Those on the race's other statements stay as they were, with their reasons.
+- A statement's words never change, so rewording one makes a new statement. That a new one's id is unused is checked on every call.
 
-Who can learn a voter's answers (src/privacy.stet and src/sheets.stet):
-- Other people's answers make no difference to a query's reply or refusal, whatever the user's role. That covers every query that reads the saved rows, but for the moderators' lists of people and of candidates.
+What other users can learn of a voter's answers (src/privacy.stet and src/sheets.stet):
+- Her answers make no difference to anything that another user asks to see, or to whether they're refused, even if they're an admin. For the moderators' lists of people and of candidates, and for the replies to saves, that's only tested.
 - Answering and erasing change none of the app's tables but the one that holds answers.
-- The compiler keeps that table private to one module, so no export can count its rows, and just one function can open a row, for its owner alone.
+- Just one module can reach that table. Just one function can open a row of it, and only for the row's owner.
 
-The proofs stop at the server's functions. They trust Stet's store and sign-in, and say nothing of a call that panics. The rules about what's saved cover this build's changes, and not rows from an earlier one, which kept no list of the ids that it removed.
+The proofs trust Stet's store and sign-in, and say nothing of a call that panics. They cover the changes that this build makes, and not those of an earlier one, which kept no list of removed statements' ids.
 
 ## What's only tested
 - That the lists of people, and the replies to other people's saves, give nothing of a voter's answers away. Three scenes are each played twice, differing in whether she answered, whom she matched or whether she erased, and compare what the others are sent. Between them they have open, closed and deleted races.
 - That open pages give nothing away. Candidates', a moderator's and an admin's pages are pushed the same messages, to within two seconds, whether or not she's answering, and a page that polls is told the same things.
 - All that the page shows, including its sums in "What decided it" and its count of the seats that are tied for or empty. Also the order of statements and of candidates who share a place, the candidates' reasons, and which answer Undo takes back.
+- That the page asks a candidate before it deletes a reason, and that a race refuses a statement or a name that it already has.
 - That looking at her result so far saves nothing and doesn't change what she's asked, when it opens and closes, that it never calls a seat empty, and that her ballot card names the same people (src/so_far_page.tests). On drawn races, its words are compared with those that she gets by really skipping the rest.
 - Which races the ballot lists, accounts, screens that are out of date, people acting at once, lost replies and crashes.
 - That the statement on a voter's screen stays put and moves on when it should, that whoever is named as a candidate can get in, and that they keep their account whatever a moderator does. All three are tried on drawn histories.

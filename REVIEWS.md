@@ -41,3 +41,30 @@ Each of these was seen and could hurt a user, but may be what you want.
 6. **Undo after a change deletes the whole answer.** She agrees with Parks, counts it double under "Your answers", and presses "Undo last answer". Parks is then unanswered, and not a single agreement again.
 7. **Erasing leaves traces for whoever runs the server.** After "Erase all my answers", the log still had a line for each of her answers, with her account's id and the time. README.md warns that the answers may linger on disk too, but the page says only "Your answers are erased."
 8. **Anyone may join, and nothing limits one account's load.** One account with 64 callers on the largest quiz was never refused, and slowed another's quiz from about 1 ms to 28 ms.
+
+## 2027-01-09, second review, of commit c40a501
+The code is the same as above, so those four bugs are still there. This review looked elsewhere, and found one more.
+
+### What was tried
+- **Candidates' and moderators' screens:** unsaved text when its row changes or goes, one reason edited on two devices, quick changes and signing out on a slow connection, a lost reply to a rewording, and deleting a race as it opens. No position was lost, and typing that was displaced was quoted back.
+- **The quiz page:** Back and reload with a choice half made, presses before the script has loaded, browsers in Spanish and Arabic, and an open race emptied of its candidates or statements.
+- **Accounts and mail:** two admins demoting each other at once (200 times), people demoted, disabled or taken out with their page open, a second person signing in on that page, expired invitations, odd addresses, and a restart while the mail relay was down. An admin was always left, and the queued mail came.
+- **Size:** 260 races on one ballot, 30,000 people, and 500 open ballots of 15 races while a voter answered. No answer took over 40 ms.
+- **The data:** the order of her answers survives a restart. A second server waits for the folder, and a journal that's cut short is refused.
+- **Leaks:** replies' headers and polls showed nothing of her answering. A candidate's slowest save in a short spell took about 2.0 ms if she answered then and 1.8 ms if not, which was well within the noise.
+
+`out/backup` and the Dockerfile weren't tried, since this copy of Stet lacks the tool that `stet deploy docker` needs.
+
+### Bug
+**1. After Back or a reload, "count it double" moves to a different statement.**
+- Input: one seat, with Parks, Buses, Homes and Taxes, and Ann `++++`, Bo `--+-` and Cy `---+`. Vera agrees with Parks. She's asked Buses, and turns on "This matters to me: count it double". Before answering, she opens "Your answers", changes Parks to "Disagree", and presses the browser's Back. She's now asked Homes, and presses "Agree".
+- Right: Homes counts once, since it was Buses that she said mattered. That gives Bo 2, Ann 1 and Cy 1, as it does if she returns by the "Quiz" link.
+- Seen, in Chromium on the built server: Homes comes up with the switch already on, and **is saved as double,** with no notice. Bo has 3, Ann 2 and Cy 1.
+- It also happens if she just reloads, after Ann has changed Buses to disagree or the moderator has reworded Buses.
+
+### For the owner to decide
+Each of these was seen and could hurt a user, but may be what you want.
+1. **Mending a typo in an open race favors whoever signs in first.** Ann and Bo had the same positions. The moderator changed "More Parks." to "More parks.", and only Ann marked it again. A voter who agreed was "Settled" on Ann after that one answer, with Bo at "Can't catch up". Bo gets no mail, and finds out only by visiting.
+2. **Nobody is mailed that they've been named as a candidate.** Someone who has an account gets nothing. Anyone else gets "You're invited", a link and "If you didn't expect this email, ignore it", with no word of the race. If they do ignore it, the race can open with them silent on everything.
+3. **A moderator can't tell that an invitation is dead.** One that has expired, or whose address the relay refused, still reads "Invited". After it expires, the candidate can neither join nor reset their password until they're invited again.
+4. **An admin's "Delete invitation" takes a candidate out of an open race without asking.** The menu doesn't say that they're running. A moderator is warned there, and "Remove" on the race's own screen asks everyone.

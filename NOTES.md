@@ -1,7 +1,7 @@
 # Notes
 
 ## Open questions
-- **May a result so far say "No match", or that a seat is empty?** The ticket asks for the words that skipping the rest would give, and those can be either. But while the quiz is still asking, an unasked statement could always fill such a seat, so rule 2 forbids both, and the ticket doesn't name that rule. Rule 2 is kept: the badge says "In progress" in place of "No match", and the seats are "still open" in place of "empty". To have the ticket's words there, rule 2 needs an exception.
+None.
 
 ## Rules that must always hold
 Who may do what:

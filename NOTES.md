@@ -28,6 +28,7 @@ The rules:
 14. Once a race has opened, even if it's closed again, only an admin can change its seats, title or summary. That keeps all positions and answers.
 15. Looking at her result so far saves nothing, and never changes what a voter is asked.
 16. Her result so far names just the matches and ties that her answers so far give, and her card on the ballot names the same.
+17. Undo takes back her last answer or skip, and no other.
 
 ## Other rules that a user would notice
 - A candidate earns 1 point for each statement on which they take the voter's side, or 2 if she counts it double. She may count any number double.
@@ -48,6 +49,7 @@ The rules:
 - With several seats, the race and its card on the ballot say "Vote for up to N". The outcome and that card name her matches in ranking order, who is tied for how many seats, and how many seats are empty.
 - With several seats, "What decided it" compares any two candidates. It starts with rows N and N+1 of the ranking, or the last two if there are fewer, and choosing the one who is on the other side swaps them. With one seat, it compares the first row with any other.
 - The statement on a voter's screen isn't swapped for another while she reads it, whatever anyone else does. It changes when she responds, on any device, and gives way to the result if an edit ends the quiz.
+- "Undo last answer" is off while an answer or a skip from that tab is on its way, even after a reload, until the screen shows that it was saved or has failed. If the screen has yet to hear of a later one from another device, Undo is refused and she's told. A changed answer counts as her last, and one whose statement has gone doesn't count.
 - A voter can change any answer, answer statements that she wasn't asked, or erase all her answers in a race.
 - Rewording a statement replaces it with a new one, so its positions and answers no longer count, even if the old words come back. Changing only its topic or background keeps them, and the editor says beforehand if that needs an admin. A moderator can always add, remove and reword statements, with any topic and background.
 - A race has 1 to 10 seats, and 1 unless it's given more. One that was saved before there were seats has 1.

@@ -93,6 +93,8 @@ fn take_part(admin: TestClient, user: TestClient, name: Str) {
   parks = admin.send(Server.statements.list(race_id))[0].id
   user.send(Server.positions.mark(race_id, parks, :disagree))
   user.send(Server.positions.mark(race_id, parks, :agree))
+  user.send(Server.answers.respond(race_id, parks, :skipped))
+  user.send(Server.answers.undo(race_id, parks))
   user.send(Server.answers.respond(race_id, parks, agree))
   _ = user.send(Server.head_to_head.rounds(race_id, id_of(admin, name), id_of(admin, name)))
   _ = user.send(

@@ -1,4 +1,5 @@
 // A voter's own answers.
+import calls
 import server/backend { User }
 import ./access
 import ./matching/score { Response }
@@ -40,6 +41,10 @@ export mutation respond(
     }
   }
 
+  claim if succeeds and response is not :unasked {
+    db.saved_latest_id(user, race_id) == statement_id
+  }
+
   claim every other: Text {
     other == race_id or identical(db.saved_sheet(user, other), (old db).saved_sheet(user, other))
   }
@@ -51,6 +56,34 @@ export mutation respond(
   sheet.responses.retain((id, _) => id != statement_id and db.statements.has((race_id, id)))
   if response is not :unasked { sheet.responses[statement_id] = response }
   db.save_sheet(user, race_id, sheet)
+}
+
+// Takes back her last answer or skip. Her screen says which that is, and may be out of date.
+export mutation undo(user: User, edit db: State, race_id: Text, statement_id: Text) {
+  claim succeeds
+    == (access.is_let_in(old db, user, race_id)
+      and (old db).saved_latest_id(user, race_id) == statement_id)
+  claim if succeeds {
+    db.saved_response(user, race_id, statement_id) is :unasked and every id: Text {
+      id == statement_id
+        or db.statements.row((race_id, id)) is none
+        or db.saved_response(user, race_id, id) == (old db).saved_response(user, race_id, id)
+    }
+  }
+
+  claim every other: Text {
+    other == race_id or identical(db.saved_sheet(user, other), (old db).saved_sheet(user, other))
+  }
+
+  claim (old db).differs_only_in_answers(db)
+
+  responded_ids = access.own_sheet(db, user, race_id).responses.keys()
+  _ = access.statement(db, race_id, statement_id)
+  if responded_ids.last_where(id => db.statements.has((race_id, id))) != statement_id {
+    fail calls.invalid("That's no longer your last answer, so nothing was undone.")
+  }
+
+  respond(user, edit db, race_id, statement_id, :unasked)
 }
 
 export mutation erase(user: User, edit db: State, race_id: Text) {

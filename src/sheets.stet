@@ -40,6 +40,12 @@ pub spec fn State.saved_response(self, user: User, race_id: Str, statement_id: S
   @saved_sheet(user, race_id).responses.get(statement_id) else :unasked
 }
 
+// The statement that she last answered or skipped, of those that the race still has.
+pub spec fn State.saved_latest_id(self, user: User, race_id: Str) -> Text? {
+  responded_ids = @saved_sheet(user, race_id).responses.keys()
+  responded_ids.last_where(id => @statements.row((race_id, id)) is not none)
+}
+
 pub spec fn State.differs_only_in_answers(self, other: State) -> Bool {
   identical(other, State { ..self, sheets: other.sheets })
 }

@@ -52,6 +52,60 @@ test "Undo doesn't take back an earlier answer from a screen that's out of date"
     reply(tab, "Buses", [undo])
     catch_up(tab)
     expect responses(town.vera, town.race) == [agree, disagree, :unasked, :unasked]
+    expect tab.is_visible("That's no longer your last answer, so nothing was undone.")
+    reply(tab, "Homes", [undo])
+    expect responses(town.vera, town.race) == [agree, :unasked, :unasked, :unasked]
+  })
+}
+
+test "Undo comes back only once the screen shows that her answer was saved" {
+  play(() => {
+    (_, tab) = after_parks()
+    connect(tab, each(:late_request, :late_reply, :lost_request, :lost_reply))
+    reply(tab, "Buses", ["Disagree"])
+    always(() => tab.is_disabled(undo) or asked(tab) == "More Homes.", () => wait(15s))
+    expect tab.is_enabled(undo)
+  })
+}
+
+test "Undo comes back once her answer has failed" {
+  play(() => {
+    (town, tab) = after_parks()
+    tab.set_network(:late_request(1500ms))
+    reply(tab, "Buses", ["Disagree"])
+    town.remove_statement("Buses")
+    catch_up(tab)
+    expect tab.is_visible("That statement has been reworded or removed.")
+    tab.click(undo)
+    expect responses(town.vera, town.race) == [:unasked, :unasked, :unasked]
+  })
+}
+
+test "Undo passes over an answer whose statement has gone" {
+  play(() => {
+    (town, tab) = after_parks()
+    reply(tab, "Buses", ["Disagree"])
+    town.remove_statement("Buses")
+    catch_up(tab)
+    tab.click(undo)
+    expect responses(town.vera, town.race) == [:unasked, :unasked, :unasked]
+  })
+}
+
+test "Undo stays off if she reloads, until the page knows what became of her answer" {
+  play(() => {
+    (town, tab) = after_parks()
+    arrives = each(true, false)
+    connect(tab, if arrives { :late_request } else { :lost_request })
+    reply(tab, "Buses", ["Disagree"])
+    tab.reload()
+    expect tab.is_disabled(undo)
+
+    catch_up(tab)
+    expect tab.is_visible("Your last change wasn't saved before you left.") == not arrives
+    tab.click(undo)
+    expect responses(town.vera, town.race)[..2]
+      == [if arrives { agree } else { :unasked }, :unasked]
   })
 }
 
@@ -133,5 +187,8 @@ test "Undo takes back her last answer or skip, and never another" (steps: [Step;
         :waiting => {}
       }
     }
+
+    catch_up(tab)
+    expect is_saved(town, history)
   })
 }

@@ -1,6 +1,7 @@
 // The quiz, which gives way to its result once there's nothing more worth asking, or while she
 // looks at her result so far.
 import icons { Icon }
+import notices { Notice }
 import /src/answers
 import /src/quiz { Quiz }
 import ../race_layout { RaceLayout }
@@ -69,11 +70,20 @@ view QuizScreen(race_id: Text) at "/races/{race_id}" in RaceLayout {
 // The buttons are below the card, so on a phone the top of the next one would be out of sight.
 fn scroll_to_top() { Window.scroll("html", 0, 0) }
 
+// After a reload, this notice is the only sign of a save that's still on its way. Its kind is also
+// that of the one which says that the save has failed.
+fn doubts_a_save(notice: Notice) -> Bool {
+  notice.kind is :unsaved_work and notice.text.contains("may not have been saved")
+}
+
 view QuizFooter(race_id: Text, current: Quiz, has_outcome: Bool, children: view()) {
+  // Until a response is saved, `latest_id` is the one before it.
+  live is_saving = not Server.answers.respond.pending.is_empty() or notices.all.any(doubts_a_save)
+
   <div class="row">
     children()
     if current.latest_id is some(id) {
-      <button class="ghost small" on.click={await Server.answers.respond(race_id, id, :unasked)}>
+      <button class="ghost small" disabled={@is_saving} on.click={await Server.answers.undo(race_id, id)}>
         <Icon name={icons.undo_2}/>"Undo last answer"
       </button>
     }

@@ -1,6 +1,7 @@
 import test_tabs { css }
 import server/scenarios { TestClient }
 import ./account { joined, signed_in }
+import ./council_page { three }
 import ./main { play }
 import ./quiz
 import ./races { mayor }
@@ -131,5 +132,65 @@ test "the editor says beforehand if a new background would need an admin" with t
     expect tab.is_visible(admin_is_needed) == is_refused
     saved = town.moderator.send(Server.statements.list(town.race))[0].wording.background
     expect saved == if is_refused { "" } else { "This means car parks." }
+  })
+}
+
+// ## Spacing
+
+const new_words = "New words make this a new statement."
+
+// Ann has 1 point from Vera, for Parks, and the others have none.
+fn after_parks() -> Town {
+  town = Town.council(three, seats: 1)
+  town.vera_says("Parks", agree)
+  town
+}
+
+fn listed(town: Town) -> List<ShownStatement> {
+  town.moderator.send(Server.statements.list(town.race))
+}
+
+fn veras_points(town: Town) -> List<Text> {
+  town.vera.send(Server.quiz.current(town.race)).standings.map(it => "{it.name} {it.points}")
+}
+
+test "a change of spacing isn't a rewording, but a change of a capital is" with test_tabs {
+  play(() => {
+    town = after_parks()
+    (tab, before) = (town.moderator.open_tab("/manage/{town.race}"), listed(town))
+    for text in ["More Parks. ", "More Parks.\n", "More  Parks."] {
+      tab.click("Edit More Parks.")
+      tab.type("Statement", text)
+      expect not tab.has_text(css("dialog"), new_words)
+      tab.click("Save")
+      expect not tab.is_visible("Edit the statement")
+      expect listed(town) == before and veras_points(town) == ["Ann 1", "Bo 0", "Cy 0"]
+    }
+
+    tab.click("Edit More Parks.")
+    tab.type("Statement", "More parks.")
+    expect tab.is_visible("Edit the statement") and tab.has_text(css("dialog"), new_words)
+    tab.click("Save")
+    expect veras_points(town) == ["Ann 0", "Bo 0", "Cy 0"]
+  })
+}
+
+test "a stray space doesn't let a moderator change a topic or a background" {
+  play(() => {
+    (town, first) = (after_parks(), wording_on("Parks"))
+    (id, before) = (town.statement("Parks"), listed(town))
+    meant = each(
+      Wording { ..first, background: "This means car parks." },
+      Wording { ..first, topic: "Parking" },
+    )
+
+    typed = Edit.of(first, Wording { ..meant, text: "More Parks. " })
+    changing = Server.statements.update(town.race, id, typed)
+    expect town.moderator.send(changing) fails e and e.message == admin_is_needed
+    expect listed(town) == before
+
+    expect signed_in("admin").send(changing) == meant
+    expect listed(town)[0] == ShownStatement { id, wording: meant }
+    expect veras_points(town) == ["Ann 1", "Bo 0", "Cy 0"]
   })
 }

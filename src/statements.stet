@@ -68,6 +68,13 @@ export mutation update(
   statement_id: Text,
   change: Edit<Wording>,
 ) -> Wording {
+  // The statement stays, with its saved text, unless the words differ. Spaces aren't words.
+  claim if succeeds {
+    (old db).statements.row((race_id, statement_id)) is some(was)
+      and db.statements.row((race_id, statement_id))?.text
+        == if unicode.words(result.text) == unicode.words(was.text) { some(was.text) } else { none }
+  }
+
   race = access.moderated_race(db, moderator, race_id)
   saved = access.statement(db, race_id, statement_id)
   wording = change.over(Wording(saved))

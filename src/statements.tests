@@ -3,8 +3,10 @@ import server/scenarios { TestClient }
 import ./account { joined, signed_in }
 import ./council_page { three }
 import ./main { play }
+import ./positions
 import ./quiz
 import ./races { mayor }
+import ./spacing { Typed }
 import ./town { Town, agree, topics, wording_on }
 
 with scenarios
@@ -192,5 +194,34 @@ test "a stray space doesn't let a moderator change a topic or a background" {
     expect signed_in("admin").send(changing) == meant
     expect listed(town)[0] == ShownStatement { id, wording: meant }
     expect veras_points(town) == ["Ann 1", "Bo 0", "Cy 0"]
+  })
+}
+
+test "a statement is replaced, with a warning, just when its words change" (
+  first: Typed,
+  second: Typed,
+  keeps_phrase: Bool,
+) with test_tabs {
+  set_time_limit(5m)
+  play(() => {
+    town = Town.council(three, seats: 1)
+    town.moderator.send(Server.statements.add(town.race, Wording {
+      ..wording_on("Lanes"),
+      text: first.text(),
+    }))
+
+    town.ann.send(Server.positions.mark(town.race, town.statement("Lanes"), :agree))
+    town.vera_says("Lanes", agree)
+    (tab, before) = (town.moderator.open_tab("/manage/{town.race}"), listed(town))
+
+    typed = if keeps_phrase { Typed { ..second, phrase: first.phrase } } else { second }
+    is_reworded = typed.phrase != first.phrase
+    tab.click(css("li:nth-child(5) [aria-label^=Edit]"))
+    tab.type("Statement", typed.text())
+    expect tab.has_text(css("dialog"), new_words) == is_reworded
+    tab.click("Save")
+    expect not tab.is_visible("Edit the statement")
+    expect (listed(town) != before) == is_reworded
+    expect veras_points(town)[0] == if is_reworded { "Ann 0" } else { "Ann 1" }
   })
 }

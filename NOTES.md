@@ -29,6 +29,7 @@ The rules:
 15. Looking at her result so far saves nothing, and never changes what a voter is asked.
 16. Her result so far names just the matches and ties that her answers so far give, and her card on the ballot names the same.
 17. Undo takes back her last answer or skip, and no other.
+18. Spacing alone never makes a statement a different one.
 
 ## Other rules that a user would notice
 - A candidate earns 1 point for each statement on which they take the voter's side, or 2 if she counts it double. She may count any number double.
@@ -51,6 +52,7 @@ The rules:
 - The statement on a voter's screen isn't swapped for another while she reads it, whatever anyone else does. It changes when she responds, on any device, and gives way to the result if an edit ends the quiz.
 - "Undo last answer" is off while an answer or a skip from that tab is on its way, even after a reload, until the screen shows that it was saved or has failed. If the screen has yet to hear of a later one from another device, Undo is refused and she's told. A changed answer counts as her last, and one whose statement has gone doesn't count.
 - A voter can change any answer, answer statements that she wasn't asked, or erase all her answers in a race.
+- Two texts have the same words if they differ only in spacing. Spaces at either end are ignored, and any run of spaces, tabs, line breaks or no-break spaces inside counts as one. An edit that keeps a statement's words keeps its saved text and its place, gives no warning, and by itself needs no admin. Any other change to the text, even of a capital, is a rewording. In a topic or a background, a space is still a change.
 - Rewording a statement replaces it with a new one, so its positions and answers no longer count, even if the old words come back. Changing only its topic or background keeps them, and the editor says beforehand if that needs an admin. A moderator can always add, remove and reword statements, with any topic and background.
 - A race has 1 to 10 seats, and 1 unless it's given more. One that was saved before there were seats has 1.
 - A race opens only with a statement, and more candidates than seats. While it's closed, voters can't see it, and their answers are kept.

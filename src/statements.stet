@@ -2,6 +2,7 @@
 import calls { Edit, Seen }
 import unicode
 import server/backend { Staff, Tx }
+import /share/words
 import ./access
 import ./state { InRace, Paragraph, State, Statement, StatementText, Topic }
 
@@ -77,8 +78,9 @@ export mutation update(
 
   race = access.moderated_race(db, moderator, race_id)
   saved = access.statement(db, race_id, statement_id)
-  wording = change.over(Wording(saved))
-  if wording.text == saved.text {
+  var wording = change.over(Wording(saved))
+  if words.are_the_same(wording.text, saved.text) {
+    wording.text = saved.text
     if wording != Wording(saved) and access.needs_admin(tx.role, race) {
       fail calls.forbidden(
         "This race has opened, so an admin is needed to change just a statement's topic or background."
@@ -120,9 +122,9 @@ pub fn retire(edit db: State, key: InRace) {
 
 // A statement that was there twice would count twice.
 fn check_is_new(db: State, race_id: Str, text: Str, replacing: Str = "") {
-  words = unicode.name_key(text)
+  key = unicode.name_key(text)
   if in_race(db, race_id)
-      .any(other => other.id != replacing and unicode.name_key(other.wording.text) == words) {
+      .any(other => other.id != replacing and unicode.name_key(other.wording.text) == key) {
     fail calls.invalid("This race already has that statement.")
   }
 }

@@ -3,6 +3,7 @@ import calls
 import editing { Draft }
 import icons { Icon }
 import widgets/dialog
+import /share/words
 import /src/profiles { Profile }
 import /src/races { ManagedRace }
 import /src/statements { ShownStatement, Wording }
@@ -121,7 +122,7 @@ view StatementEditor(race: ManagedRace, statement: ShownStatement, on.close) {
     >
       <h2>"Edit the statement"</h2>
       <WordingFields wording={edit @draft}/>
-      if @draft.text.value() != statement.wording.text {
+      if not words.are_the_same(@draft.text.text(), statement.wording.text) {
         <p class="alert warning">
           "New words make this a new statement. Candidates and voters will have to answer it again."
         </p>

@@ -12,7 +12,7 @@ import ./town { Town, agree, agree_double, disagree, topics }
 
 with scenarios, test_tabs
 
-const look = "Show my result so far"
+pub const look = "Show my result so far"
 const stopped_early = "You stopped early. More answers could change this."
 const go_back = "Go back to what you skipped"
 

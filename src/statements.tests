@@ -217,7 +217,7 @@ test "a statement is replaced, with a warning, just when its words change" (
     typed = if keeps_phrase { Typed { ..second, phrase: first.phrase } } else { second }
     is_reworded = typed.phrase != first.phrase
     tab.click(css("li:nth-child(5) [aria-label^=Edit]"))
-    tab.type("Statement", typed.text())
+    tab.type("Statement", typed.text().replace("\r", "\n"))  // A textarea does that too.
     expect tab.has_text(css("dialog"), new_words) == is_reworded
     tab.click("Save")
     expect not tab.is_visible("Edit the statement")

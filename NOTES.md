@@ -30,9 +30,11 @@ The rules:
 16. Her result so far names just the matches and ties that her answers so far give, and her card on the ballot names the same.
 17. Undo takes back her last answer or skip, and no other.
 18. Spacing alone never makes a statement a different one.
+19. An answer counts double only if she chose that for that statement.
 
 ## Other rules that a user would notice
 - A candidate earns 1 point for each statement on which they take the voter's side, or 2 if she counts it double. She may count any number double.
+- The switch that counts an answer double is off on any statement but the one for which she turned it on, however she gets there. What's saved is what it shows, so it can't be moved while her answer is on its way.
 - To *catch* someone is to reach them from behind, or pass them from level. A *challenger* is anyone but a match whom the unasked statements could let catch a leader.
 - While there's a challenger, the next statement is the one that best splits the front-runners. Those are the challengers with the most points, the lowest-scoring leader whom one of them could catch, and everyone level with that leader. A pair on opposite sides counts 2, and a pair with one silent counts 1. Ties go to the statement that best splits all the leaders and challengers, and then to the oldest.
 - If the quiz goes on with no challenger, the next is the oldest on which someone without a point has a position. Its card says "Asked to see whether anyone matches you", or with several seats "anyone else", once someone has a point.

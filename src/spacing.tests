@@ -1,12 +1,12 @@
 // Ways to space the same words, for tests to draw. A test knows which words it began with, so it
 // needn't ask the program whether two texts have the same ones.
 
-pub table Space | text: Str {
-  plain | " "
-  tab | "\t"
-  line_feed | "\n"
+pub table Space   | text: Str {
+  plain           | " "
+  tab             | "\t"
+  line_feed       | "\n"
   carriage_return | "\r"
-  no_break | "\u{a0}"
+  no_break        | "\u{a0}"
   narrow_no_break | "\u{202f}"
 }
 

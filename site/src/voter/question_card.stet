@@ -48,7 +48,7 @@ pub view QuestionCard(
     match choice {
       :side(stance) => respond(:answered(Answer { stance, is_double: @is_double }))
       :skip => respond(:skipped)
-      :toggle_double => @is_double = not @is_double
+      :toggle_double => if not respond.running { @is_double = not @is_double }
     }
   }
 
@@ -73,10 +73,14 @@ pub view QuestionCard(
       <h2 id="asked">{@wording.text}</h2>
       <p class="muted">{@wording.background}</p>
     </div>
-    <label>
-      <input type="checkbox" role="switch" checked={@is_double} on.change={choose(:toggle_double)}/>
-      "This matters to me: count it double"
-    </label>
+    // After Back or a reload, the page puts the switch back as she left it, if its form has the
+    // same key.
+    <form key={@shown.statement.id}>
+      <label>
+        <input type="checkbox" role="switch" checked={edit @is_double} disabled={respond.running}/>
+        "This matters to me: count it double"
+      </label>
+    </form>
     <div class="choices">
       for stance in Stance.all {
         <button class="primary" on.click={choose(:side(stance))}>

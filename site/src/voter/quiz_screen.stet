@@ -83,7 +83,11 @@ view QuizFooter(race_id: Text, current: Quiz, has_outcome: Bool, children: view(
   <div class="row">
     children()
     if current.latest_id is some(id) {
-      <button class="ghost small" disabled={@is_saving} on.click={await Server.answers.undo(race_id, id)}>
+      <button
+        class="ghost small"
+        disabled={@is_saving}
+        on.click={await Server.answers.undo(race_id, id)}
+      >
         <Icon name={icons.undo_2}/>"Undo last answer"
       </button>
     }

@@ -165,6 +165,24 @@ test "nobody is in a race twice, by address or by name" {
   })
 }
 
+const name_is_taken = "Another candidate has that name. Add an initial to tell them apart."
+
+test "a name can't be in a race twice with other spacing, and trying saves and mails nothing" {
+  play(() => {
+    (town, admin) = (Town.council(["++++", "--+-", "---+"], seats: 1), signed_in("admin"))
+    admin.send(Server.candidates.add(town.race, "Di Lee", "di@example.com"))
+    (everyone, since) = (admin.send(Server.people.list()), checkpoint())
+    for name in ["Di  Lee", "Di\u{a0}Lee"] {
+      expect admin.send(Server.candidates.add(town.race, name, "lee@example.com")) fails e
+        and e.message == name_is_taken
+    }
+
+    wait(1m)
+    expect since.outgoing_calls("MAIL").is_empty() and admin.send(Server.people.list()) == everyone
+    expect names_in(town) == ["Ann", "Bo", "Cy", "Di Lee"]
+  })
+}
+
 test "a race has at most 30 candidates" {
   play(() => {
     admin = signed_in("admin")

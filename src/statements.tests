@@ -3,7 +3,7 @@ import server/scenarios { TestClient }
 import ./account { joined, signed_in }
 import ./council_page { three }
 import ./main { play }
-import ./positions
+import ./positions { marks_of }
 import ./quiz
 import ./races { mayor }
 import ./spacing { Typed }
@@ -194,6 +194,25 @@ test "a stray space doesn't let a moderator change a topic or a background" {
     expect signed_in("admin").send(changing) == meant
     expect listed(town)[0] == ShownStatement { id, wording: meant }
     expect veras_points(town) == ["Ann 1", "Bo 0", "Cy 0"]
+  })
+}
+
+const is_there = "This race already has that statement."
+
+test "a statement can't be added again, or reached by rewording, with other spacing" {
+  play(() => {
+    town = after_parks()
+    (mo, before, buses) = (copy town.moderator, listed(town), wording_on("Buses"))
+    for gap in ["  ", "\t", "\n", "\u{a0}"] {
+      again = Wording { ..buses, text: "more{gap}parks." }
+      expect mo.send(Server.statements.add(town.race, again)) fails e and e.message == is_there
+      rewording =
+        Server.statements.update(town.race, town.statement("Buses"), Edit.of(buses, again))
+      expect mo.send(rewording) fails e and e.message == is_there
+    }
+
+    expect listed(town) == before and marks_of(town.ann, town.race) == "++++"
+    mo.send(Server.statements.add(town.race, Wording { ..buses, text: "MoreParks." }))
   })
 }
 

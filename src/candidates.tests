@@ -9,6 +9,7 @@ import ./positions { marks_of }
 import ./races { mayor }
 import ./reset
 import ./roles { Role }
+import ./spacing { Typed }
 import ./town { Town }
 
 with scenarios
@@ -180,6 +181,24 @@ test "a name can't be in a race twice with other spacing, and trying saves and m
     wait(1m)
     expect since.outgoing_calls("MAIL").is_empty() and admin.send(Server.people.list()) == everyone
     expect names_in(town) == ["Ann", "Bo", "Cy", "Di Lee"]
+  })
+}
+
+test "a name is refused just if another candidate's has the same words" (names: [Typed; 4]) {
+  set_time_limit(5m)
+  play(() => {
+    admin = signed_in("admin")
+    race = admin.send(Server.races.add(mayor))
+    var accepted = List<Typed>()
+    for n, name in names {
+      reply = admin.post_call(Server.candidates.add(race, name.text(), "c{n}@example.com"))
+      is_repeat = accepted.any(it => it.repeats(name))
+      expect reply.contains(name_is_taken) == is_repeat
+      if not is_repeat { accepted.push(name) }
+    }
+
+    saved = admin.send(Server.candidates.list(race)).map(it => it.name)
+    expect saved.sorted() == accepted.map(it => it.text()).sorted()
   })
 }
 

@@ -32,4 +32,8 @@ pub fn Typed.text(self) -> Text {
   spell(@before) + words_of(@phrase).join(spell(@between)) + spell(@after)
 }
 
+pub fn Typed.repeats(self, other: Typed) -> Bool {
+  @phrase == other.phrase or (@phrase is :usual | :lower_case and other.phrase is :usual | :lower_case)
+}
+
 fn spell(spaces: [Space]) -> Text { spaces.map(it => it.text).join("") }

@@ -244,3 +244,29 @@ test "a statement is replaced, with a warning, just when its words change" (
     expect veras_points(town)[0] == if is_reworded { "Ann 0" } else { "Ann 1" }
   })
 }
+
+test "a new or reworded statement is refused just if the race has its words" (drawn: [(Typed, Bool); 4]) {
+  set_time_limit(5m)
+  play(() => {
+    admin = signed_in("admin")
+    race = admin.send(Server.races.add(mayor))
+    var accepted = List<Typed>()
+    for n, (typed, by_rewording) in drawn {
+      (wording, other) = (Wording { ..parks, text: typed.text() }, wording_on("Topic {n}"))
+      reply = if by_rewording {
+        admin.send(Server.statements.add(race, other))
+        id = admin.send(Server.statements.list(race)).last()?.id else panic("it was just added")
+        admin.post_call(Server.statements.update(race, id, Edit.of(other, wording)))
+      } else {
+        admin.post_call(Server.statements.add(race, wording))
+      }
+
+      is_repeat = accepted.any(it => it.repeats(typed))
+      expect reply.contains(is_there) == is_repeat
+      if not is_repeat { accepted.push(typed) }
+    }
+
+    saved = admin.send(Server.statements.list(race)).filter(it => it.wording.topic == "Parks")
+    expect saved.map(it => it.wording.text) == accepted.map(it => it.text())
+  })
+}

@@ -29,7 +29,7 @@ The rules:
 15. Looking at her result so far saves nothing, and never changes what a voter is asked.
 16. Her result so far names just the matches and ties that her answers so far give, and her card on the ballot names the same.
 17. Undo takes back her last answer or skip, and no other.
-18. Spacing alone never makes a statement a different one.
+18. Spacing alone never makes a statement or a name a different one.
 19. An answer counts double only if she chose that for that statement.
 
 ## Other rules that a user would notice
@@ -59,7 +59,7 @@ The rules:
 - A race has 1 to 10 seats, and 1 unless it's given more. One that was saved before there were seats has 1.
 - A race opens only with a statement, and more candidates than seats. While it's closed, voters can't see it, and their answers are kept.
 - The forms for a race's title, summary and seats say that an admin will be needed once it has opened. After that, a moderator is told so in place of the form.
-- A race has at most 100 statements and 30 candidates, and no two with the same words or name. It has to be closed before it's deleted. It stays open if its statements or candidates are removed, or it's given more seats.
+- A race has at most 100 statements and 30 candidates, and refuses a statement or a name with the same words as one that it has, whatever their capitals. One that was saved with such a pair keeps both, and both count. A race has to be closed before it's deleted. It stays open if its statements or candidates are removed, or it's given more seats.
 - A candidate's reason is deleted when they change the position that it was for. They're asked first, and the change is refused if there's a newer reason than the one that they were asked about.
 - A candidate is named by email address, and is invited if it has no account. If they have yet to accept an invitation, they're mailed a new link and the old one stops working, unless they were invited at the moderator's own rank or above. Deleting that invitation takes them out of their races.
 - A candidate who is taken out of a race and put back finds their positions as they left them.

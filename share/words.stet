@@ -3,3 +3,7 @@
 import unicode
 
 pub fn are_the_same(one: Str, other: Str) -> Bool { unicode.words(one) == unicode.words(other) }
+
+pub fn are_the_same_but_for_case(one: Str, other: Str) -> Bool {
+  are_the_same(unicode.name_key(one), unicode.name_key(other))
+}

@@ -1,10 +1,10 @@
 // How a moderator says who is running in a race.
 import calls
 import text_search
-import unicode
 import server/backend { After, Staff, Tx }
 import server/members
 import server/password_reset
+import /share/words
 import ./access
 import ./account_mail
 import ./state { database, Candidate, State, UserName }
@@ -106,7 +106,7 @@ fn check_has_room(db: State, race_id: Str, name: Str) {
     fail calls.invalid("A race can have at most {max_candidates} candidates.")
   }
 
-  if others.any(other => unicode.name_key(other.name) == unicode.name_key(name)) {
+  if others.any(other => words.are_the_same_but_for_case(other.name, name)) {
     fail calls.invalid(
       "Another candidate has that name. Add an initial to tell them apart.",
       field: "name",

@@ -122,9 +122,8 @@ pub fn retire(edit db: State, key: InRace) {
 
 // A statement that was there twice would count twice.
 fn check_is_new(db: State, race_id: Str, text: Str, replacing: Str = "") {
-  key = unicode.name_key(text)
-  if in_race(db, race_id)
-      .any(other => other.id != replacing and unicode.name_key(other.wording.text) == key) {
+  others = in_race(db, race_id).filter(other => other.id != replacing)
+  if others.any(other => words.are_the_same_but_for_case(other.wording.text, text)) {
     fail calls.invalid("This race already has that statement.")
   }
 }

@@ -175,6 +175,19 @@ test "the quiz moves on, even if an earlier statement is removed while her answe
   })
 }
 
+test "changing an answer on another device takes her to the next statement" {
+  play(() => {
+    town = Town.council(["++++", "--+-", "---+"], seats: 1)
+    town.vera_says("Parks", agree)
+    tab = open_quiz(town)
+    expect asked(tab) == "More Buses."
+    phone = town.vera.open_tab("/races/{town.race}/answers", browser: "phone")
+    phone.click("Disagree: More Parks.")
+    wait(15s)
+    expect asked(tab) == "More Homes." and why(tab) == "Picked to tell Bo and Cy apart."
+  })
+}
+
 // ## While nobody has a point
 
 const looking = "Asked to see whether anyone matches you"

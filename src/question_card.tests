@@ -23,6 +23,7 @@ type Step =
   | answer_while(Edit)  // The edit is saved while her answer is on its way.
   | answer
   | answer_elsewhere(Which)
+  | change_elsewhere(Which, Response)  // This counts round those that she has responded to.
 
 type FewSteps = List<Step> where it.size <= 8
 
@@ -58,8 +59,11 @@ fn answer(town: Town, tab: BrowserTab, meanwhile: fn()) {
     expect own.response == if own.statement.wording.text == words { given } else { was }
   }
 
-  picked = town.vera.send(Server.quiz.current(town.race)).question
-  expect asked(tab) == (picked?.statement.wording.text else "")
+  expect asked(tab) == picked(town)
+}
+
+fn picked(town: Town) -> Text {
+  town.vera.send(Server.quiz.current(town.race)).question?.statement.wording.text else ""
 }
 
 test "a voter's statement changes when she responds, and at no other time" (steps: FewSteps) {
@@ -84,6 +88,14 @@ test "a voter's statement changes when she responds, and at no other time" (step
           town.vera_says(statement.wording.topic, :skipped)
           wait(5s)
           expect asked(tab) != statement.wording.text
+        }
+        :change_elsewhere(which, response) => {
+          own = town.vera.send(Server.answers.mine(town.race))
+          given = own.filter(it => it.response is not :unasked and it.response != response)
+          if given.is_empty() { continue }
+          town.vera_says(given[which % given.size].statement.wording.topic, response)
+          wait(5s)
+          expect asked(tab) == picked(town)
         }
       }
     }

@@ -51,7 +51,7 @@ The rules:
 - The order of her matches is never settled, and nor is that of the rest. With several seats, the outcome says so if she has several matches and anything is unanswered.
 - With several seats, the race and its card on the ballot say "Vote for up to N". The outcome and that card name her matches in ranking order, who is tied for how many seats, and how many seats are empty.
 - With several seats, "What decided it" compares any two candidates. It starts with rows N and N+1 of the ranking, or the last two if there are fewer, and choosing the one who is on the other side swaps them. With one seat, it compares the first row with any other.
-- The statement on a voter's screen isn't swapped for another while she reads it, whatever anyone else does. It changes when she responds, on any device, and gives way to the result if an edit ends the quiz.
+- The statement on a voter's screen isn't swapped for another while she reads it, whatever anyone else does. Any change to her own answers in that race, on any device, takes her to the quiz's next statement, even one of just a side or a double. It also gives way to the result if an edit ends the quiz.
 - "Undo last answer" is off while an answer or a skip from that tab is on its way, even after a reload, until the screen shows that it was saved or has failed. If the screen has yet to hear of a later one from another device, Undo is refused and she's told. A changed answer counts as her last, and one whose statement has gone doesn't count.
 - A voter can change any answer, answer statements that she wasn't asked, or erase all her answers in a race.
 - Two texts have the same words if they differ only in spacing. Spaces at either end are ignored, and any run of spaces, tabs, line breaks or no-break spaces inside counts as one. An edit that keeps a statement's words keeps its saved text and its place, gives no warning, and by itself needs no admin. Any other change to the text, even of a capital, is a rewording. In a topic or a background, a space is still a change.

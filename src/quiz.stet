@@ -6,7 +6,7 @@ import ./candidates { Nominee }
 import ./matching/labels
 import ./matching/picking { next_pick }
 import ./matching/promises
-import ./matching/score { Issue, Stance, best_score, score }
+import ./matching/score { Issue, Response, Stance, best_score, score }
 import ./matching/seats { Lead, Lot, Seats, is_match, lot_of, matches_fit_the_seats }
 import ./matching/verdict { Verdict, judge, judge_so_far }
 import ./state { Platform, Sheet, State }
@@ -38,9 +38,9 @@ pub data Quiz {
   skipped: Int,
   unasked: Int,
   latest_id: Text?,  // The statement that she last answered or skipped.
-  // All that she has answered or skipped, even those that have since gone. Unlike the counts above,
-  // this changes only by what she does.
-  responded_ids: List<Text>,
+  // Her answers and skips with their statements' ids, even those that have since gone. This changes
+  // whenever she changes one, and unlike the counts above, at no other time.
+  responses: List<(Text, Response)>,
 }
 
 export query current(user: User, db: State, race_id: Text) -> Quiz {
@@ -170,7 +170,7 @@ fn Quiz.new(
     skipped: issues.count(issue => issue.response is :skipped),
     unasked: issues.count(issue => issue.response is :unasked),
     latest_id: sheet.responses.keys().last_where(id => written.any(it => it.id == id)),
-    responded_ids: sheet.responses.keys(),
+    responses: sheet.responses.map((id, response) => (id, response)),
   }
 }
 

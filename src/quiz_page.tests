@@ -188,6 +188,19 @@ test "changing an answer on another device takes her to the next statement" {
   })
 }
 
+test "counting an answer double on another device moves her on, where a candidate's edit didn't" {
+  play(() => {
+    town = Town.council(["++++", "--+-", "---+"], seats: 1)
+    town.vera_says("Parks", agree)
+    tab = open_quiz(town)
+    town.ann.send(Server.positions.mark(town.race, town.statement("Buses"), :disagree))
+    wait(15s)
+    expect asked(tab) == "More Buses."
+    town.vera_says("Parks", agree_double)
+    expect becomes_true(15s, () => asked(tab) == "More Homes.")
+  })
+}
+
 // ## While nobody has a point
 
 const looking = "Asked to see whether anyone matches you"

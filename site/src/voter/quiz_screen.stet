@@ -48,7 +48,7 @@ view QuizScreen(race_id: Text) at "/races/{race_id}" in RaceLayout {
           number={@number}
           is_hidden={@is_looking}
           on.gone={@card_number += 1}
-          key={(@current.responded_ids, @card_number)}
+          key={(@current.responses, @card_number)}
         />
       }
       if @has_outcome { <Outcome current={@current}/> }

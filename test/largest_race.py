@@ -1,7 +1,7 @@
 #!/usr/bin/env python3
 """Fills the built server with the largest race that it allows, and takes the quiz to its end.
 
-It does that for one seat, and then for ten.
+It does that for one seat, and then for ten. Last, it respaces each statement and undoes each answer.
 """
 import random
 import time
@@ -15,7 +15,7 @@ def fill_race(admin, log):
     """Returns the race's id, and each candidate's stances by their name."""
     race = admin.call("races/add", details={"title": "Council", "summary": ""})
     for n in range(STATEMENTS):
-        wording = {"topic": "Parks", "text": str(n).ljust(240, "x"), "background": "x" * 500}
+        wording = {"topic": "Parks", "text": f"{n} {'x ' * 120}"[:240], "background": "x" * 500}
         admin.call("statements/add", race_id=race, wording=wording)
     statements = [row["id"] for row in admin.call("statements/list", race_id=race)]
 
@@ -64,6 +64,21 @@ def check_every_seat(admin, race, platforms):
         assert row["lot"] == ("matched" if level_or_ahead <= SEATS else "tied" if ahead < SEATS else "neither")
 
 
+def check_spacing_and_undo(admin, race):
+    before = admin.call("quiz/current", race_id=race)
+    began = time.monotonic()
+    for statement in admin.call("statements/list", race_id=race):
+        wording = statement["wording"]
+        change = {"was": wording, "now": wording | {"text": wording["text"].replace(" ", "\n")}}
+        admin.call("statements/update", race_id=race, statement_id=statement["id"], change=change)
+    assert admin.call("quiz/current", race_id=race) == before
+
+    for statement, _ in reversed(before["responses"]):
+        admin.call("answers/undo", race_id=race, statement_id=statement)
+    assert admin.call("quiz/current", race_id=race)["unasked"] == STATEMENTS
+    print(f"{STATEMENTS} edits and {before['answered']} undos in {time.monotonic() - began:.2f} s")
+
+
 def check(log):
     admin = signed_in("admin@example.com")
     race, platforms = fill_race(admin, log)
@@ -73,6 +88,7 @@ def check(log):
     assert quiz["verdict"] == "settled" and quiz["standings"][0]["name"] == "Candidate 7"
     assert quiz["answered"] < STATEMENTS
     check_every_seat(admin, race, platforms)
+    check_spacing_and_undo(admin, race)
 
 
 with running() as server_log:

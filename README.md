@@ -9,7 +9,7 @@ That needs Node 22.15 or later. Open http://127.0.0.1:8081, sign in, and set up 
 NOTES.md has the rules, and says what a leader, a match and a challenger are. Start reading at src/matching/, which is the quiz as pure functions, and then src/state.stet and src/access.stet. The page is in site/.
 
 ## What's proved
-The proofs are about what the server saves and sends. What the page shows, and what its buttons ask the server to do, are only tested. REVIEWS.md lists the known bugs.
+The proofs are about what the server saves and sends. What the page shows, and what its buttons ask the server to do, are only tested. REVIEWS.md lists the known bugs, and says which have been fixed.
 
 When the quiz stops, and what it asks (src/matching/). Her *result* is who matches her and who is tied. These rules take the race and its positions as they stand, so an edit to those can reopen even a settled result.
 - The quiz goes on just while some answers to the unasked statements would change her result.
@@ -35,7 +35,7 @@ What a voter is sent (src/quiz.stet, src/head_to_head.stet, src/quiz_promises.st
 - Each position on the Candidates screen is the one that the candidate saved. That none is left out is only tested.
 - "Your answers" has every statement in the race, with her saved response.
 
-Who can change what (src/state.stet, src/answers.stet, src/positions.stet, src/races.stet and src/people.stet):
+Who can change what (src/state.stet, src/answers.stet, src/positions.stet, src/statements.stet, src/races.stet and src/people.stet):
 - Only a candidate changes their positions, and only a voter her answers. But a moderator can stop them counting, by rewording or removing their statement, and can delete them with their race. That deleting a race leaves none behind is only tested.
 - Only a moderator or an admin changes a race, its statements or who is running.
 - Once a race has opened, even if it's closed again, only an admin changes its seats, title or summary, or adds or renames a candidate. The same goes for changing just a statement's topic or background.
@@ -44,6 +44,8 @@ Who can change what (src/state.stet, src/answers.stet, src/positions.stet, src/r
 - Only an admin disables someone who is running in a race. But a moderator can take them out of their races, and then disable them.
 - An answer or a position is accepted just when its statement exists and the person may give it. The one exception is a position that would delete a reason which the candidate hasn't agreed to lose.
 - An answer or a position is saved as it was sent. Those on the race's other statements stay as they were, with their reasons.
+- The server accepts an Undo just when she may see the race and it names her last answer or skip, of those whose statements remain. It takes back that one and no other. An answer or a skip that's saved becomes her last. That the button names the right one is only tested.
+- An edit replaces a statement only with different words, whatever their spacing. Otherwise the statement stays, with its saved text. Splitting a text into words, and that new words are always saved, are only tested.
 - A statement's words never change, so rewording one makes a new statement. That a new one's id is unused is checked on every call.
 
 What other users can learn of a voter's answers (src/privacy.stet and src/sheets.stet):
@@ -56,15 +58,16 @@ The proofs trust Stet's store and sign-in, and say nothing of a call that panics
 ## What's only tested
 - That the lists of people, and the replies to other people's saves, give nothing of a voter's answers away. Three scenes are each played twice, differing in whether she answered, whom she matched or whether she erased, and compare what the others are sent. Between them they have open, closed and deleted races.
 - That open pages give nothing away. Candidates', a moderator's and an admin's pages are pushed the same messages, to within two seconds, whether or not she's answering, and a page that polls is told the same things.
-- All that the page shows, including its sums in "What decided it" and its count of the seats that are tied for or empty. Also the order of statements and of candidates who share a place, the candidates' reasons, and which answer Undo takes back.
-- That the page asks a candidate before it deletes a reason, and that a race refuses a statement or a name that it already has.
+- All that the page shows, including its sums in "What decided it" and its count of the seats that are tied for or empty. Also the order of statements and of candidates who share a place, and the candidates' reasons.
+- That the page asks a candidate before it deletes a reason, and that a race refuses a statement or a name that it already has. That refusal, and the editor's warning of new words, are tried on drawn spacings.
+- That Undo is off while a response is on its way (src/undo_page.tests), and that an answer is double just if the switch shows it and she turned it on for that statement (src/double_page.tests). Both are tried on drawn histories, and the switch in Chromium too.
 - That looking at her result so far saves nothing and doesn't change what she's asked, when it opens and closes, that it never calls a seat empty, and that her ballot card names the same people (src/so_far_page.tests). On drawn races, its words are compared with those that she gets by really skipping the rest.
 - Which races the ballot lists, accounts, screens that are out of date, people acting at once, lost replies and crashes.
 - That the statement on a voter's screen stays put and moves on when it should, that whoever is named as a candidate can get in, and that they keep their account whatever a moderator does. All three are tried on drawn histories.
 - That the result, the result so far, the next statement and the labels agree with a slow model, which tries every way of going on (src/matching/model.tests).
 - That a query which is missing from src/privacy.stet gives nothing away. The scenes that are played twice find each one by themselves.
 - That a moderator can still do all that doesn't need an admin, and that a refused nomination mails nothing.
-- That a race from a build that didn't record openings counts as having opened just if it's open (test/upgrade.py), and that one from before seats has 1, and the same results (test/upgrade_to_seats.py).
+- That a race from a build that didn't record openings counts as having opened just if it's open (test/upgrade.py), and that one from before seats has 1, and the same results (test/upgrade_to_seats.py). One that was saved with two statements or names that differ only in spacing keeps both (test/upgrade_with_pairs.py).
 - The largest race, of 100 statements and 30 candidates, with one voter, for 1 seat and for 10.
 
 Load was measured by hand, on eight cores. With 1,000 voters' pages open and 100 answers a second, a race of 25 statements and 6 candidates took a third of a core, and the largest took two. No answer took over 20 ms. That was with one seat. With ten, a reply in the largest race takes about 3 ms, which is twice as long.

@@ -1,4 +1,5 @@
 # Reviews
+Of the bugs below, only the first review's third is still there. The others have been fixed, and so has its third point for the owner, on a stray space.
 
 ## 2027-01-09, of commit 7016082
 

@@ -33,7 +33,8 @@ pub fn Typed.text(self) -> Text {
 }
 
 pub fn Typed.repeats(self, other: Typed) -> Bool {
-  @phrase == other.phrase or (@phrase is :usual | :lower_case and other.phrase is :usual | :lower_case)
+  @phrase == other.phrase
+    or (@phrase is :usual | :lower_case and other.phrase is :usual | :lower_case)
 }
 
 fn spell(spaces: [Space]) -> Text { spaces.map(it => it.text).join("") }

@@ -245,7 +245,9 @@ test "a statement is replaced, with a warning, just when its words change" (
   })
 }
 
-test "a new or reworded statement is refused just if the race has its words" (drawn: [(Typed, Bool); 4]) {
+test "a new or reworded statement is refused just if the race has its words" (
+  drawn: [(Typed, Bool); 4],
+) {
   set_time_limit(5m)
   play(() => {
     admin = signed_in("admin")

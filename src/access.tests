@@ -9,9 +9,9 @@ import ./head_to_head
 import ./main { play }
 import ./people { id_of, invited }
 import ./positions
-import ./races { mayor }
+import ./races
 import ./statements
-import ./town { Town, agree, agree_double, wording_on }
+import ./town { Town, agree, agree_double, mayor, wording_on }
 
 // This fails if a user can see or change what's another's, or use what's only for moderators. It
 // finds each export by itself. What the app is meant to share is listed here.

@@ -2,15 +2,10 @@ import tasks
 import test_tabs { css }
 import server/scenarios { TestClient, checkpoint, wait }
 import ./main { play }
-import ./quiz { settle_on_ann }
 import ./races
-import ./town { Town, agree, agree_double, disagree, topics }
+import ./town { Town, agree, agree_double, disagree, responses, topics }
 
 with scenarios
-
-pub fn responses(voter: TestClient, race: Str) -> List<Response> {
-  voter.send(Server.answers.mine(race)).map(answer => answer.response)
-}
 
 test "two voters who answer everything at once each keep all their own answers" {
   play(() => {
@@ -68,7 +63,7 @@ test "the log has neither an answer nor the statement that it was for" {
 test "a voter changes her answers, and the ranking follows" with test_tabs {
   play(() => {
     town = Town()
-    settle_on_ann(town)
+    town.settle_on_ann()
     tab = town.vera.open_tab("/races/{town.race}/answers")
     expect tab.texts(css("[aria-pressed=true]")) == ["Agree", "Agree", "Disagree"]
     tab.click("Disagree: More Buses.")
@@ -96,7 +91,7 @@ test "doubling an answer doesn't undo a change of side that's still on its way" 
 test "a voter erases her answers, and nobody else's" with test_tabs {
   play(() => {
     town = Town()
-    settle_on_ann(town)
+    town.settle_on_ann()
     town.bo.send(Server.answers.respond(town.race, town.statement("Parks"), agree))
     tab = town.vera.open_tab("/races/{town.race}")
     (screen, button) = each(("Your answers", "Start over"), ("Account", "Erase all my answers"))

@@ -1,7 +1,6 @@
 import test_tabs { css }
 import server/scenarios { anonymous }
 import ./main { play }
-import ./quiz { settle_on_ann }
 import ./races
 import ./town { Town, agree }
 
@@ -35,7 +34,7 @@ test "the ballot shows a voter how far she has got" with test_tabs {
     town.vera_says("Parks", agree)
     expect town.vera.open_tab("/").texts(css(".progress > *"))
       == ["A tie Ann, Bo, and Cy are tied", "1 answered so far", "Continue"]
-    settle_on_ann(town)
+    town.settle_on_ann()
     expect town.vera.open_tab("/").texts(css(".progress p"))
       == ["Settled Ann is your closest match"]
   })

@@ -5,12 +5,11 @@ import ./account { joined, mailed_code, signed_in }
 import ./ballot
 import ./main { play }
 import ./people { id_of, invited }
-import ./positions { marks_of }
-import ./races { mayor }
+import ./races
 import ./reset
 import ./roles { Role }
 import ./spacing { Typed }
-import ./town { Town }
+import ./town { Town, marks_of, mayor }
 
 with scenarios
 
@@ -170,7 +169,7 @@ const name_is_taken = "Another candidate has that name. Add an initial to tell t
 
 test "a name can't be in a race twice with other spacing, and trying saves and mails nothing" {
   play(() => {
-    (town, admin) = (Town.council(["++++", "--+-", "---+"], seats: 1), signed_in("admin"))
+    (town, admin) = (Town.usual(), signed_in("admin"))
     admin.send(Server.candidates.add(town.race, "Di Lee", "di@example.com"))
     (everyone, since) = (admin.send(Server.people.list()), checkpoint())
     for name in ["Di  Lee", "Di\u{a0}Lee"] {

@@ -3,18 +3,16 @@
 import test_tabs { BrowserTab, css }
 import server/scenarios { becomes_true }
 import ./account { signed_in }
-import ./answers { responses }
 import ./candidates
 import ./main { play }
 import ./people { invited }
 import ./positions
 import ./quiz_page { asked, double, open_quiz, outcome, why }
-import ./town { Town, agree, agree_double, disagree, disagree_double, topics }
+import ./town {
+  Town, agree, agree_double, disagree, disagree_double, marks_with_di, responses, topics,
+}
 
 with scenarios, test_tabs
-
-pub const four: List<Str> = ["++++", "++--", "--+-", "----"]
-pub const three: List<Str> = ["++++", "--+-", "---+"]
 
 // Checks that she's asked about this topic, and presses these buttons.
 pub fn reply(tab: BrowserTab, topic: Str, buttons: [Str]) {
@@ -38,7 +36,7 @@ pub const may_reorder = "More answers could still reorder your matches."
 
 test "both seats are settled, and she isn't asked what could only reorder them" {
   play(() => {
-    town = Town.council(four)
+    town = Town.council(marks_with_di)
     tab = town.vera.open_tab("/")
     expect tab.has_text(css("hgroup"), "to find your closest candidates.")
     tab.click("Find your matches")
@@ -67,7 +65,7 @@ test "both seats are settled, and she isn't asked what could only reorder them" 
 
 test "\"What decided it\" starts at the last seat, and compares any two" {
   play(() => {
-    town = Town.council(four)
+    town = Town.council(marks_with_di)
     for i, response in [agree_double, agree_double, agree] { town.vera_says(topics[i], response) }
     tab = open_quiz(town)
     bo_and_cy: List<Text> = ["Where Bo is closer to you: +4", "Where Cy is closer to you: +1"]
@@ -87,7 +85,7 @@ test "\"What decided it\" starts at the last seat, and compares any two" {
 
 test "matches that a skipped statement could change aren't settled until she answers it" {
   play(() => {
-    tab = open_quiz(Town.council(four))
+    tab = open_quiz(Town.council(marks_with_di))
     for i, button in ["Agree", "Disagree", "Agree", "Skip"] { reply(tab, topics[i], [button]) }
     expect outcome(tab) == ["Not settled", "You have 2 matches so far"]
       and slate(tab) == ["Ann", "Cy"]
@@ -104,7 +102,7 @@ test "matches that a skipped statement could change aren't settled until she ans
 
 test "a tie for the last seat isn't broken by name" {
   play(() => {
-    tab = open_quiz(Town.council(three))
+    tab = open_quiz(Town.usual(seats: 2))
     reply(tab, "Parks", [double, "Agree"])
     reply(tab, "Homes", ["Agree"])
     reply(tab, "Taxes", ["Agree"])
@@ -150,7 +148,7 @@ test "with no match, every seat is either empty or tied for" {
 
 test "a second seat reopens a match that was settled, and keeps her answers" {
   play(() => {
-    town = Town.council(three, seats: 1)
+    town = Town.usual()
     tab = open_quiz(town)
     reply(tab, "Parks", [double, "Agree"])
     reply(tab, "Buses", [double, "Agree"])
@@ -168,7 +166,7 @@ test "a second seat reopens a match that was settled, and keeps her answers" {
 
 test "with a seat for everyone, she's asked whether anyone else matches her" {
   play(() => {
-    town = Town.council(three, seats: 1)
+    town = Town.usual()
     for topic in topics[..2] { town.vera_says(topic, agree_double) }
     town.set_seats(2)
     town.take_out("cy")

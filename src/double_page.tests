@@ -1,22 +1,21 @@
-// The switch that counts an answer double, as a voter leaves the quiz and comes back. The marks are
-// Ann ++++, Bo --+- and Cy ---+, on Parks, Buses, Homes and Taxes.
+// The switch that counts an answer double, as a voter leaves the quiz and comes back. The race is
+// `Town.usual`.
 import test_tabs { BrowserTab, css }
 import server/scenarios { wait }
 import ./answers
-import ./council_page { ranking, reply, three }
+import ./council_page { ranking, reply }
 import ./main { play }
 import ./matching/score { Answer }
 import ./positions
 import ./quiz_page { asked, double, open_quiz }
 import ./so_far_page { look }
-import ./statements
 import ./town { Town, disagree, topics }
 
 with scenarios, test_tabs
 
 // Vera has agreed with Parks, and has turned the switch on for Buses.
 fn doubling_buses() -> (Town, BrowserTab) {
-  town = Town.council(three, seats: 1)
+  town = Town.usual()
   tab = open_quiz(town)
   reply(tab, "Parks", ["Agree", double])
   (town, tab)
@@ -90,9 +89,7 @@ fn switch(tab: BrowserTab, by_key: Bool) {
 
 // Each change is one that's likely to give her another statement than `topic`.
 fn make(town: Town, change: Change, topic: Str) {
-  if town.moderator.send(Server.statements.list(town.race)).all(it => it.wording.topic != topic) {
-    return
-  }
+  if town.written().all(it => it.wording.topic != topic) { return }
 
   match change {
     :nothing => {}

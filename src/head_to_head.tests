@@ -2,14 +2,13 @@ import calls { Edit }
 import test_tabs { css }
 import server/scenarios
 import ./main { play }
-import ./quiz { settle_on_ann }
 import ./town { Town, agree, disagree }
 import ./positions
 
 test "the result shows what put the leader ahead of each rival" with scenarios, test_tabs {
   play(() => {
     town = Town()
-    settle_on_ann(town)
+    town.settle_on_ann()
     town.vera_says("Taxes", disagree)
     _ = town.cy.send(
       Server.positions.explain(

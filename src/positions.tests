@@ -6,20 +6,9 @@ import ./candidates
 import ./main { play }
 import ./people { id_of }
 import ./statements { Wording }
-import ./town { Town, topics, wording_on }
+import ./town { Town, marks_of, topics, wording_on }
 
 with scenarios
-
-pub fn marks_of(candidate: TestClient, race: Str) -> Text {
-  own = candidate.send(Server.positions.mine(race)).positions
-  own
-    .map(it => match it.stance {
-      some(:agree) => "+"
-      some(:disagree) => "-"
-      none => "."
-    })
-    .join("")
-}
 
 test "a candidate changes only their own positions, and others have none to change" {
   play(() => {

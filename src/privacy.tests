@@ -9,9 +9,9 @@ import ./candidates
 import ./main { play }
 import ./matching/score { Response }
 import ./people { id_of }
-import ./races { mayor }
+import ./races
 import ./statements { Wording }
-import ./town { Town, agree, agree_double, disagree, topics, wording_on }
+import ./town { Town, agree, agree_double, disagree, mayor, topics, wording_on }
 
 with scenarios
 
@@ -39,7 +39,7 @@ test "nobody can tell whom a candidate matched, by closing the race or changing 
   two_worlds.run(play, worlds => {
     town = Town()
     (mo, race) = (copy town.moderator, copy town.race)
-    written = mo.send(Server.statements.list(race))
+    written = town.written()
     ids = written.map(it => it.id)
     outsiders = [copy town.ann, copy town.vera, copy mo, signed_in("admin")]
     _ = worlds.secretly_either(

@@ -6,7 +6,6 @@ import ./main { play }
 import ./matching/score { Answer, Response, Stance }
 import ./matching/seats { Seats }
 import ./positions
-import ./quiz
 import ./quiz_page { asked, double, open_quiz }
 import ./statements
 import ./town { Town, agree, wording_on }
@@ -27,20 +26,18 @@ type Step =
 
 type FewSteps = List<Step> where it.size <= 8
 
-fn statement_at(town: Town, which: Which) -> statements.ShownStatement? {
-  written = town.moderator.send(Server.statements.list(town.race))
-  if written.is_empty() { none } else { copy written[which % written.size] }
+fn topic_at(town: Town, which: Which) -> Text? {
+  written = town.written()
+  if written.is_empty() { none } else { written[which % written.size].wording.topic }
 }
 
 fn make(town: Town, change: Edit, number: Int) {
   match change {
     :addition => town.moderator.send(Server.statements.add(town.race, wording_on("Topic {number}")))
     :seating(seats) => town.set_seats(seats)
-    :removal(which) => if statement_at(town, which) is some(statement) {
-      town.remove_statement(statement.wording.topic)
-    }
-    :position(which, stance) => if statement_at(town, which) is some(statement) {
-      town.bo.send(Server.positions.mark(town.race, statement.id, stance))
+    :removal(which) => if topic_at(town, which) is some(topic) { town.remove_statement(topic) }
+    :position(which, stance) => if topic_at(town, which) is some(topic) {
+      town.bo.send(Server.positions.mark(town.race, town.statement(topic), stance))
     }
   }
 }
@@ -62,9 +59,7 @@ fn answer(town: Town, tab: BrowserTab, meanwhile: fn()) {
   expect asked(tab) == picked(town)
 }
 
-fn picked(town: Town) -> Text {
-  town.vera.send(Server.quiz.current(town.race)).question?.statement.wording.text else ""
-}
+fn picked(town: Town) -> Text { town.veras_quiz().question?.statement.wording.text else "" }
 
 test "a voter's statement changes when she responds, and at no other time" (steps: FewSteps) {
   set_time_limit(5m)
@@ -84,10 +79,10 @@ test "a voter's statement changes when she responds, and at no other time" (step
         }
         :answer_while(change) => answer(town, tab, () => make(town, change, number))
         :answer => answer(town, tab, () => {})
-        :answer_elsewhere(which) => if statement_at(town, which) is some(statement) {
-          town.vera_says(statement.wording.topic, :skipped)
+        :answer_elsewhere(which) => if topic_at(town, which) is some(topic) {
+          town.vera_says(topic, :skipped)
           wait(5s)
-          expect asked(tab) != statement.wording.text
+          expect asked(tab) != town.written_on(topic).wording.text
         }
         :change_elsewhere(which, response) => {
           own = town.vera.send(Server.answers.mine(town.race))

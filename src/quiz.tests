@@ -1,9 +1,4 @@
-// The expected figures are worked out by hand from these positions, which town.tests sets up.
-//
-//          Parks  Buses  Homes  Taxes  Bikes  Trees
-//     Ann    +      +      +      +      -      +
-//     Bo     +      -      -      +      +      +
-//     Cy     +      -      +      -
+// The expected figures are worked out by hand, from the positions in `Town.new`.
 import calls { Edit, Seen }
 import server/scenarios
 import ./main { play }
@@ -15,22 +10,13 @@ import ./answers
 
 with scenarios
 
-fn veras_quiz(town: Town) -> Quiz { town.vera.send(Server.quiz.current(town.race)) }
-
-// Ann has 4 points, Cy 1 and Bo none. Cy could gain only 2 more, on taxes.
-pub fn settle_on_ann(town: Town) {
-  town.vera_says("Buses", agree_double)
-  town.vera_says("Homes", agree)
-  town.vera_says("Bikes", disagree)
-}
-
 test "each candidate has a place, points and a best possible score" {
   play(() => {
     town = Town()
     town.vera_says("Buses", agree_double)
     town.vera_says("Homes", agree)
     town.vera_says("Trees", :skipped)
-    quiz = veras_quiz(town)
+    quiz = town.veras_quiz()
     expect quiz.standings.map(it => "{it.place} {it.name} {it.points}-{it.best} {it.is_out}")
       == ["1 Ann 3-11 false", "2 Cy 1-5 false", "3 Bo 0-8 true"]
     expect (quiz.full_marks, quiz.answered, quiz.skipped, quiz.unasked) == (3, 2, 1, 3)
@@ -43,42 +29,42 @@ test "there's a result so far from her first answer, and not a skip, until the q
   play(() => {
     town = Town()
     town.vera_says("Trees", :skipped)
-    expect veras_quiz(town).so_far is none
+    expect town.veras_quiz().so_far is none
     town.vera_says("Parks", disagree)
-    expect veras_quiz(town).so_far == :undecided
+    expect town.veras_quiz().so_far == :undecided
     town.vera_says("Homes", agree)
-    expect veras_quiz(town).so_far == :tied
+    expect town.veras_quiz().so_far == :tied
     town.vera_says("Buses", agree_double)
-    expect veras_quiz(town).so_far == :unsettled
-    settle_on_ann(town)
-    expect veras_quiz(town).verdict is :settled and veras_quiz(town).so_far is none
+    expect town.veras_quiz().so_far == :unsettled
+    town.settle_on_ann()
+    expect town.veras_quiz().verdict is :settled and town.veras_quiz().so_far is none
   })
 }
 
 test "a settled match reopens when a candidate's edit could overturn it" {
   play(() => {
     town = Town()
-    settle_on_ann(town)
-    expect veras_quiz(town).verdict is :settled
-    expect veras_quiz(town).standings.filter(it => it.lot is :matched).map(it => it.name) == ["Ann"]
-    expect veras_quiz(town).question is none
+    town.settle_on_ann()
+    expect town.veras_quiz().verdict is :settled
+    expect town.veras_quiz().standings.filter(it => it.lot is :matched).map(it => it.name)
+      == ["Ann"]
+    expect town.veras_quiz().question is none
 
     town.cy.send(Server.positions.mark(town.race, town.statement("Trees"), :disagree))
-    expect veras_quiz(town).verdict is :undecided
+    expect town.veras_quiz().verdict is :undecided
   })
 }
 
 test "a removed statement or candidate no longer counts" {
   play(() => {
     town = Town()
-    settle_on_ann(town)
-    bikes = copy town.moderator.send(Server.statements.list(town.race))[4]
-    town.moderator.send(Server.statements.remove(town.race, Seen.of(bikes)))
-    expect veras_quiz(town).full_marks == 3
-      and veras_quiz(town).latest_id == town.statement("Homes")
+    town.settle_on_ann()
+    town.remove_statement("Bikes")
+    expect town.veras_quiz().full_marks == 3
+      and town.veras_quiz().latest_id == town.statement("Homes")
 
     town.moderator.send(Server.candidates.remove(town.race, id_of(town.moderator, "ann")))
-    expect veras_quiz(town).standings.map(it => it.name) == ["Cy", "Bo"]
+    expect town.veras_quiz().standings.map(it => it.name) == ["Cy", "Bo"]
   })
 }
 
@@ -86,9 +72,9 @@ test "words that are removed or changed, and then come back, bring no answer or 
   play(() => {
     town = Town()
     town.vera_says("Buses", agree_double)
-    buses = copy town.moderator.send(Server.statements.list(town.race))[1]
+    buses = town.written_on("Buses")
     if each(false, true) {
-      town.moderator.send(Server.statements.remove(town.race, Seen.of(buses)))
+      town.remove_statement("Buses")
       town.moderator.send(Server.statements.add(town.race, wording_on("Buses")))
     } else {
       fewer = Wording { ..buses.wording, text: "Fewer Buses." }
@@ -103,8 +89,8 @@ test "words that are removed or changed, and then come back, bring no answer or 
       and e.kind is :not_found
     expect town.ann.send(Server.positions.mark(town.race, buses.id, :agree)) fails e
       and e.kind is :not_found
-    expect veras_quiz(town).unasked == 6
+    expect town.veras_quiz().unasked == 6
     town.vera_says("Buses", agree)
-    expect veras_quiz(town).standings.map(it => it.points) == [0, 0, 0]
+    expect town.veras_quiz().standings.map(it => it.points) == [0, 0, 0]
   })
 }

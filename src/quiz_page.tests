@@ -1,11 +1,9 @@
-// The quiz as a voter sees it. quiz.tests has the candidates' positions.
+// The quiz as a voter sees it. town.tests has the candidates' positions.
 import test_tabs { BrowserTab, css }
 import server/scenarios { becomes_true, wait }
-import ./answers { responses }
 import ./main { play }
 import ./positions
-import ./quiz { settle_on_ann }
-import ./town { Town, agree, agree_double, disagree, topics }
+import ./town { Town, agree, agree_double, disagree, responses, topics }
 
 with scenarios, test_tabs
 
@@ -53,7 +51,7 @@ test "a lead that a skipped statement could overturn isn't called settled" {
 test "\"Can't catch up\" is taken back when a skip leaves a way to catch up" {
   play(() => {
     town = Town()
-    settle_on_ann(town)
+    town.settle_on_ann()
     tab = open_quiz(town)
     expect tab.texts(css(".standing small")) == [
       "Worst 4, best 10", "Worst 1, best 5", "Can't catch up", "Worst 0, best 6", "Can't catch up",
@@ -105,7 +103,7 @@ test "neither a double click nor a bad connection answers a second statement" {
 test "an open screen stops saying settled when a candidate's edit reopens the match" {
   play(() => {
     town = Town()
-    settle_on_ann(town)
+    town.settle_on_ann()
     tab = open_quiz(town)
     expect tab.is_visible("Settled")
     town.cy.send(Server.positions.mark(town.race, town.statement("Trees"), :disagree))
@@ -177,7 +175,7 @@ test "the quiz moves on, even if an earlier statement is removed while her answe
 
 test "changing an answer on another device takes her to the next statement" {
   play(() => {
-    town = Town.council(["++++", "--+-", "---+"], seats: 1)
+    town = Town.usual()
     town.vera_says("Parks", agree)
     tab = open_quiz(town)
     expect asked(tab) == "More Buses."
@@ -190,7 +188,7 @@ test "changing an answer on another device takes her to the next statement" {
 
 test "counting an answer double on another device moves her on, where a candidate's edit didn't" {
   play(() => {
-    town = Town.council(["++++", "--+-", "---+"], seats: 1)
+    town = Town.usual()
     town.vera_says("Parks", agree)
     tab = open_quiz(town)
     town.ann.send(Server.positions.mark(town.race, town.statement("Buses"), :disagree))

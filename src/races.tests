@@ -5,11 +5,9 @@ import ./ballot
 import ./candidates
 import ./main { play }
 import ./state { Candidate, Platform, Sheet, Statement }
-import ./town { Town, wording_on }
+import ./town { Town, mayor, wording_on }
 
 with scenarios
-
-pub const mayor = RaceDetails { title: "Mayor", summary: "" }
 
 test "a moderator adds a race, which needs a title" with test_tabs {
   play(() => {
@@ -155,7 +153,7 @@ test "the server refuses seats that the form would" {
 
 test "a moderator sets the seats, and opens the race only with more candidates" with test_tabs {
   play(() => {
-    town = Town.council(["++++", "--+-", "---+"], seats: 1, is_open: false)
+    town = Town.usual(is_open: false)
     tab = town.moderator.open_tab("/manage/{town.race}")
     tab.click("Edit details")
     for (seats, refusal) in refused_seats {
@@ -183,7 +181,7 @@ test "a moderator sets the seats, and opens the race only with more candidates" 
 test "a moderator's new seats are refused if the race opens while they're on the way"
     with test_tabs {
   play(() => {
-    town = Town.council(["++++", "--+-", "---+"], is_open: false)
+    town = Town.usual(seats: 2, is_open: false)
     tab = town.moderator.open_tab("/manage/{town.race}")
     tab.click("Edit details")
     tab.type("Seats", "3")
@@ -197,7 +195,7 @@ test "a moderator's new seats are refused if the race opens while they're on the
 
 test "a race stays open once it has no more candidates than seats" {
   play(() => {
-    town = Town.council(["++++", "--+-", "---+"])
+    town = Town.usual(seats: 2)
     if each(false, true) { town.take_out("cy") } else { town.set_seats(10) }
     expect town.vera.send(Server.ballot.race(town.race)).is_open
   })

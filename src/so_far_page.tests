@@ -2,13 +2,13 @@
 // figure is worked out by hand.
 import test_tabs { BrowserTab, css }
 import server/scenarios { becomes_true, wait }
-import ./answers { responses }
-import ./council_page { compared, four, may_reorder, ranking, reply, slate, three }
+import ./answers
+import ./council_page { compared, may_reorder, ranking, reply, slate }
 import ./main { play }
 import ./matching/score { Answer, Response, Stance }
 import ./positions
 import ./quiz_page { asked, double, open_quiz, outcome }
-import ./town { Town, agree, agree_double, disagree, topics }
+import ./town { Town, agree, agree_double, disagree, marks_with_di, responses, topics }
 
 with scenarios, test_tabs
 
@@ -34,7 +34,7 @@ fn look_after_parks(town: Town) -> BrowserTab {
 
 test "she looks after one answer, and then keeps going until her match is settled" {
   play(() => {
-    town = Town.council(three, seats: 1)
+    town = Town.usual()
     tab = open_quiz(town)
     expect not tab.is_visible(look)
     reply(tab, "Parks", ["Agree", look])
@@ -59,7 +59,7 @@ test "she looks after one answer, and then keeps going until her match is settle
 
 test "with two seats, she sees her matches so far and what decided the last one" {
   play(() => {
-    town = Town.council(four)
+    town = Town.council(marks_with_di)
     tab = open_quiz(town)
     reply(tab, "Parks", [double, "Agree", look])
     expect outcome(tab) == ["Not settled", "You have 2 matches so far"]
@@ -76,7 +76,7 @@ test "with two seats, she sees her matches so far and what decided the last one"
 
 test "a tie so far names everyone in it, and she comes back to the statement" {
   play(() => {
-    tab = open_quiz(Town.council(four))
+    tab = open_quiz(Town.council(marks_with_di))
     reply(tab, "Parks", ["Agree"])
     reply(tab, "Buses", ["Disagree", look])
     expect outcome(tab) == ["A tie", "Nobody is a clear match"] and tab.is_visible(stopped_early)
@@ -94,7 +94,7 @@ test "a tie so far names everyone in it, and she comes back to the statement" {
 
 test "a skip doesn't let her look, but is counted once she can" {
   play(() => {
-    tab = open_quiz(Town.council(three, seats: 1))
+    tab = open_quiz(Town.usual())
     reply(tab, "Parks", ["Skip"])
     expect not tab.is_visible(look) and ballot_card(tab) == ["0 answered so far", "Continue"]
     tab.click("Continue")
@@ -110,7 +110,7 @@ test "a skip doesn't let her look, but is counted once she can" {
 
 test "her result so far follows a candidate's edit and her other device, until the quiz ends" {
   play(() => {
-    town = Town.council(three, seats: 1)
+    town = Town.usual()
     tab = look_after_parks(town)
     town.bo.send(Server.positions.mark(town.race, town.statement("Parks"), :agree))
     expect becomes_true(15s, () => outcome(tab) == ["A tie", "Ann and Bo are tied"])
@@ -132,7 +132,7 @@ test "her result so far follows a candidate's edit and her other device, until t
 
 test "once she has no answer left, her result isn't shown until she looks again" {
   play(() => {
-    town = Town.council(three, seats: 1)
+    town = Town.usual()
     tab = look_after_parks(town)
     if each(false, true) {
       tab.click("Undo last answer")
@@ -150,7 +150,7 @@ test "once she has no answer left, her result isn't shown until she looks again"
 
 test "removing the one statement that she answered closes her result so far" {
   play(() => {
-    town = Town.council(three, seats: 1)
+    town = Town.usual()
     tab = look_after_parks(town)
     town.remove_statement("Parks")
     expect becomes_true(15s, () => asked(tab) == "More Buses.") and not tab.is_visible(look)
@@ -159,7 +159,7 @@ test "removing the one statement that she answered closes her result so far" {
 
 test "she goes on looking if Undo leaves her an answer" {
   play(() => {
-    tab = open_quiz(Town.council(four))
+    tab = open_quiz(Town.council(marks_with_di))
     reply(tab, "Parks", ["Agree"])
     reply(tab, "Buses", ["Disagree", look, "Undo last answer"])
     expect outcome(tab) == ["Not settled", "You have 2 matches so far"]
@@ -171,7 +171,7 @@ test "she goes on looking if Undo leaves her an answer" {
 test "on a phone, each button brings the top of the next card into sight" {
   set_time_limit(2m)
   play(() => {
-    tab = open_quiz(Town.council(four))
+    tab = open_quiz(Town.council(marks_with_di))
     tab.resize(360, 560)
     reply(tab, "Parks", ["Agree"])
     for (button, top) in [(look, ".outcome .badge"), ("Keep going", ".question .topic")] {
@@ -186,7 +186,7 @@ test "on a phone, each button brings the top of the next card into sight" {
 
 test "looking doesn't swap the statement that she was reading, or stop it counting double" {
   play(() => {
-    town = Town.council(three, seats: 1)
+    town = Town.usual()
     tab = open_quiz(town)
     reply(tab, "Parks", ["Agree", double])
     town.ann.send(Server.positions.mark(town.race, town.statement("Buses"), :disagree))
@@ -200,7 +200,7 @@ test "looking doesn't swap the statement that she was reading, or stop it counti
 
 test "if the race changes while she looks, she goes on with what's now the next statement" {
   play(() => {
-    town = Town.council(three, seats: 1)
+    town = Town.usual()
     tab = look_after_parks(town)
     if each(false, true) {
       town.remove_statement("Buses")
@@ -234,7 +234,7 @@ test "she isn't told \"No match\" so far" {
 
 test "she isn't told that a seat is empty so far" {
   play(() => {
-    tab = look_after_parks(Town.council(three))
+    tab = look_after_parks(Town.usual(seats: 2))
     expect outcome(tab) == ["Not settled", "You have 1 match so far"]
     expect slate(tab) == ["Ann", "1 seat is still open"]
     expect ballot_card(tab)[..3]

@@ -1,13 +1,11 @@
 import test_tabs { css }
 import server/scenarios { TestClient }
 import ./account { joined, signed_in }
-import ./council_page { three }
 import ./main { play }
-import ./positions { marks_of }
-import ./quiz
-import ./races { mayor }
+import ./positions
+import ./races
 import ./spacing { Typed }
-import ./town { Town, agree, topics, wording_on }
+import ./town { Town, agree, marks_of, mayor, topics, wording_on }
 
 with scenarios
 
@@ -88,7 +86,7 @@ const admin_is_needed =
   "This race has opened, so an admin is needed to change just a statement's topic or background."
 
 fn veras_result(town: Town) -> List<Text> {
-  shown = town.vera.send(Server.quiz.current(town.race))
+  shown = town.veras_quiz()
   expect shown.verdict is :settled and shown.standings[0].lot is :matched
   shown.standings.map(it => "{it.name} {it.points}")
 }
@@ -108,7 +106,7 @@ test "only an admin changes a topic or a background under its positions" {
     for is_open in [false, true] {
       town.set_open(is_open)
       expect mo.send(changing) fails e and e.kind is :forbidden and e.message == admin_is_needed
-      expect mo.send(Server.statements.list(town.race))[0].wording == first
+      expect town.written()[0].wording == first
     }
 
     expect mo.send(Server.statements.update(town.race, id, Edit.of(first, first))) == first
@@ -132,7 +130,7 @@ test "the editor says beforehand if a new background would need an admin" with t
     tab.type("Background (optional)", "This means car parks.")
     tab.click("Save")
     expect tab.is_visible(admin_is_needed) == is_refused
-    saved = town.moderator.send(Server.statements.list(town.race))[0].wording.background
+    saved = town.written()[0].wording.background
     expect saved == if is_refused { "" } else { "This means car parks." }
   })
 }
@@ -143,30 +141,26 @@ const new_words = "New words make this a new statement."
 
 // Ann has 1 point from Vera, for Parks, and the others have none.
 fn after_parks() -> Town {
-  town = Town.council(three, seats: 1)
+  town = Town.usual()
   town.vera_says("Parks", agree)
   town
 }
 
-fn listed(town: Town) -> List<ShownStatement> {
-  town.moderator.send(Server.statements.list(town.race))
-}
-
 fn veras_points(town: Town) -> List<Text> {
-  town.vera.send(Server.quiz.current(town.race)).standings.map(it => "{it.name} {it.points}")
+  town.veras_quiz().standings.map(it => "{it.name} {it.points}")
 }
 
 test "a change of spacing isn't a rewording, but a change of a capital is" with test_tabs {
   play(() => {
     town = after_parks()
-    (tab, before) = (town.moderator.open_tab("/manage/{town.race}"), listed(town))
+    (tab, before) = (town.moderator.open_tab("/manage/{town.race}"), town.written())
     for text in ["More Parks. ", "More Parks.\n", "More  Parks."] {
       tab.click("Edit More Parks.")
       tab.type("Statement", text)
       expect not tab.has_text(css("dialog"), new_words)
       tab.click("Save")
       expect not tab.is_visible("Edit the statement")
-      expect listed(town) == before and veras_points(town) == ["Ann 1", "Bo 0", "Cy 0"]
+      expect town.written() == before and veras_points(town) == ["Ann 1", "Bo 0", "Cy 0"]
     }
 
     tab.click("Edit More Parks.")
@@ -180,7 +174,7 @@ test "a change of spacing isn't a rewording, but a change of a capital is" with 
 test "a stray space doesn't let a moderator change a topic or a background" {
   play(() => {
     (town, first) = (after_parks(), wording_on("Parks"))
-    (id, before) = (town.statement("Parks"), listed(town))
+    (id, before) = (town.statement("Parks"), town.written())
     meant = each(
       Wording { ..first, background: "This means car parks." },
       Wording { ..first, topic: "Parking" },
@@ -189,10 +183,10 @@ test "a stray space doesn't let a moderator change a topic or a background" {
     typed = Edit.of(first, Wording { ..meant, text: "More Parks. " })
     changing = Server.statements.update(town.race, id, typed)
     expect town.moderator.send(changing) fails e and e.message == admin_is_needed
-    expect listed(town) == before
+    expect town.written() == before
 
     expect signed_in("admin").send(changing) == meant
-    expect listed(town)[0] == ShownStatement { id, wording: meant }
+    expect town.written()[0] == ShownStatement { id, wording: meant }
     expect veras_points(town) == ["Ann 1", "Bo 0", "Cy 0"]
   })
 }
@@ -202,7 +196,7 @@ const is_there = "This race already has that statement."
 test "a statement can't be added again, or reached by rewording, with other spacing" {
   play(() => {
     town = after_parks()
-    (mo, before, buses) = (copy town.moderator, listed(town), wording_on("Buses"))
+    (mo, before, buses) = (copy town.moderator, town.written(), wording_on("Buses"))
     for gap in ["  ", "\t", "\n", "\u{a0}"] {
       again = Wording { ..buses, text: "more{gap}parks." }
       expect mo.send(Server.statements.add(town.race, again)) fails e and e.message == is_there
@@ -211,7 +205,7 @@ test "a statement can't be added again, or reached by rewording, with other spac
       expect mo.send(rewording) fails e and e.message == is_there
     }
 
-    expect listed(town) == before and marks_of(town.ann, town.race) == "++++"
+    expect town.written() == before and marks_of(town.ann, town.race) == "++++"
     mo.send(Server.statements.add(town.race, Wording { ..buses, text: "MoreParks." }))
   })
 }
@@ -223,7 +217,7 @@ test "a statement is replaced, with a warning, just when its words change" (
 ) with test_tabs {
   set_time_limit(5m)
   play(() => {
-    town = Town.council(three, seats: 1)
+    town = Town.usual()
     town.moderator.send(Server.statements.add(town.race, Wording {
       ..wording_on("Lanes"),
       text: first.text(),
@@ -231,7 +225,7 @@ test "a statement is replaced, with a warning, just when its words change" (
 
     town.ann.send(Server.positions.mark(town.race, town.statement("Lanes"), :agree))
     town.vera_says("Lanes", agree)
-    (tab, before) = (town.moderator.open_tab("/manage/{town.race}"), listed(town))
+    (tab, before) = (town.moderator.open_tab("/manage/{town.race}"), town.written())
 
     typed = if keeps_phrase { Typed { ..second, phrase: first.phrase } } else { second }
     is_reworded = typed.phrase != first.phrase
@@ -240,7 +234,7 @@ test "a statement is replaced, with a warning, just when its words change" (
     expect tab.has_text(css("dialog"), new_words) == is_reworded
     tab.click("Save")
     expect not tab.is_visible("Edit the statement")
-    expect (listed(town) != before) == is_reworded
+    expect (town.written() != before) == is_reworded
     expect veras_points(town)[0] == if is_reworded { "Ann 0" } else { "Ann 1" }
   })
 }

@@ -1,4 +1,7 @@
-// A small open race for the scenes to share.
+// The races that scenes start from, and the calls that change them or read them back.
+//
+// A candidate's *marks* have a character for each statement, oldest first. That's + for agree, -
+// for disagree and a dot for silence.
 import calls { Edit, Seen }
 import server/scenarios { TestClient }
 import ./account { joined, signed_in }
@@ -8,10 +11,16 @@ import ./matching/score { Answer, Response, Stance }
 import ./matching/seats { Seats }
 import ./people { id_of, invited }
 import ./positions
-import ./races { RaceDetails, mayor }
-import ./statements { Wording }
+import ./quiz { Quiz }
+import ./races { RaceDetails }
+import ./statements { ShownStatement, Wording }
 
+pub const mayor = RaceDetails { title: "Mayor", summary: "" }
 pub const topics: List<Text> = ["Parks", "Buses", "Homes", "Taxes", "Bikes", "Trees"]
+
+// Marks for `Town.council`.
+pub const usual_marks: List<Str> = ["++++", "--+-", "---+"]
+pub const marks_with_di: List<Str> = ["++++", "++--", "--+-", "----"]
 
 pub const agree: Response = :answered(Answer { stance: :agree })
 pub const disagree: Response = :answered(Answer { stance: :disagree })
@@ -31,6 +40,14 @@ pub fn wording_on(topic: Str) -> Wording {
   Wording { topic, text: "More {topic}.", background: "" }
 }
 
+// ## Setting up a race
+
+// An open race with one seat, and these positions.
+//
+//          Parks  Buses  Homes  Taxes  Bikes  Trees
+//     Ann    +      +      +      +      -      +
+//     Bo     +      -      -      +      +      +
+//     Cy     +      -      +      -
 pub fn Town.new() -> Town {
   town = Town.preparing(topics, ["Cy", "Ann", "Bo"])
   town.mark(town.ann, "++++-+")
@@ -61,6 +78,10 @@ pub fn Town.council(marks: [Str], seats: Seats = 2, is_open: Bool = true) -> Tow
   town
 }
 
+pub fn Town.usual(seats: Seats = 1, is_open: Bool = true) -> Town {
+  Town.council(usual_marks, seats: seats, is_open: is_open)
+}
+
 fn Town.preparing(subjects: [Text], running: [Str], seats: Seats = 1) -> Town {
   (moderator, _) = invited("mo", :moderator)
   race = moderator.send(Server.races.add(RaceDetails { ..mayor, seats }))
@@ -84,9 +105,17 @@ fn Town.preparing(subjects: [Text], running: [Str], seats: Seats = 1) -> Town {
   town
 }
 
-pub fn Town.set_open(self, is_open: Bool) { @moderator.send(Server.races.set_open(@race, is_open)) }
+fn Town.mark(self, candidate: TestClient, marks: Str) {
+  for i, statement in @written() {
+    if marks[i] == '.' { continue }
+    stance = if marks[i] == '+' { Stance.agree } else { Stance.disagree }
+    candidate.send(Server.positions.mark(@race, statement.id, stance))
+  }
+}
 
-pub fn Town.details(self) -> RaceDetails { @moderator.send(Server.races.one(@race)).details }
+// ## Changing it
+
+pub fn Town.set_open(self, is_open: Bool) { @moderator.send(Server.races.set_open(@race, is_open)) }
 
 pub fn Town.set_seats(self, seats: Seats) {
   change = Edit.of(@details(), RaceDetails { ..@details(), seats })
@@ -97,27 +126,49 @@ pub fn Town.take_out(self, name: Str) {
   @moderator.send(Server.candidates.remove(@race, id_of(@moderator, name)))
 }
 
-// Marks a candidate's stance on each of the topics. A dot is silence.
-fn Town.mark(self, candidate: TestClient, marks: Str) {
-  for i, statement in @moderator.send(Server.statements.list(@race)) {
-    if marks[i] == '.' { continue }
-    stance = if marks[i] == '+' { Stance.agree } else { Stance.disagree }
-    candidate.send(Server.positions.mark(@race, statement.id, stance))
-  }
-}
-
-// The id of the statement on this topic.
-pub fn Town.statement(self, topic: Str) -> Text {
-  written = @moderator.send(Server.statements.list(@race))
-  written.first_where(it => it.wording.topic == topic)?.id else panic("no such topic")
+pub fn Town.remove_statement(self, topic: Str) {
+  @moderator.send(Server.statements.remove(@race, Seen.of(@written_on(topic))))
 }
 
 pub fn Town.vera_says(self, topic: Str, response: Response) {
   @vera.send(Server.answers.respond(@race, @statement(topic), response))
 }
 
-pub fn Town.remove_statement(self, topic: Str) {
-  written = @moderator.send(Server.statements.list(@race))
-  shown = written.first_where(it => it.wording.topic == topic) else panic("no such topic")
-  @moderator.send(Server.statements.remove(@race, Seen.of(shown)))
+// In the race of `Town.new`, this gives Ann 4 points, Cy 1 and Bo none. Cy could gain only 2 more,
+// on Taxes.
+pub fn Town.settle_on_ann(self) {
+  @vera_says("Buses", agree_double)
+  @vera_says("Homes", agree)
+  @vera_says("Bikes", disagree)
+}
+
+// ## Reading it back
+
+pub fn Town.details(self) -> RaceDetails { @moderator.send(Server.races.one(@race)).details }
+
+// The race's statements, oldest first.
+pub fn Town.written(self) -> List<ShownStatement> { @moderator.send(Server.statements.list(@race)) }
+
+pub fn Town.written_on(self, topic: Str) -> ShownStatement {
+  @written().first_where(it => it.wording.topic == topic) else panic("no such topic")
+}
+
+// The id of the statement on this topic.
+pub fn Town.statement(self, topic: Str) -> Text { @written_on(topic).id }
+
+pub fn Town.veras_quiz(self) -> Quiz { @vera.send(Server.quiz.current(@race)) }
+
+pub fn responses(voter: TestClient, race: Str) -> List<Response> {
+  voter.send(Server.answers.mine(race)).map(answer => answer.response)
+}
+
+pub fn marks_of(candidate: TestClient, race: Str) -> Text {
+  own = candidate.send(Server.positions.mine(race)).positions
+  own
+    .map(it => match it.stance {
+      some(:agree) => "+"
+      some(:disagree) => "-"
+      none => "."
+    })
+    .join("")
 }

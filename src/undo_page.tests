@@ -1,13 +1,11 @@
-// "Undo last answer", on a bad connection and beside a second device. The marks are Ann ++++,
-// Bo --+- and Cy ---+, on Parks, Buses, Homes and Taxes.
+// "Undo last answer", on a bad connection and beside a second device. The race is `Town.usual`.
 import test_tabs { BrowserTab }
 import server/scenarios { wait }
-import ./answers { responses }
-import ./council_page { ranking, reply, three }
+import ./council_page { ranking, reply }
 import ./main { play }
 import ./matching/score { Response }
 import ./quiz_page { asked, open_quiz }
-import ./town { Town, agree, disagree, topics }
+import ./town { Town, agree, disagree, responses, topics }
 
 with scenarios, test_tabs
 
@@ -15,7 +13,7 @@ const undo = "Undo last answer"
 
 // Vera has agreed with Parks, and is being asked Buses.
 fn after_parks() -> (Town, BrowserTab) {
-  town = Town.council(three, seats: 1)
+  town = Town.usual()
   tab = open_quiz(town)
   reply(tab, "Parks", ["Agree"])
   wait(1s)

@@ -2,6 +2,7 @@ import tasks
 import test_tabs { css }
 import server/scenarios { TestClient, checkpoint, wait }
 import ./main { play }
+import ./quiz_tab { open_quiz, ranking }
 import ./races
 import ./town { Town, agree, agree_double, disagree, responses, topics }
 
@@ -70,8 +71,7 @@ test "a voter changes her answers, and the ranking follows" with test_tabs {
     tab.click("Count double: More Homes.")
     tab.click("Skip: More Bikes.")
     expect tab.is_visible("You've answered 2 of 6")
-    expect tab.texts(css(".standing strong")) == ["Cy", "Ann", "Bo"]
-    expect tab.texts(css(".standing .points")) == ["4 points", "2 points", "2 points"]
+    expect ranking(tab) == ["Cy 4 points", "Ann 2 points", "Bo 2 points"]
   })
 }
 
@@ -93,7 +93,7 @@ test "a voter erases her answers, and nobody else's" with test_tabs {
     town = Town()
     town.settle_on_ann()
     town.bo.send(Server.answers.respond(town.race, town.statement("Parks"), agree))
-    tab = town.vera.open_tab("/races/{town.race}")
+    tab = open_quiz(town)
     (screen, button) = each(("Your answers", "Start over"), ("Account", "Erase all my answers"))
     for target in [screen, button, "Erase"] { tab.click(target) }
     expect responses(town.vera, town.race).all(response => response is :unasked)

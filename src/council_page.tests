@@ -7,32 +7,15 @@ import ./candidates
 import ./main { play }
 import ./people { invited }
 import ./positions
-import ./quiz_page { asked, double, open_quiz, outcome, why }
+import ./quiz_tab {
+  asked, compared, double, go_back, may_reorder, open_quiz, out, outcome, ranking, reply, safe,
+  slate, undo, why,
+}
 import ./town {
   Town, agree, agree_double, disagree, disagree_double, marks_with_di, responses, topics,
 }
 
 with scenarios, test_tabs
-
-// Checks that she's asked about this topic, and presses these buttons.
-pub fn reply(tab: BrowserTab, topic: Str, buttons: [Str]) {
-  expect asked(tab) == "More {topic}."
-  for button in buttons { tab.click(button) }
-}
-
-// Her matches, then what's said of the seats left, and then those who are tied.
-pub fn slate(tab: BrowserTab) -> List<Text> { tab.texts(css(".slate li, .seats-left")) }
-
-pub fn ranking(tab: BrowserTab) -> List<Text> {
-  tab.texts(css(".standing strong, .standing .points")).chunks(2).map(row => row.join(" "))
-}
-
-fn safe(tab: BrowserTab) -> List<Text> { tab.texts(css(".standing:has(.safe) strong")) }
-fn out(tab: BrowserTab) -> List<Text> { tab.texts(css(".out strong")) }
-
-pub fn compared(tab: BrowserTab) -> List<Text> { tab.texts(css(".reasons h3")) }
-
-pub const may_reorder = "More answers could still reorder your matches."
 
 test "both seats are settled, and she isn't asked what could only reorder them" {
   play(() => {
@@ -92,7 +75,7 @@ test "matches that a skipped statement could change aren't settled until she ans
     expect ranking(tab) == ["Ann 2 points", "Cy 2 points", "Bo 1 point", "Di 1 point"]
     expect safe(tab) == ["Cy"] and out(tab).is_empty()
 
-    tab.click("Go back to what you skipped")
+    tab.click(go_back)
     tab.click("Agree: More Taxes.")
     tab.click("Quiz")
     expect outcome(tab) == ["Settled", "You have 2 matches"] and slate(tab) == ["Ann", "Cy"]
@@ -139,7 +122,7 @@ test "with no match, every seat is either empty or tied for" {
     reply(tab, "Parks", ["Disagree"])
     expect outcome(tab) == ["No match", "Nobody matches you yet"]
       and slate(tab) == ["2 seats are empty"]
-    tab.click("Undo last answer")
+    tab.click(undo)
     reply(tab, "Parks", ["Agree"])
     expect outcome(tab) == ["A tie", "Nobody is a clear match"]
     expect slate(tab) == ["Tied for 2 seats", "Ann", "Bo", "Cy"]

@@ -3,23 +3,13 @@
 import test_tabs { BrowserTab, css }
 import server/scenarios { wait }
 import ./answers
-import ./council_page { ranking, reply }
 import ./main { play }
 import ./matching/score { Answer }
 import ./positions
-import ./quiz_page { asked, double, open_quiz }
-import ./so_far_page { look }
+import ./quiz_tab { after_parks, asked, double, look, ranking, reply }
 import ./town { Town, disagree, topics }
 
 with scenarios, test_tabs
-
-// Vera has agreed with Parks, and has turned the switch on for Buses.
-fn doubling_buses() -> (Town, BrowserTab) {
-  town = Town.usual()
-  tab = open_quiz(town)
-  reply(tab, "Parks", ["Agree", double])
-  (town, tab)
-}
 
 // Only Chromium can measure an element, so this moves the test there.
 fn use_chromium(tab: BrowserTab) { _ = tab.bounding_box(css("body")) }
@@ -27,7 +17,8 @@ fn use_chromium(tab: BrowserTab) { _ = tab.bounding_box(css("body")) }
 test "after Back, the switch is off if she's asked another statement" {
   set_time_limit(2m)
   play(() => {
-    (_, tab) = doubling_buses()
+    (_, tab) = after_parks()
+    tab.click(double)
     use_chromium(tab)
     tab.click("Your answers")
     tab.click("Disagree: More Parks.")
@@ -41,7 +32,8 @@ test "after Back, the switch is off if she's asked another statement" {
 test "after a reload, the switch is off if she's asked another statement" {
   set_time_limit(2m)
   play(() => {
-    (town, tab) = doubling_buses()
+    (town, tab) = after_parks()
+    tab.click(double)
     use_chromium(tab)
     town.ann.send(Server.positions.mark(town.race, town.statement("Buses"), :disagree))
     wait(15s)
@@ -55,7 +47,8 @@ test "after a reload, the switch is off if she's asked another statement" {
 
 test "after Back or a reload, the switch is still on if she's asked the same statement" {
   play(() => {
-    (_, tab) = doubling_buses()
+    (_, tab) = after_parks()
+    tab.click(double)
     if each(false, true) {
       tab.reload()
     } else {
@@ -118,7 +111,8 @@ test "an answer is double just if the switch shows it, and she turned it on for 
 ) {
   set_time_limit(5m)
   play(() => {
-    (town, tab) = doubling_buses()
+    (town, tab) = after_parks()
+    tab.click(double)
     var chosen_for: Text? = "More Buses."
     for step in steps {
       words = asked(tab)

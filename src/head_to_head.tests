@@ -2,6 +2,7 @@ import calls { Edit }
 import test_tabs { css }
 import server/scenarios
 import ./main { play }
+import ./quiz_tab { compared, open_quiz }
 import ./town { Town, agree, disagree }
 import ./positions
 
@@ -19,8 +20,8 @@ test "the result shows what put the leader ahead of each rival" with scenarios, 
       )
     )
 
-    tab = town.vera.open_tab("/races/{town.race}")
-    expect tab.texts(css(".reasons h3")) == [
+    tab = open_quiz(town)
+    expect compared(tab) == [
       "Where Ann is closer to you: +3",
       "Where Cy is closer to you: +1",
       "Where they score the same",
@@ -37,7 +38,6 @@ test "the result shows what put the leader ahead of each rival" with scenarios, 
     expect tab.texts(css(".stand:last-child q")) == ["They run empty."]
 
     tab.click("vs. Bo")
-    expect tab.texts(css(".reasons h3"))
-      == ["Where Ann is closer to you: +4", "Where they score the same"]
+    expect compared(tab) == ["Where Ann is closer to you: +4", "Where they score the same"]
   })
 }

@@ -6,7 +6,7 @@ import ./main { play }
 import ./matching/score { Answer, Response, Stance }
 import ./matching/seats { Seats }
 import ./positions
-import ./quiz_page { asked, double, open_quiz }
+import ./quiz_tab { asked, double, open_quiz }
 import ./statements
 import ./town { Town, agree, wording_on }
 

@@ -3,15 +3,12 @@ import test_tabs { BrowserTab, css }
 import server/scenarios { becomes_true, wait }
 import ./main { play }
 import ./positions
+import ./quiz_tab {
+  after_parks, asked, counts, double, open_quiz, out, outcome, points, ranking, undo, why,
+}
 import ./town { Town, agree, agree_double, disagree, responses, topics }
 
 with scenarios, test_tabs
-
-pub const double = "This matters to me: count it double"
-
-pub fn open_quiz(town: Town) -> BrowserTab { town.vera.open_tab("/races/{town.race}") }
-pub fn asked(tab: BrowserTab) -> Text { tab.texts(css(".question h2")).join("") }
-pub fn outcome(tab: BrowserTab) -> List<Text> { tab.texts(css(".outcome .badge, .outcome h2")) }
 
 test "a voter answers until her match is settled, and isn't asked the rest" {
   play(() => {
@@ -24,16 +21,15 @@ test "a voter answers until her match is settled, and isn't asked the rest" {
     tab.click("Agree")
     expect tab.is_visible("Statement 3 · Taxes")
       and tab.has_text(css(".why"), "tell Ann and Cy apart")
-    expect tab.texts(css(".standing strong")) == ["Ann", "Cy", "Bo"]
-    expect tab.texts(css(".standing .points")) == ["3 points", "1 point", "0 points"]
+    expect ranking(tab) == ["Ann 3 points", "Cy 1 point", "Bo 0 points"]
     expect tab.texts(css(".range")) == ["Worst 3, best 11", "Worst 1, best 5", "Worst 0, best 8"]
-    expect tab.texts(css(".out strong")) == ["Bo"]
+    expect out(tab) == ["Bo"]
     expect tab.attribute(css(".standing:nth-child(2) .earned"), "style") == "width: 9%;"
     expect tab.attribute(css(".standing:nth-child(2) .possible"), "style") == "width: 45%;"
 
     tab.click("Agree")
     expect outcome(tab) == ["Settled", "Ann is your closest match"]
-    expect tab.texts(css(".outcome dd")) == ["4 of 4", "3", "0", "3"]
+    expect counts(tab) == ["4 of 4", "3", "0", "3"]
   })
 }
 
@@ -42,8 +38,8 @@ test "a lead that a skipped statement could overturn isn't called settled" {
     tab = open_quiz(Town())
     for button in [double, "Agree", "Agree", "Skip"] { tab.click(button) }
     expect outcome(tab) == ["Not settled", "Ann is ahead"]
-    expect tab.texts(css(".out strong")) == ["Bo"]
-    tab.click("Undo last answer")
+    expect out(tab) == ["Bo"]
+    tab.click(undo)
     expect asked(tab) == "More Taxes."
   })
 }
@@ -175,9 +171,7 @@ test "the quiz moves on, even if an earlier statement is removed while her answe
 
 test "changing an answer on another device takes her to the next statement" {
   play(() => {
-    town = Town.usual()
-    town.vera_says("Parks", agree)
-    tab = open_quiz(town)
+    (town, tab) = after_parks()
     expect asked(tab) == "More Buses."
     phone = town.vera.open_tab("/races/{town.race}/answers", browser: "phone")
     phone.click("Disagree: More Parks.")
@@ -188,9 +182,7 @@ test "changing an answer on another device takes her to the next statement" {
 
 test "counting an answer double on another device moves her on, where a candidate's edit didn't" {
   play(() => {
-    town = Town.usual()
-    town.vera_says("Parks", agree)
-    tab = open_quiz(town)
+    (town, tab) = after_parks()
     town.ann.send(Server.positions.mark(town.race, town.statement("Buses"), :disagree))
     wait(15s)
     expect asked(tab) == "More Buses."
@@ -202,9 +194,6 @@ test "counting an answer double on another device moves her on, where a candidat
 // ## While nobody has a point
 
 const looking = "Asked to see whether anyone matches you"
-
-pub fn why(tab: BrowserTab) -> Text { tab.texts(css(".why")).join("") }
-fn points(tab: BrowserTab) -> List<Text> { tab.texts(css(".standing .points")) }
 
 test "with candidates who stand the same, she's asked the oldest until they have a point" {
   play(() => {

@@ -3,34 +3,18 @@
 import test_tabs { BrowserTab, css }
 import server/scenarios { becomes_true, wait }
 import ./answers
-import ./council_page { compared, may_reorder, ranking, reply, slate }
 import ./main { play }
 import ./matching/score { Answer, Response, Stance }
 import ./positions
-import ./quiz_page { asked, double, open_quiz, outcome }
+import ./quiz_tab {
+  after_parks, asked, ballot_card, compared, counts, double, go_back, look, may_reorder, open_quiz,
+  outcome, ranking, reply, slate, undo,
+}
 import ./town { Town, agree, agree_double, disagree, marks_with_di, responses, topics }
 
 with scenarios, test_tabs
 
-pub const look = "Show my result so far"
 const stopped_early = "You stopped early. More answers could change this."
-const go_back = "Go back to what you skipped"
-
-// The top score, and how many are answered, skipped and not asked.
-fn counts(tab: BrowserTab) -> List<Text> { tab.texts(css(".outcome dd")) }
-
-// Goes to the ballot, and reads the foot of the race's card.
-fn ballot_card(tab: BrowserTab) -> List<Text> {
-  tab.click("Ballot")
-  tab.texts(css(".progress p, .progress li, .progress a"))
-}
-
-// Vera agrees with Parks, and looks.
-fn look_after_parks(town: Town) -> BrowserTab {
-  tab = open_quiz(town)
-  reply(tab, "Parks", ["Agree", look])
-  tab
-}
 
 test "she looks after one answer, and then keeps going until her match is settled" {
   play(() => {
@@ -76,8 +60,7 @@ test "with two seats, she sees her matches so far and what decided the last one"
 
 test "a tie so far names everyone in it, and she comes back to the statement" {
   play(() => {
-    tab = open_quiz(Town.council(marks_with_di))
-    reply(tab, "Parks", ["Agree"])
+    (_, tab) = after_parks(marks: marks_with_di, seats: 2)
     reply(tab, "Buses", ["Disagree", look])
     expect outcome(tab) == ["A tie", "Nobody is a clear match"] and tab.is_visible(stopped_early)
     expect slate(tab) == ["Tied for 2 seats", "Ann", "Bo", "Cy", "Di"]
@@ -110,8 +93,8 @@ test "a skip doesn't let her look, but is counted once she can" {
 
 test "her result so far follows a candidate's edit and her other device, until the quiz ends" {
   play(() => {
-    town = Town.usual()
-    tab = look_after_parks(town)
+    (town, tab) = after_parks()
+    tab.click(look)
     town.bo.send(Server.positions.mark(town.race, town.statement("Parks"), :agree))
     expect becomes_true(15s, () => outcome(tab) == ["A tie", "Ann and Bo are tied"])
 
@@ -125,17 +108,17 @@ test "her result so far follows a candidate's edit and her other device, until t
     expect not tab.is_visible(stopped_early) and not tab.is_visible("Keep going")
 
     // A quiz that reopens asks her, as it would if she had never looked.
-    tab.click("Undo last answer")
+    tab.click(undo)
     expect asked(tab) == "More Taxes." and outcome(tab).is_empty()
   })
 }
 
 test "once she has no answer left, her result isn't shown until she looks again" {
   play(() => {
-    town = Town.usual()
-    tab = look_after_parks(town)
+    (town, tab) = after_parks()
+    tab.click(look)
     if each(false, true) {
-      tab.click("Undo last answer")
+      tab.click(undo)
     } else {
       town.vera.send(Server.answers.erase(town.race))
       wait(15s)
@@ -150,8 +133,8 @@ test "once she has no answer left, her result isn't shown until she looks again"
 
 test "removing the one statement that she answered closes her result so far" {
   play(() => {
-    town = Town.usual()
-    tab = look_after_parks(town)
+    (town, tab) = after_parks()
+    tab.click(look)
     town.remove_statement("Parks")
     expect becomes_true(15s, () => asked(tab) == "More Buses.") and not tab.is_visible(look)
   })
@@ -159,9 +142,8 @@ test "removing the one statement that she answered closes her result so far" {
 
 test "she goes on looking if Undo leaves her an answer" {
   play(() => {
-    tab = open_quiz(Town.council(marks_with_di))
-    reply(tab, "Parks", ["Agree"])
-    reply(tab, "Buses", ["Disagree", look, "Undo last answer"])
+    (_, tab) = after_parks(marks: marks_with_di, seats: 2)
+    reply(tab, "Buses", ["Disagree", look, undo])
     expect outcome(tab) == ["Not settled", "You have 2 matches so far"]
     tab.click("Keep going")
     expect asked(tab) == "More Buses."
@@ -186,9 +168,8 @@ test "on a phone, each button brings the top of the next card into sight" {
 
 test "looking doesn't swap the statement that she was reading, or stop it counting double" {
   play(() => {
-    town = Town.usual()
-    tab = open_quiz(town)
-    reply(tab, "Parks", ["Agree", double])
+    (town, tab) = after_parks()
+    tab.click(double)
     town.ann.send(Server.positions.mark(town.race, town.statement("Buses"), :disagree))
     wait(15s)
     expect asked(open_quiz(town)) == "More Homes."
@@ -200,8 +181,8 @@ test "looking doesn't swap the statement that she was reading, or stop it counti
 
 test "if the race changes while she looks, she goes on with what's now the next statement" {
   play(() => {
-    town = Town.usual()
-    tab = look_after_parks(town)
+    (town, tab) = after_parks()
+    tab.click(look)
     if each(false, true) {
       town.remove_statement("Buses")
     } else {
@@ -234,7 +215,8 @@ test "she isn't told \"No match\" so far" {
 
 test "she isn't told that a seat is empty so far" {
   play(() => {
-    tab = look_after_parks(Town.usual(seats: 2))
+    (_, tab) = after_parks(seats: 2)
+    tab.click(look)
     expect outcome(tab) == ["Not settled", "You have 1 match so far"]
     expect slate(tab) == ["Ann", "1 seat is still open"]
     expect ballot_card(tab)[..3]

@@ -3,6 +3,7 @@ import server/scenarios { TestClient }
 import ./account { joined, signed_in }
 import ./main { play }
 import ./positions
+import ./quiz_tab { after_parks }
 import ./races
 import ./spacing { Typed }
 import ./town { Town, agree, marks_of, mayor, topics, wording_on }
@@ -139,20 +140,13 @@ test "the editor says beforehand if a new background would need an admin" with t
 
 const new_words = "New words make this a new statement."
 
-// Ann has 1 point from Vera, for Parks, and the others have none.
-fn after_parks() -> Town {
-  town = Town.usual()
-  town.vera_says("Parks", agree)
-  town
-}
-
 fn veras_points(town: Town) -> List<Text> {
   town.veras_quiz().standings.map(it => "{it.name} {it.points}")
 }
 
 test "a change of spacing isn't a rewording, but a change of a capital is" with test_tabs {
   play(() => {
-    town = after_parks()
+    (town, _) = after_parks()
     (tab, before) = (town.moderator.open_tab("/manage/{town.race}"), town.written())
     for text in ["More Parks. ", "More Parks.\n", "More  Parks."] {
       tab.click("Edit More Parks.")
@@ -171,9 +165,9 @@ test "a change of spacing isn't a rewording, but a change of a capital is" with 
   })
 }
 
-test "a stray space doesn't let a moderator change a topic or a background" {
+test "a stray space doesn't let a moderator change a topic or a background" with test_tabs {
   play(() => {
-    (town, first) = (after_parks(), wording_on("Parks"))
+    ((town, _), first) = (after_parks(), wording_on("Parks"))
     (id, before) = (town.statement("Parks"), town.written())
     meant = each(
       Wording { ..first, background: "This means car parks." },
@@ -193,9 +187,10 @@ test "a stray space doesn't let a moderator change a topic or a background" {
 
 const is_there = "This race already has that statement."
 
-test "a statement can't be added again, or reached by rewording, with other spacing" {
+test "a statement can't be added again, or reached by rewording, with other spacing"
+    with test_tabs {
   play(() => {
-    town = after_parks()
+    (town, _) = after_parks()
     (mo, before, buses) = (copy town.moderator, town.written(), wording_on("Buses"))
     for gap in ["  ", "\t", "\n", "\u{a0}"] {
       again = Wording { ..buses, text: "more{gap}parks." }

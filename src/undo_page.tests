@@ -1,24 +1,12 @@
 // "Undo last answer", on a bad connection and beside a second device. The race is `Town.usual`.
 import test_tabs { BrowserTab }
 import server/scenarios { wait }
-import ./council_page { ranking, reply }
 import ./main { play }
 import ./matching/score { Response }
-import ./quiz_page { asked, open_quiz }
+import ./quiz_tab { after_parks, asked, ranking, reply, undo }
 import ./town { Town, agree, disagree, responses, topics }
 
 with scenarios, test_tabs
-
-const undo = "Undo last answer"
-
-// Vera has agreed with Parks, and is being asked Buses.
-fn after_parks() -> (Town, BrowserTab) {
-  town = Town.usual()
-  tab = open_quiz(town)
-  reply(tab, "Parks", ["Agree"])
-  wait(1s)
-  (town, tab)
-}
 
 test "Undo is off while an answer or a skip is on its way, and then takes back that one" {
   play(() => {

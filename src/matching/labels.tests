@@ -1,4 +1,4 @@
-import ./score { four_candidates, issues_of }
+import ./rows { four_candidates, issues_of }
 
 fn labeled(rows: [Str], seats: Seats) -> (List<Text>, List<Text>) {
   issues = issues_of(rows)

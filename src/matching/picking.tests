@@ -1,5 +1,5 @@
-import ./score { four_candidates, issues_of }
-import ./verdict { FewRows, judge, three }
+import ./rows { FewRows, four_candidates, issues_of, three_candidates }
+import ./verdict { judge }
 
 fn pick(rows: [Str], seats: Seats = 1) -> Int? {
   next_pick(issues_of(rows), four_candidates, seats)?.index
@@ -54,18 +54,18 @@ test "an undecided quiz parts a leader from someone in reach, or else looks for 
   rows: FewRows,
 ) {
   issues = rows.map(row => row.issue())
-  if judge(issues, three, 1) is not :undecided { return }
-  picked = next_pick(issues, three, 1) else panic("nothing to ask")
+  if judge(issues, three_candidates, 1) is not :undecided { return }
+  picked = next_pick(issues, three_candidates, 1) else panic("nothing to ask")
   if picked.separates.is_empty() {
-    expect three.all(id => score(issues, id) == 0)
+    expect three_candidates.all(id => score(issues, id) == 0)
     expect rows.all(row => row.response is not :unasked or row.ann == row.bo == row.cy)
     expect rows.find_where(row => row.response is :unasked and row.ann is not none) == picked.index
     return
   }
 
-  (contest, stances) = (Contest(issues, three, 1), issues[picked.index].stances)
-  expect three.any(id => {
-    three.all(other => score(issues, other) <= score(issues, id))
+  (contest, stances) = (Contest(issues, three_candidates, 1), issues[picked.index].stances)
+  expect three_candidates.any(id => {
+    three_candidates.all(other => score(issues, other) <= score(issues, id))
       and contest.in_reach.any(other => stances.get(other) != stances.get(id))
   })
 }

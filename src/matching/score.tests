@@ -1,31 +1,4 @@
-// Reads rows such as "A +-.". First comes the voter's response: a or d for her side, in capitals if
-// it counts double, s for a skip, or ? if she hasn't been asked. Then come the stances of ann, bo,
-// cy and di, where a dot is silence.
-pub fn issues_of(rows: [Str]) -> List<Issue> {
-  rows.map(row => Issue { response: response_of(row[0]), stances: stances_of(row[2..]) })
-}
-
-pub const four_candidates: List<Text> = ["ann", "bo", "cy", "di"]
-
-table response_of(mark: u8) -> Response {
-  'a'  => :answered(Answer { stance: :agree })
-  'A'  => :answered(Answer { stance: :agree, is_double: true })
-  'd'  => :answered(Answer { stance: :disagree })
-  'D'  => :answered(Answer { stance: :disagree, is_double: true })
-  's'  => :skipped
-  else => :unasked
-}
-
-fn stances_of(marks: Str) -> Map<Text, Stance> {
-  var stances = Map<Text, Stance>()
-  for i, mark in marks.bytes {
-    if mark != '.' {
-      stances[four_candidates[i]] = if mark == '+' { :agree } else { :disagree }
-    }
-  }
-
-  stances
-}
+import ./rows { issues_of }
 
 test "a candidate earns a point for taking the voter's side, and two if she counts it double" {
   issues = issues_of(["a +-+", "D -++", "d --+"])

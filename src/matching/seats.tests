@@ -1,4 +1,4 @@
-import ./score { four_candidates, issues_of }
+import ./rows { four_candidates, issues_of }
 
 fn lots(rows: [Str], seats: Seats) -> List<Lot> {
   lead = Lead(issues_of(rows), four_candidates, seats)

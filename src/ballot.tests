@@ -1,8 +1,9 @@
 import test_tabs { css }
 import server/scenarios { anonymous }
 import ./main { play }
+import ./quiz_tab { ballot_card, open_quiz }
 import ./races
-import ./town { Town, agree }
+import ./town { Town, agree, agree_double }
 
 with scenarios
 
@@ -37,6 +38,21 @@ test "the ballot shows a voter how far she has got" with test_tabs {
     town.settle_on_ann()
     expect town.vera.open_tab("/").texts(css(".progress p"))
       == ["Settled Ann is your closest match"]
+  })
+}
+
+test "a card offers \"See why\" once the quiz has ended, and says if its race is closed"
+    with test_tabs {
+  play(() => {
+    town = Town.usual()
+    for topic in ["Parks", "Buses"] { town.vera_says(topic, agree_double) }
+    expect ballot_card(open_quiz(town)) == ["Settled Ann is your closest match", "See why"]
+    expect not town.ann.open_tab("/").is_visible("Closed to voters")
+
+    town.set_open(false)
+    for insider in [town.ann, town.moderator] {
+      expect insider.open_tab("/").texts(css(".race .badge")) == ["Closed to voters"]
+    }
   })
 }
 

@@ -6,7 +6,7 @@ import ./positions
 import ./quiz_tab {
   after_parks, asked, counts, double, open_quiz, out, outcome, points, ranking, undo, why,
 }
-import ./town { Town, agree, agree_double, disagree, responses, topics }
+import ./town { Town, agree, agree_double, disagree, marks_with_di, responses, topics }
 
 with scenarios, test_tabs
 
@@ -72,6 +72,14 @@ test "candidates who are level share a place, and skipping everything matches no
     tab = open_quiz(town)
     expect outcome(tab) == ["A tie", "Bo and Cy are tied"]
     expect tab.texts(css(".place")) == ["1", "1", "3"]
+  })
+}
+
+test "more than three front-runners are counted, and not named" {
+  play(() => {
+    tab = open_quiz(Town.council(marks_with_di, seats: 1))
+    expect asked(tab) == "More Parks."
+    expect why(tab) == "Picked to tell your 4 closest candidates apart."
   })
 }
 

@@ -43,6 +43,8 @@ pub const may_reorder = "More answers could still reorder your matches."
 // The badge and the headline.
 pub fn outcome(tab: BrowserTab) -> List<Text> { tab.texts(css(".outcome .badge, .outcome h2")) }
 
+pub fn explanation(tab: BrowserTab) -> Text { tab.texts(css(".explanation")).join("") }
+
 // Her matches, then what's said of the seats left, and then those who are tied.
 pub fn slate(tab: BrowserTab) -> List<Text> { tab.texts(css(".slate li, .seats-left")) }
 

@@ -78,6 +78,20 @@ test "Undo passes over an answer whose statement has gone" {
   })
 }
 
+test "Undo is refused if its statement has gone while her screen was out of date" {
+  play(() => {
+    (town, tab) = after_parks()
+    reply(tab, "Buses", ["Disagree"])
+    tab.set_network(:offline)
+    town.remove_statement("Buses")
+    tab.click(undo)
+    catch_up(tab)
+    expect tab.is_visible("That statement has been reworded or removed.")
+    expect responses(town.vera, town.race) == [agree, :unasked, :unasked]
+    expect ranking(tab) == ["Ann 1 point", "Bo 0 points", "Cy 0 points"]
+  })
+}
+
 test "Undo stays off if she reloads, until the page knows what became of her answer" {
   play(() => {
     (town, tab) = after_parks()

@@ -30,8 +30,10 @@ pub data Question { statement: ShownStatement, separates: List<Text> }
 pub data Quiz {
   seats: Seats,
   verdict: Verdict,
-  question: Question?,        // There's one for as long as the verdict is undecided.
-  so_far: Verdict?,           // There's one while there's a question, once she has an answer.
+  question: Question?,  // There's one for as long as the verdict is undecided.
+  // What her result is called if she stops now. There's one while there's a question, once she has
+  // an answer. It's `:tied`, `:unsettled`, or else `:undecided` if nobody has a point.
+  so_far: Verdict?,
   standings: List<Standing>,  // Those with the most points are first.
   full_marks: Int,            // What someone who agreed with every answer would have.
   answered: Int,

@@ -6,7 +6,8 @@ import /src/positions
 import /src/quiz { Quiz }
 import ./layout { Shell }
 import ./race_layout { VoteFor }
-import ./voter/outcome { VerdictBadge, headline }
+import ./voter/outcome { VerdictBadge }
+import ./voter/result { headline }
 import ./voter/slate { Slate }
 
 view BallotScreen() at "/" in Shell {

@@ -2,6 +2,9 @@
 import ./score { Issue, Remaining, possible_gain, score }
 import ./seats { Lead, Seats, is_leader, is_match, lot_of, the_first_leads }
 
+// `judge` says what a quiz has come to, and the cases' comments are about that. `judge_so_far` says
+// what her result is called if she stops early, and there `:undecided` means that nobody has a
+// point.
 pub type Verdict =
   // The statements that haven't been asked could still change her result.
   | undecided

@@ -1,10 +1,7 @@
 // Who holds the seats in a race that has several: her matches, then a tie or the empty seats.
 import icons { Icon }
-import /src/quiz { Quiz, Standing }
-
-pub fn matches(current: Quiz) -> List<Standing> {
-  current.standings.filter(it => it.lot is :matched)
-}
+import /src/quiz { Quiz }
+import ./result { matches, stopped_early }
 
 pub view Slate(current: Quiz) {
   matched = matches(current)
@@ -34,7 +31,7 @@ pub view Slate(current: Quiz) {
       </ul>
     } else if seats_left > 0 {
       // She's never told that a seat is empty while an unasked statement could fill one.
-      state = if current.verdict is :undecided { "still open" } else { "empty" }
+      state = if stopped_early(current) { "still open" } else { "empty" }
       <p class="seats-left">"{seats_left.with_noun("seat is", "seats are")} {state}"</p>
     }
   </div>

@@ -40,8 +40,9 @@ pub data Quiz {
   skipped: Int,
   unasked: Int,
   latest_id: Text?,  // The statement that she last answered or skipped.
-  // Her answers and skips with their statements' ids, even those that have since gone. This changes
-  // whenever she changes one, and unlike the counts above, at no other time.
+  // Her answers and skips with their statements' ids, even those that have since gone. This is sent
+  // just to be the key of her card (site/src/voter/question_card.stet). It changes whenever she
+  // changes one, and unlike the counts above, at no other time.
   responses: List<(Text, Response)>,
 }
 

@@ -6,51 +6,29 @@ import /src/answers
 import /src/quiz { Quiz }
 import ../race_layout { RaceLayout }
 import ./outcome { Outcome }
-import ./question_card { QuestionCard }
+import ./question_card { QuestionCard, Looking }
 import ./reasons { Reasons }
 import ./standings { Standings }
 
 view QuizScreen(race_id: Text) at "/races/{race_id}" in RaceLayout {
   live current = await Server.quiz.current(race_id)
-  live number = @current.answered + @current.skipped + 1
-  var card_number = 0          // This goes up to give her a new card, though she hasn't responded.
-  var looked_at: Quiz? = none  // Her quiz as it was when she asked for her result so far.
-  live is_looking = @looked_at is not none and @current.so_far is not none
+  var looking = Looking()
+  live is_looking = @looking.is_on(@current)
   live has_outcome = @current.question is none or @is_looking
 
-  // A result so far that has gone doesn't come back until she looks again.
-  task stop_looking {
-    run while @current.so_far is none
-
-    @looked_at = none
-  }
-
   fn look() {
-    @looked_at = @current
+    @looking.start(@current)
     scroll_to_top()
   }
 
-  // Looking never changes what she's asked, so her card comes back as she left it, unless her quiz
-  // has changed meanwhile.
   fn keep_going() {
-    if @looked_at != @current { @card_number += 1 }
-    @looked_at = none
+    @looking.keep_going(@current)
     scroll_to_top()
   }
 
   <div class="with-aside">
     <div class="stack" tabindex="-1">
-      if @current.question is some(question) {
-        <QuestionCard
-          race_id={race_id}
-          current={@current}
-          question={question}
-          number={@number}
-          is_hidden={@is_looking}
-          on.gone={@card_number += 1}
-          key={(@current.responses, @card_number)}
-        />
-      }
+      <QuestionCard race_id={race_id} current={@current} looking={edit @looking}/>
       if @has_outcome { <Outcome current={@current}/> }
       <QuizFooter race_id={race_id} current={@current} has_outcome={@has_outcome}>
         if @is_looking {
@@ -70,8 +48,10 @@ view QuizScreen(race_id: Text) at "/races/{race_id}" in RaceLayout {
 // The buttons are below the card, so on a phone the top of the next one would be out of sight.
 fn scroll_to_top() { Window.scroll("html", 0, 0) }
 
-// After a reload, this notice is the only sign of a save that's still on its way. Its kind is also
-// that of the one which says that the save has failed.
+// A reload empties `respond.pending`, though her answer may still be on its way. The only sign of
+// that is Stet's notice that a change "may not have been saved". This has to read its words, since
+// the notice that the save has failed is of the same kind, and Undo has to come back after that
+// one. A test in undo_page.tests fails if Stet rewords it.
 fn doubts_a_save(notice: Notice) -> Bool {
   notice.kind is :unsaved_work and notice.text.contains("may not have been saved")
 }

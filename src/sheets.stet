@@ -1,5 +1,6 @@
-// The only code that can reach the table of voters' sheets. It gives a user her own, and nothing
-// about anyone else's, so no export can count them or tell whether somebody has one.
+// The only code that can reach the table of voters' sheets, apart from its rule in changes.stet. It
+// gives a user her own, and nothing about anyone else's, so no export can count them or tell
+// whether somebody has one.
 part of state
 
 // Call this only once the user has been let into the race.

@@ -1,6 +1,6 @@
 // What the server saves, and the rules that it follows. Rows are held in memory, and each change is
 // synced to a log on disk before the reply is sent.
-part sheets
+part changes, sheets
 
 import server/backend { User }
 import server/members
@@ -31,7 +31,8 @@ pub data Race {
   title: Title,
   summary: Paragraph,
   is_open: Bool = false,
-  // Ask `has_opened`, since this may be false while the race is open.
+  // Ask `has_opened`, and not this. It's set as a race closes, and a race that was saved before
+  // this field was added doesn't have it, so it may be false while the race is open.
   was_open: Bool = false,
   seats: Seats = 1,
 }
@@ -136,82 +137,87 @@ pub State is saved_state.Stored {
   staff_role = Role.moderator.rank()  // The lowest rank for an export that takes `Staff`.
 
   // This runs after every change, whichever mutation, job or sign-up made it. If a rule is broken,
-  // nothing is saved. Each `proved require` has `stet prove` show that no mutation breaks its rule.
+  // nothing is saved. Each `proved require` has `stet prove` show that no mutation breaks its rule,
+  // which works only in this function. changes.stet says what each rule looks at.
   fn rules(before: State, after: State, edit tx: saved_state.Tx) {
-    State { names, races, statements, retired, candidates, platforms, sheets } = after
+    // A new table won't compile until it's listed here, so that its rules aren't forgotten.
+    State {
+      names: _,
+      races: _,
+      statements: _,
+      retired: _,
+      candidates: _,
+      platforms: _,
+      sheets: _,
+    } = after
+
     is_moderator = tx.role >= Role.moderator.rank()
     is_admin = tx.role >= Role.admin.rank()
 
-    only_own_name = names.all_changes(before.names, (user_id, _, _) => user_id == tx.user_id)
-    tx.guard_rule("only a moderator can set someone else's name", only_own_name or is_moderator)
+    // ## What's a user's own
+    tx.guard_rule(
+      "only a moderator can set someone else's name",
+      is_moderator or sets_only_own_name(before, after, tx.user_id),
+    )
 
-    same_ballot = races.all_changes(before.races, (_, _, _) => false)
-      and statements.all_changes(before.statements, (_, _, _) => false)
-      and retired.all_changes(before.retired, (_, _, _) => false)
-      and candidates.all_changes(before.candidates, (_, _, _) => false)
-    kept_ballot =
-      tx.keeps_rule("only a moderator can change the ballot", is_moderator or same_ballot)
+    kept_platforms = tx.keeps_rule(
+      "only a candidate can change their positions",
+      changes_only_own_platform(before, after, tx.user_id),
+    )
+    proved require kept_platforms
+
+    kept_sheets = tx.keeps_rule(
+      "only a voter can change her answers",
+      changes_only_own_sheet(before, after, tx.user_id),
+    )
+    proved require kept_sheets
+
+    // ## Any race
+    kept_ballot = tx.keeps_rule(
+      "only a moderator can change the ballot",
+      is_moderator or leaves_the_ballot_alone(before, after),
+    )
     proved require kept_ballot
 
-    stays_opened = races.all_changes(before.races, (_, was, now) => {
-      was?.has_opened() != true or now?.has_opened() != false
-    })
+    // This one is only checked, since the prover doesn't follow the accounts through a nomination.
+    tx.guard_rule(
+      "a disabled account is never named as a candidate",
+      names_no_disabled_account(before, after, tx),
+    )
 
-    kept_opened = tx.keeps_rule("a race never forgets that it has opened", stays_opened)
+    // ## A race that has opened
+    kept_opened =
+      tx.keeps_rule("a race never forgets that it has opened", forgets_no_opening(before, after))
     proved require kept_opened
 
-    // This compares whole rows, so it covers any field that a race is given later.
-    only_opens_or_closes = races.all_changes(before.races, (_, was, now) => match (was, now) {
-      (some(saved), some(race)) if saved.has_opened() => race
-        == Race { ..saved, is_open: race.is_open, was_open: race.was_open }
-      else => true
-    })
-
-    kept_details =
-      tx.keeps_rule("only an admin edits a race that has opened", is_admin or only_opens_or_closes)
+    kept_details = tx.keeps_rule(
+      "only an admin edits a race that has opened",
+      is_admin or edits_no_opened_race(before, after),
+    )
     proved require kept_details
 
-    no_late_names = candidates.all_changes(before.candidates, (key, _, now) => {
-      now is none or races.get(key.0)?.has_opened() == false
-    })
+    kept_candidates = tx.keeps_rule(
+      "only an admin names a candidate in an opened race",
+      is_admin or names_no_late_candidate(before, after),
+    )
+    proved require kept_candidates
 
-    kept_names =
-      tx.keeps_rule("only an admin names a candidate in an opened race", is_admin or no_late_names)
-    proved require kept_names
+    kept_topics_and_backgrounds = tx.keeps_rule(
+      "only an admin edits a statement in an opened race",
+      is_admin or edits_no_statement_late(before, after),
+    )
+    proved require kept_topics_and_backgrounds
 
-    // This one is only checked, since the prover doesn't follow the accounts through a nomination.
-    can_sign_in = candidates.all_changes(before.candidates, (key, _, now) => {
-      now is none or tx.members.get(key.1)?.disabled != true
-    })
-
-    tx.guard_rule("a disabled account is never named as a candidate", can_sign_in)
-
-    same_words = statements.all_changes(before.statements, (_, was, now) => {
-      was is none or now is none or was?.text == now?.text
-    })
-
-    kept_words = tx.keeps_rule("a statement's words never change", same_words)
+    // ## A statement's words
+    kept_words =
+      tx.keeps_rule("a statement's words never change", rewords_nothing_in_place(before, after))
     proved require kept_words
 
-    // This compares whole rows, so it covers any field that a statement is given later.
-    no_late_edits = statements.all_changes(before.statements, (key, was, now) => {
-      was is none or now is none or was == now or races.get(key.0)?.has_opened() == false
-    })
-
-    kept_meaning =
-      tx.keeps_rule("only an admin edits a statement in an opened race", is_admin or no_late_edits)
-    proved require kept_meaning
-
-    // The rules above see one change at a time. This stops an id from coming back in a later one.
-    ids_are_used_once = retired.all_old_rows(before.retired, _ => false)
-      and statements.all_changes(before.statements, (key, was, now) => {
-        (now is not none or retired.has(key)) and (was is not none or not before.retired.has(key))
-      })
-
-    kept_ids = tx.keeps_rule("a statement's id is never used again", ids_are_used_once)
+    kept_ids = tx.keeps_rule("a statement's id is never used again", reuses_no_id(before, after))
     proved require kept_ids
 
-    // So once an id has had some words, it has no others after any number of changes.
+    // So once an id has had some words, it has no others after any number of changes. The `if`
+    // leaves out state.tests, which breaks the rules on purpose. No mutation skips its proof.
     if not tx.skips_proof {
       proved require every key: InRace {
         every words: Text {
@@ -219,20 +225,5 @@ pub State is saved_state.Stored {
         }
       }
     }
-
-    only_own_platform = platforms.all_changes(before.platforms, (key, _, now) => {
-      (key.1 == tx.user_id and candidates.has(key)) or (now is none and not races.has(key.0))
-    })
-
-    kept_platforms = tx.keeps_rule("only a candidate can change their positions", only_own_platform)
-    proved require kept_platforms
-
-    only_own_sheet = sheets.all_changes(before.sheets, (key, _, now) => match now {
-      some(sheet) => key.1 == tx.user_id and sheet.owner == tx.user_id
-      none => key.1 == tx.user_id or not races.has(key.0)
-    })
-
-    kept_sheets = tx.keeps_rule("only a voter can change her answers", only_own_sheet)
-    proved require kept_sheets
   }
 }

@@ -4,6 +4,7 @@ import text_search
 import server/backend { After, Staff, Tx }
 import server/members
 import server/password_reset
+import /share/admin_needed
 import /share/words
 import ./access
 import ./account_mail
@@ -57,9 +58,7 @@ data Nomination { race_id: Text, name: UserName, email: Text, can_invite: Bool }
 Nomination is backend.Change {
   fn save(self, moderator: Staff, edit db: State, edit tx: Tx) {
     if access.needs_admin(tx.role, access.moderated_race(db, moderator, @race_id)) {
-      fail calls.forbidden(
-        "This race has opened, so an admin is needed to add a candidate or put one back."
-      )
+      fail calls.forbidden(admin_needed.to_add_a_candidate)
     }
 
     check_has_room(db, @race_id, @name)

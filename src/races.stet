@@ -1,6 +1,7 @@
 // How a moderator sets up the races.
 import calls { Edit, Seen }
 import server/backend { Staff, Tx }
+import /share/admin_needed
 import ./access
 import ./matching/seats { Seats }
 import ./state { Paragraph, Race, State, Title }
@@ -48,9 +49,7 @@ export mutation update(
   saved = shown(moderator, race_id, race).details
   details = change.over(saved)
   if details != saved and access.needs_admin(tx.role, race) {
-    fail calls.forbidden(
-      "This race has opened, so an admin is needed to change its seats, title or summary."
-    )
+    fail calls.forbidden(admin_needed.to_edit_details)
   }
 
   RaceDetails { title, summary, seats } = details

@@ -2,6 +2,7 @@
 import avatar { Avatar }
 import icons { Icon }
 import widgets/dialog
+import /share/admin_needed
 import /src/candidates { Entrant }
 import /src/profiles { Comparison }
 import /src/races { ManagedRace }
@@ -17,9 +18,7 @@ pub view CandidateList(race: ManagedRace, running: List<Entrant>, comparison: Co
       }
     </ul>
     if race.needs_admin {
-      <p class="alert">
-        "This race has opened, so an admin is needed to add a candidate or put one back."
-      </p>
+      <p class="alert">{admin_needed.to_add_a_candidate}</p>
     } else {
       <NewCandidate race_id={race.id}/>
     }

@@ -3,6 +3,7 @@ import calls
 import editing { Draft }
 import router
 import widgets/dialog
+import /share/admin_needed
 import /src/candidates
 import /src/profiles
 import /src/races { ManagedRace }
@@ -77,9 +78,7 @@ view RaceHeader(race: ManagedRace) {
 view AdminIsNeeded(on.close) {
   <div class="stack">
     <h2>"Edit the race"</h2>
-    <p class="alert">
-      "This race has opened, so an admin is needed to change its seats, title or summary."
-    </p>
+    <p class="alert">{admin_needed.to_edit_details}</p>
     <div class="row"><button class="end" on.click={on.close()}>"Close"</button></div>
   </div>
 }

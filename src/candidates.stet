@@ -61,7 +61,8 @@ Nomination is backend.Change {
       fail calls.forbidden(admin_needed.to_add_a_candidate)
     }
 
-    check_has_room(db, @race_id, @name)
+    check_has_room(db, @race_id)
+    check_name_is_new(db, @race_id, @name)
     user_id = match tx.members.by_name(@email) {
       some(member) if member.disabled => fail calls.invalid(
         "That account is disabled. Enable it before you name them as a candidate.",
@@ -99,12 +100,14 @@ fn Nomination.invite(self, moderator: Staff, edit db: State, edit tx: Tx) -> Tex
   member.id
 }
 
-fn check_has_room(db: State, race_id: Str, name: Str) {
-  others = db.candidates.all().under(race_id).values()
-  if others.size >= max_candidates {
+fn check_has_room(db: State, race_id: Str) {
+  if db.candidates.count_under(race_id) >= max_candidates {
     fail calls.invalid("A race can have at most {max_candidates} candidates.")
   }
+}
 
+fn check_name_is_new(db: State, race_id: Str, name: Str) {
+  others = db.candidates.all().under(race_id).values()
   if others.any(other => words.are_the_same_but_for_case(other.name, name)) {
     fail calls.invalid(
       "Another candidate has that name. Add an initial to tell them apart.",

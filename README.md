@@ -67,7 +67,7 @@ The proofs trust Stet's store and sign-in, and say nothing of a call that panics
 - That the result, the result so far, the next statement and the labels agree with a slow model, which tries every way of going on (src/matching/model.tests).
 - That a query which is missing from src/privacy.stet gives nothing away. The scenes that are played twice find each one by themselves.
 - That a moderator can still do all that doesn't need an admin, and that a refused nomination mails nothing.
-- That a race from a build that didn't record openings counts as having opened just if it's open (test/upgrade.py), and that one from before seats has 1, and the same results (test/upgrade_to_seats.py). One that was saved with two statements or names that differ only in spacing keeps both (test/upgrade_with_pairs.py).
+- That a race from a build that didn't record openings counts as having opened just if it's open (test/upgrade_to_recorded_openings.py), and that one from before seats has 1, and the same results (test/upgrade_to_seats.py). One that was saved with two statements or names that differ only in spacing keeps both (test/upgrade_with_pairs.py).
 - The largest race, of 100 statements and 30 candidates, with one voter, for 1 seat and for 10.
 
 Load was measured by hand, on eight cores. With 1,000 voters' pages open and 100 answers a second, a race of 25 statements and 6 candidates took a third of a core, and the largest took two. No answer took over 20 ms. That was with one seat. With ten, a reply in the largest race takes about 3 ms, which is twice as long.

@@ -1,8 +1,8 @@
 #!/usr/bin/env python3
-"""Starts the built server on old_data/, saved by a build that didn't record which races had opened.
+"""Starts the built server on data_before_recorded_openings/.
 
-It has Mo, who is a moderator, and two races between Ann and Bo. Mayor is open, and Council was
-opened and then closed.
+That was saved by a build that didn't record which races had opened. It has Mo, who is a moderator,
+and two races between Ann and Bo. Mayor is open, and Council was opened and then closed.
 """
 import urllib.error
 from pathlib import Path
@@ -19,7 +19,7 @@ def can_add(moderator, race, name):
     return True
 
 
-with running(Path(__file__).with_name("old_data")):
+with running(Path(__file__).with_name("data_before_recorded_openings")):
     mo = signed_in("mo@example.com")
     races = mo.call("races/list")
     assert [(it["details"]["title"], it["is_open"]) for it in races] == [("Mayor", True), ("Council", False)]

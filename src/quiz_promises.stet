@@ -1,10 +1,12 @@
-// What the figures on a voter's screen promise her. None of this runs.
+// What the figures on a voter's screen promise her. Each `pub proof fn` is a promise, and their
+// lemmas are at the end. None of this runs.
 import server/backend { User }
 import ./candidates { Nominee }
 import ./head_to_head
-import ./matching/promises { continues, skips_the_rest }
+import ./matching/promises
 import ./matching/score { Issue, score }
 import ./matching/seats { Seats, a_match_leads, is_leader, is_match }
+import ./matching/terms { continues, skips_the_rest }
 import ./quiz { Quiz, Standing, are_as_saved }
 import ./state { State }
 import ./statements { ShownStatement }
@@ -29,23 +31,6 @@ pub proof fn points_are_as_saved(db: State, user: User, race_id: Text, standing:
     }
   } by {
     score_is_as_saved(issues, written, db, user, race_id, standing.id)
-  }
-}
-
-proof fn score_is_as_saved(
-  issues: [Issue],
-  written: [ShownStatement],
-  db: State,
-  user: User,
-  race_id: Str,
-  id: Text,
-) {
-  require are_as_saved(issues, written, db, user, race_id)
-
-  claim score(issues, id) == written.sum(it => db.saved_points(user, race_id, id, it.id))
-
-  if issues.size > 0 {
-    score_is_as_saved(issues[1..], written[1..], db, user, race_id, id)
   }
 }
 
@@ -137,51 +122,6 @@ pub proof fn later_replies_bear_it_out(db: State, later: State, user: User, race
   }
 }
 
-proof fn later_issues_bear_it_out(
-  shown: Quiz,
-  final: Quiz,
-  now: [Issue],
-  later: [Issue],
-  written: [ShownStatement],
-  nominees: [Nominee],
-) {
-  require shown.follows_from(now, written, nominees)
-    and final.follows_from(later, written, nominees)
-  require continues(now, :unanswered, later) and shown.seats == final.seats
-
-  claim is_borne_out(shown, final)
-
-  spec ids = nominees.map(it => it.id)
-  spec seats = shown.seats
-  prove every one in shown.standings { ids.has(one.id) and one.is_true_of(now, ids, seats) }
-  prove every one in final.standings { ids.has(one.id) and one.is_true_of(later, ids, seats) }
-  prove every one in shown.standings { one.points <= score(later, one.id) <= one.best } by {
-    promises.ends_between_worst_and_best(now, later, one.id)
-  }
-
-  prove every one in shown.standings {
-    if one.is_safe { is_match(later, ids, seats, one.id) }
-  } by {
-    promises.safe_ends_as_a_match(now, later, ids, seats, one.id)
-  }
-
-  prove every one in shown.standings {
-    if one.is_out { not is_leader(later, ids, seats, one.id) }
-  } by {
-    promises.out_never_leads(now, later, ids, seats, one.id)
-  }
-
-  prove every one in final.standings {
-    (one.place <= seats) == is_leader(later, ids, seats, one.id)
-      and (one.place <= seats or one.lot is :neither)
-  } by {
-    places_follow_points(one, one, later, ids, seats)
-    a_match_leads(later, ids, seats, one.id)
-  }
-
-  if shown.verdict is :settled { promises.settled_is_never_overturned(now, later, ids, seats) }
-}
-
 // A result so far never sounds final: it's neither "Settled" nor "No match". She has one just while
 // she's being asked, and has saved an answer to one of the race's statements.
 pub proof fn so_far_is_never_final(db: State, user: User, race_id: Text) {
@@ -243,6 +183,85 @@ pub proof fn so_far_is_what_skipping_gives(db: State, later: State, user: User, 
   }
 }
 
+// More points always mean a better place, and equal points the same one.
+pub proof fn places_follow_points(
+  one: Standing,
+  other: Standing,
+  now: [Issue],
+  ids: [Text],
+  seats: Seats,
+) {
+  require one.is_true_of(now, ids, seats) and other.is_true_of(now, ids, seats) and ids.has(one.id)
+
+  claim (one.place <= seats) == is_leader(now, ids, seats, one.id)
+  claim if one.points == other.points { one.place == other.place }
+  claim if one.points > other.points { one.place < other.place }
+}
+
+// ## Lemmas
+
+proof fn score_is_as_saved(
+  issues: [Issue],
+  written: [ShownStatement],
+  db: State,
+  user: User,
+  race_id: Str,
+  id: Text,
+) {
+  require are_as_saved(issues, written, db, user, race_id)
+
+  claim score(issues, id) == written.sum(it => db.saved_points(user, race_id, id, it.id))
+
+  if issues.size > 0 {
+    score_is_as_saved(issues[1..], written[1..], db, user, race_id, id)
+  }
+}
+
+proof fn later_issues_bear_it_out(
+  shown: Quiz,
+  final: Quiz,
+  now: [Issue],
+  later: [Issue],
+  written: [ShownStatement],
+  nominees: [Nominee],
+) {
+  require shown.follows_from(now, written, nominees)
+    and final.follows_from(later, written, nominees)
+  require continues(now, :unanswered, later) and shown.seats == final.seats
+
+  claim is_borne_out(shown, final)
+
+  spec ids = nominees.map(it => it.id)
+  spec seats = shown.seats
+  prove every one in shown.standings { ids.has(one.id) and one.is_true_of(now, ids, seats) }
+  prove every one in final.standings { ids.has(one.id) and one.is_true_of(later, ids, seats) }
+  prove every one in shown.standings { one.points <= score(later, one.id) <= one.best } by {
+    promises.ends_between_worst_and_best(now, later, one.id)
+  }
+
+  prove every one in shown.standings {
+    if one.is_safe { is_match(later, ids, seats, one.id) }
+  } by {
+    promises.safe_ends_as_a_match(now, later, ids, seats, one.id)
+  }
+
+  prove every one in shown.standings {
+    if one.is_out { not is_leader(later, ids, seats, one.id) }
+  } by {
+    promises.out_never_leads(now, later, ids, seats, one.id)
+  }
+
+  prove every one in final.standings {
+    (one.place <= seats) == is_leader(later, ids, seats, one.id)
+      and (one.place <= seats or one.lot is :neither)
+  } by {
+    places_follow_points(one, one, later, ids, seats)
+    a_match_leads(later, ids, seats, one.id)
+  }
+
+  if shown.verdict is :settled { promises.settled_is_never_overturned(now, later, ids, seats) }
+}
+
 proof fn skipped_issues_read_the_same(
   shown: Quiz,
   final: Quiz,
@@ -262,19 +281,4 @@ proof fn skipped_issues_read_the_same(
   prove every one in shown.standings { ids.has(one.id) and one.is_true_of(now, ids, seats) }
   prove every one in final.standings { ids.has(one.id) and one.is_true_of(later, ids, seats) }
   promises.so_far_is_as_if_she_skipped(now, later, ids, seats)
-}
-
-// More points always mean a better place, and equal points the same one.
-pub proof fn places_follow_points(
-  one: Standing,
-  other: Standing,
-  now: [Issue],
-  ids: [Text],
-  seats: Seats,
-) {
-  require one.is_true_of(now, ids, seats) and other.is_true_of(now, ids, seats) and ids.has(one.id)
-
-  claim (one.place <= seats) == is_leader(now, ids, seats, one.id)
-  claim if one.points == other.points { one.place == other.place }
-  claim if one.points > other.points { one.place < other.place }
 }

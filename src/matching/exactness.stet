@@ -1,12 +1,11 @@
 // Why `could_change` is exact, though it looks at just two candidates at a time. None of this runs.
-import ./promises {
-  continues, gain_is_limited, gain_is_reached, has_same_result, siding_with, would_change,
-}
+import ./lemmas { gain_is_limited, gain_is_reached, points_are_kept, silence_earns_nothing }
 import ./score { Issue, Remaining, score }
 import ./seats {
   Seats, a_match_leads, counts_no_more, is_leader, is_match, leaders_fill_the_seats, lot_of,
   matches_fit_the_seats, seats_follow_points,
 }
+import ./terms { continues, has_same_result, siding_with, would_change }
 import ./verdict { can_catch, could_change, could_fill_a_seat, is_challenger }
 
 // ## If it says no, every way of going on gives the same result
@@ -131,24 +130,6 @@ proof fn a_tie_stays(now: [Issue], later: [Issue], ids: [Text], seats: Seats, id
     it => score(now, it) >= score(now, id),
     it => score(later, it) >= score(later, id),
   )
-}
-
-proof fn points_are_kept(now: [Issue], remaining: Remaining, later: [Issue], id: Text) {
-  require continues(now, remaining, later)
-  claim score(later, id) >= score(now, id)
-
-  promises.ends_between_worst_and_best(now, later, id)
-}
-
-pub proof fn silence_earns_nothing(now: [Issue], remaining: Remaining, later: [Issue], id: Text) {
-  require continues(now, remaining, later)
-  require every issue in now {
-    not issue.response.is_among(remaining) or not issue.stances.has(id)
-  }
-
-  claim score(later, id) == score(now, id)
-
-  if now.size > 0 { silence_earns_nothing(now[1..], remaining, later[1..], id) }
 }
 
 // ## If it says yes, siding with one candidate changes the result

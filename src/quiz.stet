@@ -1,27 +1,18 @@
 // A voter's quiz as it stands. Only her responses are saved, so the rest can't fall behind the
 // race.
+part quiz_spec
+
 import server/backend { User }
 import ./access
 import ./candidates { Nominee }
-import ./matching/labels
 import ./matching/picking { next_pick }
 import ./matching/promises
-import ./matching/score { Issue, Response, Stance, best_score, score }
-import ./matching/seats { Lead, Lot, Seats, is_match, lot_of, matches_fit_the_seats }
+import ./matching/score { Issue, Response, Stance }
+import ./matching/seats { Seats }
 import ./matching/verdict { Verdict, judge, judge_so_far }
+import ./ranking { Standing, are_earned, is_ranking, rank }
 import ./state { Platform, Sheet, State }
 import ./statements { ShownStatement }
-
-pub data Standing {
-  key id: Text,
-  name: Text,
-  place: Int,
-  points: Int,
-  best: Int,
-  lot: Lot,
-  is_safe: Bool,  // They'll end as a match. It's never said in a race with one seat.
-  is_out: Bool,   // They'll end neither a match nor tied.
-}
 
 // `separates` has the names of the front-runners that the statement was picked for. It's empty if
 // she's only asked to see whether anyone, or anyone else, matches her.
@@ -67,22 +58,6 @@ export query current(user: User, db: State, race_id: Text) -> Quiz {
   Quiz(issues, written, nominees, seats, sheet)
 }
 
-// Each statement has the response that this voter saved for it, and the stance of each candidate
-// who saved one.
-pub spec fn are_as_saved(
-  issues: [Issue],
-  written: [ShownStatement],
-  db: State,
-  user: User,
-  race_id: Str,
-) -> Bool {
-  issues.size == written.size and every i, statement in written {
-    issues[i].response == db.saved_response(user, race_id, statement.id) and every id: Text {
-      issues[i].stances.get(id) == db.saved_stance(race_id, id, statement.id)
-    }
-  }
-}
-
 fn issues_for(
   written: [ShownStatement],
   sheet: Sheet,
@@ -111,33 +86,6 @@ fn issue_for(statement_id: Str, sheet: Sheet, platforms: Map<Text, Platform>) ->
   }
 
   Issue { response: sheet.responses.get(statement_id) else :unasked, stances }
-}
-
-// The verdict and the figures are those of these issues, and she's asked the statement that was
-// picked, for just as long as the verdict is undecided.
-pub spec fn Quiz.follows_from(
-  self,
-  issues: [Issue],
-  written: [ShownStatement],
-  nominees: [Nominee],
-) -> Bool {
-  opaque
-
-  ids = nominees.map(it => it.id)
-  @verdict == judge(issues, ids, @seats)
-    and is_ranking(@standings, issues, nominees, @seats)
-    and @full_marks == issues.sum(issue => issue.response.weight())
-    and @answered == issues.count(issue => issue.response is :answered(_))
-    and @skipped == issues.count(issue => issue.response is :skipped)
-    and @unasked == issues.count(issue => issue.response is :unasked)
-    and (@question is not none) == (@verdict is :undecided)
-    and (@so_far is not none) == (@verdict is :undecided and @answered > 0)
-    and (@so_far is none or @so_far == judge_so_far(issues, ids, @seats))
-    and if @question is some(question) {
-      next_pick(issues, ids, @seats) is some(pick)
-        and pick.index < written.size
-        and question.statement == written[pick.index]
-    }
 }
 
 fn Quiz.new(
@@ -187,93 +135,5 @@ fn next_question(
   Question {
     statement: written[pick.index],
     separates: nominees.filter(it => pick.separates.has(it.id)).map(it => it.name),
-  }
-}
-
-// Each candidate is listed once, with their own figures, and nobody is below someone with fewer
-// points.
-pub spec fn is_ranking(
-  standings: [Standing],
-  issues: [Issue],
-  nominees: [Nominee],
-  seats: Seats,
-) -> Bool {
-  ids = nominees.map(it => it.id)
-  is_permutation(standings.map(it => Nominee { id: it.id, name: it.name }), nominees)
-    and (every standing in standings { standing.is_true_of(issues, ids, seats) })
-    and every i in 0..standings.size {
-      every j in i..standings.size { standings[i].points >= standings[j].points }
-    }
-}
-
-pub spec fn Standing.is_true_of(self, issues: [Issue], ids: [Text], seats: Seats) -> Bool {
-  opaque
-
-  @points == score(issues, @id)
-    and @best == best_score(issues, @id)
-    and @place == 1 + ids.count(other => score(issues, other) > @points)
-    and @lot == lot_of(issues, ids, seats, @id)
-    and @is_safe == (seats > 1 and labels.is_safe(issues, ids, seats, @id))
-    and @is_out == labels.is_out(issues, ids, seats, @id)
-}
-
-// There are no more matches than seats, and nobody matches or ties without a point. Two who are
-// level fare alike, so a name's spelling never wins a seat.
-spec fn are_earned(standings: [Standing], seats: Seats) -> Bool {
-  opaque
-
-  standings.count(it => it.lot is :matched) <= seats and every one in standings {
-    (one.points > 0 or one.lot is :neither)
-      and every other in standings { one.points != other.points or one.lot == other.lot }
-  }
-}
-
-fn rank(issues: [Issue], nominees: [Nominee], seats: Seats) -> List<Standing> {
-  claim is_ranking(result, issues, nominees, seats)
-  claim are_earned(result, seats)
-
-  ids = nominees.map(it => it.id)
-  scores = ids.map(id => score(issues, id))
-  lead = Lead(issues, ids, seats)
-  safe: List<Text> = if seats > 1 { labels.safe(issues, ids, seats) } else { [] }
-  out = labels.out(issues, ids, seats)
-  standings = nominees.map((Nominee { id, name }) => {
-    points = score(issues, id)
-    standing = Standing {
-      id,
-      name,
-      place: 1 + scores.count(other => other > points),
-      points,
-      best: best_score(issues, id),
-      lot: lead.lot(id),
-      is_safe: safe.has(id),
-      is_out: out.has(id),
-    }
-
-    prove standing.is_true_of(issues, ids, seats)
-    standing
-  })
-
-  spec unsorted = standings
-  ranked = standings.sorted_by(standing => -standing.points)
-  proof permutation_map(ranked, unsorted, it => Nominee { id: it.id, name: it.name })
-  prove identical(unsorted.map(it => Nominee { id: it.id, name: it.name }), nominees)
-  proof matches_fit_the_seats(issues, ids, seats)
-  prove nominees.count(it => is_match(issues, ids, seats, it.id)) <= seats
-  prove unsorted.count(it => it.lot is :matched)
-    == nominees.count(it => is_match(issues, ids, seats, it.id))
-  prove ranked.count(it => it.lot is :matched) <= seats
-  prove every one in ranked { one.is_true_of(issues, ids, seats) }
-  proof matches_are_earned(ranked, issues, ids, seats)
-  ranked
-}
-
-proof fn matches_are_earned(standings: [Standing], issues: [Issue], ids: [Text], seats: Seats) {
-  require every one in standings { one.is_true_of(issues, ids, seats) }
-  require standings.count(it => it.lot is :matched) <= seats
-  claim are_earned(standings, seats)
-
-  prove every one in standings {
-    one.points == score(issues, one.id) and one.lot == lot_of(issues, ids, seats, one.id)
   }
 }

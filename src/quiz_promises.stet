@@ -7,7 +7,8 @@ import ./matching/promises
 import ./matching/score { Issue, score }
 import ./matching/seats { Seats, a_match_leads, is_leader, is_match }
 import ./matching/terms { continues, skips_the_rest }
-import ./quiz { Quiz, Standing, are_as_saved }
+import ./quiz { Quiz, are_as_saved }
+import ./ranking { Standing }
 import ./state { State }
 import ./statements { ShownStatement }
 

@@ -3,7 +3,7 @@
 import icons { Icon }
 import widgets/tabs
 import /src/head_to_head { Round, Side }
-import /src/quiz { Standing }
+import /src/ranking { Standing }
 import ../stances { StanceIcon, StatementLine }
 
 pub view Reasons(race_id: Text, seats: Int, standings: List<Standing>) {

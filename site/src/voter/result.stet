@@ -2,7 +2,8 @@
 // ballot both go by this. Only a verdict of `:settled` is ever called settled.
 import locale
 import /src/matching/verdict { Verdict }
-import /src/quiz { Quiz, Standing }
+import /src/quiz { Quiz }
+import /src/ranking { Standing }
 
 // A result that's shown while the quiz is still asking is her result so far.
 pub fn stopped_early(current: Quiz) -> Bool { current.verdict is :undecided }

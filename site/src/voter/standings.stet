@@ -1,6 +1,7 @@
 // The ranking, with each candidate's worst and best possible score.
 import avatar { Avatar }
-import /src/quiz { Quiz, Standing }
+import /src/quiz { Quiz }
+import /src/ranking { Standing }
 
 pub view Standings(current: Quiz) {
   live last_seat_points = current.standings.get(current.seats - 1)?.points else 0

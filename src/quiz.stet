@@ -4,6 +4,7 @@ part quiz_spec
 
 import server/backend { User }
 import ./access
+import ./answers
 import ./candidates { Nominee }
 import ./matching/picking { next_pick }
 import ./matching/promises
@@ -40,6 +41,7 @@ pub data Quiz {
 export query current(user: User, db: State, race_id: Text) -> Quiz {
   claim succeeds == access.is_let_in(db, user, race_id)
   claim if succeeds { db.races.row(race_id)?.seats == result.seats }
+  claim if succeeds { result.latest_id == db.saved_latest_id(user, race_id) }
   claim if succeeds { are_earned(result.standings, result.seats) }
   claim if succeeds {
     written = statements.in_race(db, race_id)
@@ -55,7 +57,7 @@ export query current(user: User, db: State, race_id: Text) -> Quiz {
   nominees = candidates.in_race(db, race_id)
   issues = issues_for(written, sheet, access.platforms(db, race_id, nominees.map(it => it.id)))
   prove are_as_saved(issues, written, db, user, race_id)
-  Quiz(issues, written, nominees, seats, sheet)
+  Quiz(issues, written, nominees, seats, sheet, answers.latest_id(db, race_id, sheet))
 }
 
 fn issues_for(
@@ -94,6 +96,7 @@ fn Quiz.new(
   nominees: [Nominee],
   seats: Seats,
   sheet: Sheet,
+  take latest_id: Text?,
 ) -> Quiz {
   require issues.size == written.size
   claim result.seats == seats and result.follows_from(issues, written, nominees)
@@ -120,7 +123,7 @@ fn Quiz.new(
     answered,
     skipped: issues.count(issue => issue.response is :skipped),
     unasked: issues.count(issue => issue.response is :unasked),
-    latest_id: sheet.responses.keys().last_where(id => written.any(it => it.id == id)),
+    latest_id,
     responses: sheet.responses.map((id, response) => (id, response)),
   }
 }

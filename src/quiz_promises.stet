@@ -134,6 +134,16 @@ pub proof fn so_far_is_never_final(db: State, user: User, race_id: Text) {
     == (shown.question is not none and any statement in statements.in_race(db, race_id) {
       db.saved_response(user, race_id, statement.id) is :answered(_)
     })
+
+  spec written = statements.in_race(db, race_id)
+  prove any issues: List<Issue> {
+    are_as_saved(issues, written, db, user, race_id)
+      and (shown.answered > 0) == any issue in issues { issue.response is :answered(_) }
+  }
+
+  prove (shown.answered > 0) == any statement in written {
+    db.saved_response(user, race_id, statement.id) is :answered(_)
+  }
 }
 
 // `later` is what's saved once the voter has skipped every statement that was left.

@@ -1,12 +1,31 @@
 # Voter Match
 
-A short voter quiz for local races. A moderator writes statements and names the candidates, who mark where they stand and say why. A race has 1 to 10 seats. A voter is asked whichever statement best separates the contenders for them, until more answers couldn't change who matches her. She ends with up to one match for each seat, a ranking, and the agreements and disagreements that decided it. If she runs out of time, she can look at her result so far.
+Voter Match is a short quiz that helps a voter find the candidates in a local race who agree with her. A moderator writes statements about local issues and names the candidates, who mark where they stand and say why.
 
-    ADMIN_EMAIL=you@example.com ADMIN_PASSWORD=… stet run --watch
+The voter agrees with, disagrees with or skips one statement at a time, and can count an answer double. She's asked whichever statement best separates the closest contenders, until more answers couldn't change who matches her. She ends with up to one match for each seat, a ranking, and the agreements and disagreements that decided it. If she runs out of time, she can look at her result so far. A race has 1 to 10 seats, and up to 100 statements and 30 candidates.
 
-That needs Node 22.15 or later. Open http://127.0.0.1:8081, sign in, and set up a race under Manage. Invitations and codes to join are printed in place of being mailed. To check a change, run `stet prove --thorough` and `stet test --thorough --scripts`, which needs Python 3 and Chromium too.
+## Trying it
+You need Stet, and Node 22.15 or later. In a new checkout, this starts an empty server with one admin:
 
-NOTES.md has the rules, and says what a leader, a match and a challenger are. Start reading at src/matching/, which is the quiz as pure functions, and then src/state.stet and src/access.stet. The page is in site/.
+    ADMIN_EMAIL=admin@example.com ADMIN_PASSWORD=try-voter-match stet run
+
+Wait until it prints `ready 8080`. It saves in the folder data/, and prints each mail in the terminal in place of sending it. In these steps you play everyone, and can give each of them the password `try-voter-match`.
+
+1. Open http://127.0.0.1:8080, and sign in as `admin@example.com`.
+2. Choose "Manage", enter the title `Mayor`, and press "Add race".
+3. Press "Add statement", enter the topic `Parks` and the statement `Build a park.`, and press "Add". Do the same with `Buses` and `Run more buses.`
+4. Under "Candidates", enter `Ann` and `ann@example.com`, and press "Add candidate". Do the same with `Bo` and `bo@example.com`. Then press "Open to voters".
+5. The terminal now shows an invitation for each of them. Open the link in Ann's, set a password, press "Sign in with it", and sign in as her. Choose "Edit your positions", and agree with both statements.
+6. Do the same with Bo's link, but disagree about the park and agree about the buses.
+7. Press "Sign out" and then "Create an account". Enter `vera@example.com`, the name `Vera` and a password, and press "Join". Enter the code that the terminal shows, and press "Join" again.
+8. Choose "Find your match". You're asked about the park, so press "Agree".
+
+The page now says "Settled" and "Ann is your closest match". Ann has 1 point and Bo has none. You weren't asked about the buses, since both candidates stand the same on them.
+
+## Working on it
+NOTES.md has the rules, and AGENTS.md says where things go. Start reading at src/matching/, which is the quiz as pure functions, and then src/state.stet and src/access.stet. The page is in site/.
+
+If you add `--watch` to the command above, the app is served at http://127.0.0.1:8081 and follows your edits. To check a change, run `stet prove --thorough` and then `stet test --thorough --scripts`, which needs Python 3 and Chromium too.
 
 ## What's proved
 The proofs are about what the server saves and sends. What the page shows, and what its buttons ask the server to do, are only tested. REVIEWS.md lists the known bugs, and says which have been fixed.

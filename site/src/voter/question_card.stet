@@ -36,31 +36,34 @@ pub fn Looking.is_on(self, current: Quiz) -> Bool {
 
 pub fn Looking.start(edit self, current: Quiz) { @looked_at = current }
 
+pub fn Looking.stop(edit self) { @looked_at = none }
+
 pub fn Looking.keep_going(edit self, current: Quiz) {
   if @looked_at != current { @times_changed += 1 }
-  @looked_at = none
+  @stop()
 }
 
 // Draws nothing if the quiz has ended, or while she looks at her result so far.
-pub view QuestionCard(race_id: Text, current: Quiz, edit looking: Looking) {
-  // This can't be in `looking`. If `on.gone` wrote to an `edit` parameter, Stet would no longer
-  // find out after a reload whether her answer was saved, and Undo would stay off.
+pub view QuestionCard(race_id: Text, current: Quiz, looking: Looking, on.stop_looking) {
+  // This has to be a plain var. If `on.gone` might lead to a save, as through an `edit` parameter,
+  // Stet would no longer find out after a reload whether her answer was saved, and Undo would stay
+  // off.
   var times_gone = 0
 
   // A result so far that has gone doesn't come back until she looks again.
   task stop_looking {
     run while current.so_far is none
 
-    @looking.looked_at = none
+    on.stop_looking()
   }
 
   if current.question is some(question) {
     <Card
-      key={(copy current.responses, @times_gone, @looking.times_changed)}
+      key={(copy current.responses, @times_gone, looking.times_changed)}
       race_id={race_id}
       current={current}
       first_question={question}
-      is_hidden={@looking.is_on(current)}
+      is_hidden={looking.is_on(current)}
       on.gone={@times_gone += 1}
     />
   }

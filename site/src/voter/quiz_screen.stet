@@ -28,7 +28,12 @@ view QuizScreen(race_id: Text) at "/races/{race_id}" in RaceLayout {
 
   <div class="with-aside">
     <div class="stack" tabindex="-1">
-      <QuestionCard race_id={race_id} current={@current} looking={edit @looking}/>
+      <QuestionCard
+        race_id={race_id}
+        current={@current}
+        looking={@looking}
+        on.stop_looking={@looking.stop()}
+      />
       if @has_outcome { <Outcome current={@current}/> }
       <QuizFooter race_id={race_id} current={@current} has_outcome={@has_outcome}>
         if @is_looking {

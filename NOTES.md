@@ -27,7 +27,6 @@ Each numbered rule must always hold. The lines under one are its details, which 
 11. Once a race has opened, even if it's closed again, only an admin can put a name on its ballot, change its seats, title or summary, or change just a statement's topic or background. That keeps all positions and answers. A moderator's try saves and mails nothing.
     - The forms for a race's details say beforehand that an admin will be needed, and a statement's editor says so when one is. In an opened race, a moderator is told so in place of the forms that edit its details and add a candidate.
     - A moderator can add or reword a statement with any topic and background. Before they take a candidate out or delete one's invitation, they're warned that only an admin can put them back.
-    - A race that was saved before openings were recorded counts as having opened if it was open at the upgrade, and otherwise from when it next opens.
 12. A moderator can't lock a running candidate out of their account. Only an admin may disable someone who is running in any race, open or closed, and nobody may name a disabled account as a candidate.
     - A moderator isn't offered "Disable" for someone who is running, but can enable them. A candidate whom an admin disables stays in their races.
 13. Her result so far names just the matches and ties that her answers so far give, and her card on the ballot names the same.
@@ -38,12 +37,11 @@ Each numbered rule must always hold. The lines under one are its details, which 
 14. Looking at her result so far saves nothing. If her quiz is as it was when she looked, "Keep going" gives her back the statement that she was reading, still counted double if it was. Otherwise it gives her the quiz's next statement afresh.
     - Looking and going on both scroll to the top of the page.
 15. Undo takes back her last answer or skip, and no other.
-    - A changed answer counts as her last, and one whose statement has gone doesn't count.
     - The button is off while an answer or a skip from that tab is on its way, even after a reload, until the screen shows that it was saved or has failed. If the screen has yet to hear of a later one from another device, Undo is refused and she's told.
 16. Spacing alone never makes a statement or a name a different one.
     - Spaces at either end are ignored, and any run of spaces, tabs, line breaks or no-break spaces inside counts as one. In a topic or a background, a space is a change like any other.
-    - An edit that changes only the spacing keeps the statement's saved text and its place, gives no warning, and needs no admin. Any other change to the text, even of a capital, is a rewording.
-    - A race refuses a statement or a name with the same words as one that it has, whatever their capitals. In a race that was saved with such a pair, both count.
+    - An edit that changes only the spacing keeps the statement's place, gives no warning, and needs no admin. Any other change to the text, even of a capital, is a rewording.
+    - A race refuses a statement or a name with the same words as one that it has, whatever their capitals.
 17. An answer counts double only if she chose that for that statement.
     - The switch is off on any statement but the one for which she turned it on, however she gets there. What's saved is what it shows, so it can't be moved while her answer is on its way.
 
@@ -64,7 +62,7 @@ Her result:
 - With several seats, "What decided it" compares any two candidates. It starts with rows N and N+1 of the ranking, or the last two if there are fewer, and choosing the one who is on the other side swaps them. With one seat, it compares the first row with any other.
 
 Races and candidates:
-- A race has 1 seat unless it's given more, and at most 100 statements and 30 candidates.
+- A race has 1 seat unless it's given more.
 - A race opens only if it has a statement. It stays open if its statements or candidates are removed, or it's given more seats. While it's closed, voters can't see it, and their answers are kept. It has to be closed before it's deleted.
 - A candidate's reason is deleted when they change the position that it was for. They're asked first, and the change is refused if there's a newer reason than the one that they were asked about.
 - A candidate is named by email address, and is invited if it has no account. If they have yet to accept an invitation, they're mailed a new link and the old one stops working, unless they were invited at the moderator's own rank or above. Deleting that invitation takes them out of their races.

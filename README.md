@@ -28,70 +28,98 @@ NOTES.md has the rules, and AGENTS.md says where things go. Start reading at src
 If you add `--watch` to the command above, the app is served at http://127.0.0.1:8081 and follows your edits. To check a change, run `stet prove --thorough` and then `stet test --thorough --scripts`, which needs Python 3 and Chromium too.
 
 ## What's proved
-The proofs are about what the server saves and sends. What the page shows, and what its buttons ask the server to do, are only tested. REVIEWS.md lists the known bugs, and says which have been fixed.
+A proof covers every race and every voter, where a test tries only some. These proofs are about what the server saves and sends. What the page shows, and what its buttons ask the server to do, are only tested.
 
-When the quiz stops, and what it asks (src/matching/). Her *result* is who matches her and who is tied. These rules take the race and its positions as they stand, so an edit to those can reopen even a settled result.
-- The quiz goes on just while some answers to the unasked statements would change her result.
+They use three words:
+- A candidate is a voter's *match* if they have a point, and there's a seat for everyone with as many points or more.
+- Candidates with a point are *tied* if they're level for the last seats, and there are too many of them to fit.
+- Her *result* is who matches her and who is tied.
+
+A result is worked out afresh from the race as it stands. So a candidate's edit, a moderator's or an admin's can reopen even a settled one.
+
+### When the quiz stops, and what it asks
+The proofs are in src/matching/promises.stet, and beside the code in that folder.
+- The quiz goes on for just as long as some answers to the unasked statements would change her result.
 - Once it stops, it says one of four things:
-  - "Settled": she has a match, nobody is tied, and no answers to what's unasked or skipped could change her result.
-  - "Not settled": she has a match and nobody is tied, but some answers to what she skipped or wasn't asked would change her result.
-  - "A tie": someone is tied for a seat.
-  - "No match": nobody has a point, and no candidate has a position on an unasked statement.
-- While there's a challenger, she's asked a statement on which two front-runners differ, and no unasked one separates the front-runners more. NOTES.md says who they are, and how that's measured. The choice between equally good statements is only tested.
-- If the quiz goes on with no challenger, she's asked a statement on which someone without a point has a position. That it's the oldest of those is only tested.
+  - "Settled" means that she has a match, nobody is tied, and no answers to what she skipped or wasn't asked could change that.
+  - "Not settled" means that she has a match and nobody is tied, but some answers to those statements would change her result.
+  - "A tie" means that someone is tied for a seat.
+  - "No match" means that nobody has a point, and no candidate has a position on an unasked statement.
+- While someone who isn't a match could still catch a leading candidate, she's asked a statement on which the closest contenders differ, and no unasked one separates them more. NOTES.md calls them the front-runners, and says how that's measured. The choice between equally good statements is only tested.
+- If the quiz goes on otherwise, she's asked a statement on which someone without a point has a position. It's the oldest of those, but that's only tested.
 
-What a voter is sent (src/quiz.stet, src/head_to_head.stet, src/quiz_promises.stet, src/profiles.stet and src/answers.stet):
+### What a voter is sent
+Most of the proofs are in src/quiz_promises.stet, src/quiz.stet and src/ranking.stet.
 - She gets a quiz just when she may see the race. It follows the rules above, using her saved answers, the race's seats, all of its statements, and every candidate's saved positions.
-- A candidate earns 1 point just where they take her side, or 2 if she counts it double. Silence earns nothing, and is never sent as agreement.
-- She never gets more matches than seats, or a match without a point. Two candidates with equal points fare alike, whatever their names.
-- The ranking has each candidate once, with the most points first. A place is one more than the number who have more points.
+- A candidate earns 1 point for each statement on which they take her side, or 2 if she counts it double, and earns nothing else. Silence is never sent as agreement.
+- She never gets more matches than seats, or a match without a point. Of two candidates with equal points, one is a match or tied just if the other is, whatever their names.
+- The ranking has each candidate once, with the most points first. A candidate's place is one more than the number who have more points.
 - If she keeps her answers and the race isn't edited, then however she answers the rest:
-  - Each candidate ends between their worst and best scores, and some answers would give them the best.
+  - Each candidate ends between the worst and best scores that she was sent, and some answers would give them the best.
   - A settled result stays as it is.
-  - Everyone who is "Safe" ends as a match, and nobody who "can't catch up" ends as a match or tied. Each label is given just when NOTES.md says.
-- She's sent a result so far just while the quiz is still asking and she has answered a statement. It has the matches, ties and points that skipping the rest would give. It's called the same too, except that it's never called "No match". Nor is it ever "Settled".
+  - Everyone who is "Safe" ends as a match, and nobody who "can't catch up" ends as a match or tied. Each label is given just when NOTES.md says, which may be later than the outcome is certain.
+- She's sent a result so far just while the quiz is still asking and she has answered a statement, and not merely skipped one. It has the matches, ties and points that skipping the rest would give. It's called the same too, except that it's never called "No match". Nor is it ever "Settled".
 - The points in "What decided it" add up to the two candidates' points in the ranking.
 - Each position on the Candidates screen is the one that the candidate saved. That none is left out is only tested.
-- "Your answers" has every statement in the race, with her saved response.
+- "Your answers" has every statement in the race, with the answer or skip that she saved for it.
 
-Who can change what (src/state.stet, src/answers.stet, src/positions.stet, src/statements.stet, src/races.stet and src/people.stet):
-- Only a candidate changes their positions, and only a voter her answers. But a moderator can stop them counting, by rewording or removing their statement, and can delete them with their race. That deleting a race leaves none behind is only tested.
+### Who can change what
+The proofs are in src/state.stet, and on the functions that make each change.
+- Only a candidate changes their positions, and only a voter her answers. But a moderator can stop those counting, by rewording or removing their statement, and can delete them with their race. That deleting a race leaves none behind is only tested.
 - Only a moderator or an admin changes a race, its statements or who is running.
 - Once a race has opened, even if it's closed again, only an admin changes its seats, title or summary, or adds or renames a candidate. The same goes for changing just a statement's topic or background.
-- Editing a race's details changes no position or answer.
+- Editing a race's seats, title or summary changes no position or answer.
 - Opening a race is refused unless it has more candidates than seats. It can have fewer later.
-- Only an admin disables someone who is running in a race. But a moderator can take them out of their races, and then disable them.
+- Only an admin disables the account of someone who is running in a race. But a moderator can take them out of their races, and then disable them.
 - An answer or a position is accepted just when its statement exists and the person may give it. The one exception is a position that would delete a reason which the candidate hasn't agreed to lose.
-- An answer or a position is saved as it was sent. Those on the race's other statements stay as they were, with their reasons.
-- The server accepts an Undo just when she may see the race and it names her last answer or skip, of those whose statements remain. It takes back that one and no other. An answer or a skip that's saved becomes her last. That the button names the right one is only tested.
-- An edit replaces a statement only with different words, whatever their spacing. Otherwise the statement stays, with its saved text. Splitting a text into words, and that new words are always saved, are only tested.
-- A statement's words never change, so rewording one makes a new statement. That a new one's id is unused is checked on every call.
+- An answer or a position is saved as it was sent. That person's others in the race stay as they were, with their reasons.
+- An answer or a skip that's saved becomes her last, even if it changes an earlier one. One whose statement has gone doesn't count. Her quiz says which is her last, and the server accepts an Undo just when it names that one and she may see the race. It takes back that one and no other. That the button names the right one is only tested.
+- An edit replaces a statement only if its words differ, whatever their spacing. Otherwise the statement stays, with its saved text. How a text is split into words, and that new words are always saved, are only tested.
+- A statement's words never change, so rewording one makes a new statement. That the new one's id is unused is checked on every call.
 
-What other users can learn of a voter's answers (src/privacy.stet and src/sheets.stet):
-- Her answers make no difference to anything that another user asks to see, or to whether they're refused, even if they're an admin. For the moderators' lists of people and of candidates, and for the replies to saves, that's only tested.
-- Answering and erasing change none of the app's tables but the one that holds answers.
-- Just one module can reach that table. Just one function can open a row of it, and only for the row's owner.
+### What other users can learn of her answers
+The proofs are in src/privacy.stet and src/answers.stet, and the compiler checks the last line.
+- Her answers make no difference to what another user is sent about the ballot, a race, its positions or their own quiz, or to whether they're refused, even if they're an admin. For the moderators' lists of people and of candidates, and for the replies to saves, that's only tested.
+- When she answers or erases, nothing changes in the races, their statements, candidates and positions, or anyone's name.
+- Just one part of the server can reach the saved answers, and it can read a voter's only on her own behalf.
 
+### Where the proofs stop
 The proofs trust Stet's store and sign-in, and say nothing of a call that panics. They cover the changes that this build makes, and not those of an earlier one, which kept no list of removed statements' ids.
 
+Two rules aren't proved, but are checked at each change. Only a moderator sets someone else's name, and a disabled account is never named as a candidate.
+
 ## What's only tested
-- That the lists of people, and the replies to other people's saves, give nothing of a voter's answers away. Three scenes are each played twice, differing in whether she answered, whom she matched or whether she erased, and compare what the others are sent. Between them they have open, closed and deleted races.
-- That open pages give nothing away. Candidates', a moderator's and an admin's pages are pushed the same messages, to within two seconds, whether or not she's answering, and a page that polls is told the same things.
-- All that the page shows, including its sums in "What decided it" and its count of the seats that are tied for or empty. Also the order of statements and of candidates who share a place, and the candidates' reasons.
-- That the page asks a candidate before it deletes a reason, and that a race refuses a statement or a name that it already has. That refusal, and the editor's warning of new words, are tried on drawn spacings.
-- That Undo is off while a response is on its way (src/undo_page.tests), and that an answer is double just if the switch shows it and she turned it on for that statement (src/double_page.tests). Both are tried on drawn histories, and the switch in Chromium too.
-- That looking at her result so far saves nothing and doesn't change what she's asked, when it opens and closes, that it never calls a seat empty, and that her ballot card names the same people (src/so_far_page.tests). On drawn races, its words are compared with those that she gets by really skipping the rest.
-- Which races the ballot lists, accounts, screens that are out of date, people acting at once, lost replies and crashes.
-- That the statement on a voter's screen stays put and moves on when it should, that whoever is named as a candidate can get in, and that they keep their account whatever a moderator does. All three are tried on drawn histories.
-- That the result, the result so far, the next statement and the labels agree with a slow model, which tries every way of going on (src/matching/model.tests).
-- That a query which is missing from src/privacy.stet gives nothing away. The scenes that are played twice find each one by themselves.
-- That a moderator can still do all that doesn't need an admin, and that a refused nomination mails nothing.
-- That a race from a build that didn't record openings counts as having opened just if it's open (test/upgrade_to_recorded_openings.py), and that one from before seats has 1, and the same results (test/upgrade_to_seats.py). One that was saved with two statements or names that differ only in spacing keeps both (test/upgrade_with_pairs.py).
-- The largest race, of 100 statements and 30 candidates, with one voter, for 1 seat and for 10.
+Some tests use cases that were worked out by hand. Those that say *random* use races or series of actions that are drawn by chance.
 
-Load was measured by hand, on eight cores. With 1,000 voters' pages open and 100 answers a second, a race of 25 statements and 6 candidates took a third of a core, and the largest took two. No answer took over 20 ms. That was with one seat. With ten, a reply in the largest race takes about 3 ms, which is twice as long.
+### The quiz and its page
+- On small random races, the result, the result so far, the next statement and the labels agree with a slow model, which tries every way of going on.
+- The page shows the right figures and sentences, including its sums in "What decided it", its count of the seats that are tied for or empty, and the candidates' reasons. Statements, and candidates who share a place, are in the right order.
+- The statement on her screen stays while others edit the race, and moves on when her own answers change. That's tried on random actions.
+- Undo is off while an answer is on its way. An answer is double just if the switch shows it, and she turned it on for that statement. Both are tried on random actions, and the switch in Chromium too.
+- Looking at her result so far saves nothing, and she goes on with the same statement if her quiz hasn't changed meanwhile. That result opens and closes when it should, never calls a seat empty, and names the same people as her card on the ballot. On random races, its words are compared with those that she gets by really skipping the rest.
 
-Two rules are checked at each change, and aren't proved: that only a moderator sets someone else's name, and that a disabled account is never named as a candidate. Nothing checks how long a reply takes, so someone who timed the server might tell that it's busy with a save.
+### Races, candidates and accounts
+- The ballot lists the right races, and people can join, sign in and reset their passwords.
+- A race refuses a statement or a name that it already has, and the editor warns of new words. Both are tried on random spacings.
+- A candidate is asked before their reason is deleted.
+- Whoever is named as a candidate can get in, and keeps their account while they're running, whatever a moderator does. Both are tried on random actions.
+- A moderator can do all that doesn't need an admin, and nobody is mailed when they're refused a candidate.
+
+### Privacy
+- The lists of people, and the replies to other people's saves, give nothing of a voter's answers away. Three scenes are each played twice, differing in whether she answered, whom she matched or whether she erased, and what the others are sent is compared. Between them they have open, closed and deleted races. They find each query by themselves, so they also try one that the proof leaves out.
+- Open pages give nothing away. Candidates', a moderator's and an admin's pages are pushed the same messages, to within two seconds, whether or not she's answering, and a page that polls is told the same things.
+
+Nothing checks how long a reply takes, so someone who timed the server might tell that it's busy with a save.
+
+### Failures, upgrades and size
+- Some tests have screens that are out of date, people who act at once, lost replies or a crash, and check what's saved.
+- Data from three earlier builds still opens:
+  - A race from before openings were recorded counts as having opened just if it's open.
+  - A race from before seats has 1, and gives the same results.
+  - A race with two statements or names that differ only in spacing keeps both, and both count.
+- One voter takes the quiz in the largest race, of 100 statements and 30 candidates, with 1 seat and with 10.
+
+Load isn't tested, but was measured by hand on an earlier build, on eight cores. With 1,000 voters' pages open and 100 answers a second, a race of 25 statements and 6 candidates took a third of a core, and the largest took two. No answer took over 20 ms. That was with one seat. With ten, a reply in the largest race took about 3 ms, which is twice as long.
 
 ## Limits
 - **Admins are trusted,** and so are moderators while a race has never opened. They can put any name on its ballot under any address, including their own, and change a statement's topic or background under its positions. Voters aren't told.

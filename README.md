@@ -124,8 +124,14 @@ Load isn't tested, but was measured by hand on an earlier build, on eight cores.
 ## Limits
 - **Admins are trusted,** and so are moderators while a race has never opened. They can put any name on its ballot under any address, including their own, and change a statement's topic or background under its positions. Voters aren't told.
 - **Once a race has opened,** a moderator can still take candidates out, reword or remove statements, and close or delete it. Someone who has been taken out of every race can be disabled like any voter. Moderators see each account's name and email address.
+- **A moderator may run in a race** and take a rival out, or close the race and open a look-alike.
 - **Whoever runs the server is trusted.** Answers are hidden from the app's users, but not from whoever can read the server's disk or its backups, where erased ones may linger. Its log says who answered and when, even after they erase, so guard that as you would the data.
 - **Nothing limits one account's load.** One that followed the largest quiz 3,200 times over kept six cores busy, and slowed answers to 90 ms.
+- **Nobody is mailed** that they're a candidate, or that a statement was reworded.
+- **An expired invitation still reads "Invited",** and an admin's "Delete invitation" takes a candidate out without asking.
+- **Looking at her result so far can affect what she's asked.** After an edit while she looks, "Keep going" may give her another statement, or turn her double off. If her only answer is removed while she looks, she gets the old statement, even one that has gone.
+- **Undo after changing an answer deletes the whole answer,** and doesn't bring back the earlier one.
+- **While the switch that counts an answer double is on,** her answers in that race are in the tab's session storage.
 
 ## Ready-made parts
 The page uses Stet's look, data_table, dialog, menus, tabs, toasts, shortcuts, avatar and icons. A race's own sections are links and not widgets/tabs, since each has an address. With several seats, "What decided it" has two plain selects, and not tabs or a combobox, since two rows of 30 tabs wouldn't fit a phone, and 30 names need no search. The ranking is a list of bars and not a data_table, since it has just one order. A candidate's address is typed and not picked in a combobox, since most have no account yet.

@@ -78,7 +78,7 @@ The proofs are in src/state.stet, and on the functions that make each change.
 - A statement's words never change, so rewording one makes a new statement. That the new one's id is unused is checked on every call.
 
 ### What other users can learn of her answers
-The proofs are in src/privacy.stet and src/answers.stet, and the compiler checks the last line.
+The proofs are in src/privacy.stet, src/answers.stet and src/sheets.stet.
 - Her answers make no difference to what another user is sent about the ballot, a race, its positions or their own quiz, or to whether they're refused, even if they're an admin. For the moderators' lists of people and of candidates, and for the replies to saves, that's only tested.
 - When she answers or erases, nothing changes in the races, their statements, candidates and positions, or anyone's name.
 - Just one part of the server can reach the saved answers, and it can read a voter's only on her own behalf.
